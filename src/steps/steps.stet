@@ -1,0 +1,105 @@
+// Splits a written procedure into numbered steps.
+pub module
+
+import unicode
+import wording
+
+// `text` is what follows the number, normalized, so that a phrase can wrap over lines.
+pub data Step { number: Int, text: Text }
+
+// A paragraph that's in no step, such as a title or a heading, and the line that it starts on.
+pub data Aside { line: Int, text: Text }
+
+pub type Procedure { pub readonly steps: List<Step>, pub readonly asides: List<Aside> }
+  // A number names exactly one step, and a lower number always means an earlier step.
+  claim every j in 0..@steps.size {
+    every i in 0..j { @steps[i].number < @steps[j].number }
+  }
+
+pub type Error =
+  | no_steps
+  | number_too_large(line: Int)
+  | out_of_order(line: Int, number: Int, previous: Int)
+
+pub fn Error.message(self) -> Text {
+  match self {
+    :no_steps => "it has no numbered steps"
+    :number_too_large(line) => "line {line}: the step's number is too large"
+    :out_of_order(line, number, previous) =>
+      "line {line}: step {number} follows step {previous}, but the numbers have to go up"
+  }
+}
+
+pub fn parse(text: Str) -> Procedure fails Error {
+  var steps = List<Step>(), asides = List<Aside>()
+  for block in split_blocks(text) {
+    words = wording.normalize(block.text)
+    if block.number is some(number) {
+      if steps.last() is some(previous) and number <= previous.number {
+        fail Error.out_of_order(block.line, number, previous.number)
+      }
+
+      steps.push(Step { number, text: words })
+    } else {
+      asides.push(Aside { line: block.line, text: words })
+    }
+  }
+
+  if steps.is_empty() { fail Error.no_steps }
+  Procedure { steps, asides }
+}
+
+// The lines of one step, or of one aside if there's no number.
+data Block { number: Int?, line: Int, indent: Int, text: Text }
+
+// After a blank line, only indented text is still part of a step. Otherwise the heading "Compressed
+// air" would join the step above it, and that step would seem to isolate the air.
+fn Block.continues_with(self, indent: Int, follows_blank: Bool) -> Bool {
+  not follows_blank or (@number is not none and indent > @indent)
+}
+
+fn split_blocks(text: Str) -> List<Block> {
+  var blocks = List<Block>(), follows_blank = false
+  unix_text = text.replace("\r\n", "\n")
+  for index, written in unicode.split_where(unix_text, c => is_line_break(c)) {
+    line = index + 1
+    content = wording.normalize(written)
+    (margin, _) = unicode.split_prefix_where(written, c => c.is_space())
+    indent = margin.char_count()
+
+    if split_label(content) is some((digits, rest)) {
+      number = digits.to_int() else fail Error.number_too_large(line)
+      blocks.push(Block { number, line, indent, text: rest })
+    } else if not content.is_empty() {
+      if blocks.last() is some(last) and last.continues_with(indent, follows_blank) {
+        blocks[blocks.size - 1].text.add(" {content}")
+      } else {
+        blocks.push(Block { number: none, line, indent, text: content })
+      }
+    }
+
+    follows_blank = content.is_empty()
+  }
+
+  blocks
+}
+
+fn is_line_break(c: Char) -> Bool {
+  c is '\n' | '\r' | '\u{b}' | '\u{c}' | '\u{85}' | '\u{2028}' | '\u{2029}'
+}
+
+// If the line begins with a label such as "3.", "3)", "3:" or "Step 3", returns its digits and the
+// rest of the line. A wrapped line that begins "2.5 bar" or "90 psi" has no label.
+fn split_label(line: Str) -> (Str, Str)? {
+  word = "step "
+  has_word = line.first_bytes(word.size).equals_no_case_ascii(word)
+  numbered = if has_word { line[word.size..] } else { line }
+  (digits, rest) = unicode.split_prefix_where(numbered, c => c is '0'..='9')
+  if digits.is_empty() { return none }
+
+  match rest.get(0) {
+    some('.' | ')' | ':') => if rest.get(1) is some('0'..='9') { none } else { (digits, rest[1..]) }
+    some(' ') | none => if has_word { (digits, rest) } else { none }
+    else => none
+  }
+}

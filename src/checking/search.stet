@@ -1,0 +1,142 @@
+// Finds every source phrase and verb in a step, in one pass over its text.
+pub module
+
+import plant { Source, Verbs }
+import unicode
+import wording
+import extra/multi_search
+
+pub type Action = isolate | verify | work
+
+// `source` is a position in the machine's list, and the rest are byte offsets in the step's text.
+pub data Mention { source: Size, start: Size, end: Size } where start < end
+
+// What was found in one step.
+pub data Marks { mentions: List<Mention>, actions: List<Action> }
+
+type Meaning = source(Size) | verb(Action)
+data Term { text: Text, meaning: Meaning }
+
+// A place where a term appears as whole words. Hits may overlap.
+data Hit { meaning: Meaning, start: Size, end: Size } where start < end
+
+// All the verbs, and one machine's phrases. The searcher's needles are in the order of `terms`.
+pub type Vocabulary { terms: List<Term>, searcher: multi_search.Searcher }
+
+pub data TooManyPhrases {}
+
+pub fn Vocabulary.new(verbs: Verbs, sources: [Source]) -> Vocabulary fails TooManyPhrases {
+  var terms = terms_for(verbs.isolate, :verb(:isolate))
+    + terms_for(verbs.verify, :verb(:verify))
+    + terms_for(verbs.work, :verb(:work))
+  for index, source in sources { terms.append(terms_for(source.phrases, :source(index))) }
+
+  // The searcher only ignores the case of ASCII, so both sides are folded here. It has to report
+  // overlaps, since its longest match may be part of a word and hide a shorter one that isn't.
+  needles = terms.map(term => unicode.fold_simple(term.text))
+  searcher = multi_search.compile(needles.map(needle => needle.bytes), :overlapping, false)
+    else fail TooManyPhrases {}
+  Vocabulary { terms, searcher }
+}
+
+fn terms_for(phrases: plant.Phrases, meaning: Meaning) -> List<Term> {
+  phrases.map(phrase => Term { text: wording.normalize(phrase), meaning })
+}
+
+pub spec fn are_apart(mentions: [Mention]) -> Bool {
+  every j in 0..mentions.size {
+    every i in 0..j { mentions[i].end <= mentions[j].start }
+  }
+}
+
+// `text` has to be normalized, as a step's is.
+pub fn Vocabulary.mark(self, text: Str) -> Marks {
+  // Each mention is inside the text, and no word of it is part of another mention.
+  claim every mention in result.mentions { mention.end <= text.size }
+  claim are_apart(result.mentions)
+
+  hits = @find_hits(text)
+  mentions = choose_mentions(hits)
+  Marks { actions: choose_actions(hits, mentions), mentions }
+}
+
+// Returns the hits from left to right, and the longest first where several start together.
+fn Vocabulary.find_hits(self, text: Str) -> List<Hit> {
+  claim every hit in result { hit.end <= text.size }
+
+  folded = fold(text)
+  var hits = List<Hit>()
+  @searcher.each_end(folded.text, (folded_end, index) => {
+    invariant every hit in hits { hit.end <= text.size }
+
+    folded_start = folded_end - @searcher.needle_size(index)
+    if folded.edges[folded_start] is some(start) and folded.edges[folded_end] is some(end) {
+      term = @terms[index]
+      if not unicode.equals_no_case(text[start..end], term.text) {
+        panic("the search only finds a term's own text")
+      }
+
+      hits.push(Hit { meaning: term.meaning, start, end })
+    }
+  })
+
+  hits.sort_by(hit => (hit.start, -hit.end))
+  hits
+}
+
+// Folding can change a character's size. So for each offset in `text`, `edges` has the offset in
+// the original, or none in the middle of a word, where a term can't start or end.
+data Folded { text: Text, edges: List<Size?> }
+
+fn fold(original: Str) -> Folded {
+  var text = "", edges = List<Size?>(), follows_word = false
+  for (offset, c) in unicode.char_indices(original) {
+    is_word = is_word_char(c)
+    edges.push(if follows_word and is_word { none } else { offset })
+    text.push_char(unicode.fold_char(c))
+    edges.grow_to(text.size, none)
+    follows_word = is_word
+  }
+
+  edges.push(original.size)
+  Folded { text, edges }
+}
+
+fn is_word_char(c: Char) -> Bool {
+  unicode.is_letter(c) or unicode.category(c) is :decimal_number | :nonspacing_mark | :spacing_mark
+}
+
+// Where phrases overlap, the first hit wins, so "air spring" is never also a mention of "air".
+fn choose_mentions(hits: [Hit]) -> List<Mention> {
+  claim are_apart(result)
+  claim every mention in result {
+    any hit in hits { hit.end == mention.end }
+  }
+
+  var mentions = List<Mention>(), free_from = 0
+  for hit in hits {
+    invariant every mention in mentions { mention.end <= free_from }
+
+    if hit.meaning is :source(source) and hit.start >= free_from {
+      mentions.push(Mention { source, start: hit.start, end: hit.end })
+      free_from = hit.end
+    }
+  }
+
+  mentions
+}
+
+// A verb doesn't count inside a mention, as in "the bleed valve", or inside a longer verb, as in
+// "remove power". A verb that's in two lists counts for both.
+fn choose_actions(hits: [Hit], mentions: [Mention]) -> List<Action> {
+  mention_spans = Set.of(mentions.map(mention => (mention.start, mention.end)))
+  var actions = List<Action>(), furthest = (0, 0)
+  for hit in hits {
+    span = (hit.start, hit.end)
+    can_hide_verbs = hit.meaning is :verb(_) or mention_spans.has(span)
+    if can_hide_verbs and hit.end > furthest.1 { furthest = span }
+    if hit.meaning is :verb(action) and span == furthest { actions.push_unique(action) }
+  }
+
+  actions
+}

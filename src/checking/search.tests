@@ -1,0 +1,72 @@
+fn vocabulary() -> Vocabulary {
+  verbs = Verbs {
+    isolate: ["lock out", "bleed", "remove power", "discharge"],
+    verify: ["verify", "discharge"],
+    work: ["remove"],
+  }
+
+  Vocabulary(verbs, [
+    Source { name: "0", phrases: ["air", " Shop  Air", "bleed valve", "AIR"] },
+    Source { name: "1", phrases: ["air spring", "ram", "Stößel", "#2 pump"] },
+    Source { name: "2", phrases: ["power", "tank"] },
+  ])
+}
+
+// Lists each mention as its source's position and its text.
+fn mentions_in(text: Str) -> List<Text> {
+  vocabulary().mark(text).mentions.map(found => "{found.source} {text[found.start..found.end]}")
+}
+
+fn actions_in(text: Str) -> List<Action> { vocabulary().mark(text).actions }
+
+test "every mention is found, in any case" {
+  expect mentions_in("SHOP air, the Ram's air (#2 pump)")
+    == ["0 SHOP air", "1 Ram", "0 air", "1 #2 pump"]
+}
+
+test "offsets survive letters whose size changes with their case" {
+  expect mentions_in("\u{23a}\u{23a} STÖ\u{1e9e}EL tan\u{212a} air")
+    == ["1 STÖ\u{1e9e}EL", "2 tan\u{212a}", "0 air"]
+}
+
+test "only whole words match" {
+  expect mentions_in("repair the program, ramp, éram, ram2 and #2 pumps").is_empty()
+  expect actions_in("unlock outlet, removed").is_empty()
+}
+
+test "overlapping phrases count once, for the leftmost and then the longest" {
+  expect mentions_in("the air spring") == ["1 air spring"]
+  expect mentions_in("shop air spring") == ["0 shop air"]
+}
+
+test "a longer phrase that ends inside a word doesn't hide a shorter one" {
+  expect mentions_in("air springboard") == ["0 air"]
+  expect actions_in("remove powerful magnets") == [:work]
+}
+
+test "a verb inside a mention or a longer verb doesn't count" {
+  expect actions_in("Verify the bleed valve") == [:verify]
+  expect actions_in("Bleed the bleed valve") == [:isolate]
+  expect actions_in("Remove power") == [:isolate]
+  expect actions_in("Remove power, then remove it") == [:isolate, :work]
+}
+
+test "a phrase inside a verb is still a mention" {
+  expect mentions_in("Remove power") == ["2 power"]
+}
+
+test "a verb in two lists counts for both" {
+  actions = actions_in("Discharge the tank")
+  expect actions.size == 2 and actions.has(:isolate) and actions.has(:verify)
+}
+
+test "any phrase is found in any text" (before: Text, phrase: Text, after: Text) {
+  wanted = wording.normalize(phrase)
+  if wanted.is_empty() { return }
+  verbs = Verbs { isolate: ["a"], verify: ["b"], work: ["c"] }
+  words = Vocabulary(verbs, [Source { name: "0", phrases: [phrase] }])
+  text = wording.normalize("{before} {phrase} {after}")
+  mentions = words.mark(text).mentions
+  expect not mentions.is_empty()
+  expect mentions.all(found => unicode.equals_no_case(text[found.start..found.end], wanted))
+}

@@ -1,0 +1,122 @@
+// Decides which steps isolate and check each source, and whether they come in time.
+pub module
+
+import plant { Source, Verbs }
+import steps { Procedure }
+import ./search { Action, Marks, Vocabulary }
+
+pub data MarkedStep { number: Int, text: Text, marks: Marks }
+
+pub fn MarkedStep.does(self, action: Action) -> Bool { @marks.actions.has(action) }
+
+pub fn MarkedStep.does_to(self, action: Action, source: Int) -> Bool {
+  @does(action) and @marks.mentions.any(mention => mention.source == source)
+}
+
+// The numbers of the steps that matter to one source.
+pub data Finding { isolation: Int?, check: Int?, first_work: Int? }
+
+pub type Timing = in_time | absent | late
+
+pub fn Finding.timing(self, step: Int?) -> Timing {
+  number = step else return :absent
+  if @first_work is some(work) and number >= work { :late } else { :in_time }
+}
+
+pub fn Finding.is_flagged(self) -> Bool {
+  // The specification's rule.
+  claim result
+    == (@isolation is none
+      or @check is none
+      or (@first_work is some(work) and @isolation is some(isolation) and isolation >= work)
+      or (@first_work is some(work) and @check is some(check) and check >= work))
+
+  @timing(@isolation) is not :in_time or @timing(@check) is not :in_time
+}
+
+// `findings` is in the order of the machine's sources.
+pub data Audit { steps: List<MarkedStep>, findings: List<Finding> }
+
+// What a worker relies on: reading down the page, the source is isolated and then checked, and no
+// step up to and including that check says to work on the machine.
+spec fn is_made_safe(steps: [MarkedStep], source: Int) -> Bool {
+  any check in 0..steps.size {
+    steps[check].does_to(:verify, source)
+      and (any isolation in 0..=check { steps[isolation].does_to(:isolate, source) })
+      and every earlier in 0..=check { not steps[earlier].does(:work) }
+  }
+}
+
+// Each of the finding's numbers is the lowest of its kind, and is none only if there's no such
+// step.
+spec fn cites_first_steps(finding: Finding, steps: [MarkedStep], source: Int) -> Bool {
+  is_lowest(finding.first_work, steps, step => step.does(:work))
+    and is_lowest(finding.isolation, steps, step => step.does_to(:isolate, source))
+    and is_lowest(finding.check, steps, step => {
+      step.does_to(:verify, source) and step.number >= (finding.isolation else step.number)
+    })
+}
+
+spec fn is_lowest(number: Int?, steps: [MarkedStep], fits: fn(MarkedStep) -> Bool) -> Bool {
+  lowest = number else return every step in steps { not fits(step) }
+  (any step in steps { step.number == lowest and fits(step) }) and every step in steps {
+    if fits(step) { lowest <= step.number }
+  }
+}
+
+spec fn is_in_order(steps: [MarkedStep]) -> Bool {
+  every j in 0..steps.size {
+    every i in 0..j { steps[i].number < steps[j].number }
+  }
+}
+
+pub fn run(procedure: Procedure, verbs: Verbs, sources: [Source]) -> Audit
+    fails search.TooManyPhrases {
+  // Every source has a finding, which passes exactly when the procedure makes the source safe.
+  claim if succeeds { result.findings.size == sources.size }
+  claim if succeeds {
+    every source, finding in result.findings {
+      cites_first_steps(finding, result.steps, source)
+        and finding.is_flagged() == not is_made_safe(result.steps, source)
+    }
+  }
+
+  // Every step is audited, and each mention is inside its own step and apart from the others.
+  claim if succeeds { result.steps.size == procedure.steps.size }
+  claim if succeeds {
+    every at, step in result.steps {
+      step.number == procedure.steps[at].number
+        and step.text == procedure.steps[at].text
+        and search.are_apart(step.marks.mentions)
+        and every mention in step.marks.mentions { mention.end <= step.text.size }
+    }
+  }
+
+  vocabulary = Vocabulary(verbs, sources)
+  var marked = List<MarkedStep>(), findings = List<Finding>()
+  for step in procedure.steps {
+    marks = vocabulary.mark(step.text)
+    marked.push(MarkedStep { number: step.number, text: step.text, marks })
+  }
+
+  for source in 0..sources.size { findings.push(assess(marked, source)) }
+
+  Audit { steps: marked, findings }
+}
+
+fn assess(steps: [MarkedStep], source: Int) -> Finding {
+  proved require is_in_order(steps)
+  claim cites_first_steps(result, steps, source)
+  claim result.is_flagged() == not is_made_safe(steps, source)
+
+  isolation = steps.find_where(step => step.does_to(:isolate, source))
+  first_work = steps.find_where(step => step.does(:work))
+
+  // A check that's made while the source is still connected doesn't prove that it's at zero.
+  check = steps[(isolation else 0)..].first_where(step => step.does_to(:verify, source))
+  Finding {
+    isolation: isolation.map(at => steps[at].number),
+    check: check?.number,
+    first_work: first_work.map(at => steps[at].number),
+  }
+}

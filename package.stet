@@ -5,6 +5,7 @@ folder src/wording restricted
 folder src/plant restricted
 folder src/steps restricted
 folder src/checking restricted
+folder src/report restricted
 
 // All that this program may access. If its code needs more, stet check says what to add.
 limits src/main.stet

@@ -1,0 +1,63 @@
+import plant { Source, Verbs }
+import steps
+
+fn press(name: Str = "Press") -> Machine {
+  Machine {
+    name,
+    procedure: "press.txt",
+    sources: [
+      Source { name: "compressed air", phrases: ["air", "shop air"] },
+      Source { name: "raised ram", phrases: ["ram"] },
+    ],
+  }
+}
+
+fn outcome_of(text: Str) -> Outcome {
+  verbs = Verbs { isolate: ["lock out"], verify: ["verify"], work: ["remove"] }
+  :audited(audit.run(steps.parse(text), verbs, press().sources))
+}
+
+test "a section lists each source, its mentions and the steps that were relied on" {
+  text = "1. Find the air.\n2. Lock out Shop\nAir.\n3. Verify air.\n4. Remove die.\n5. Verify ram."
+  expect section(press(), outcome_of(text))
+    == `
+      Press (press.txt): 1 of 2 sources flagged
+
+        Source          Isolation  Zero check  First work  Result
+        compressed air  step 2     step 3      step 4      ok
+        raised ram      none       step 5      step 4      FLAGGED: isolation missing, check too late
+
+        Mentions
+          compressed air: step 1 "air", step 2 "Shop Air", step 3 "air"
+          raised ram: step 5 "ram"
+
+        Steps cited
+          2. Lock out Shop Air.
+          3. Verify air.
+          4. Remove die.
+          5. Verify ram.
+      `
+      + "\n\n"
+}
+
+test "a source that's never mentioned is listed and flagged" {
+  text = section(press(), outcome_of("1. Remove the die.\n2. Lock out the air."))
+  expect text.contains(
+    "step 2     none        step 1      FLAGGED: isolation too late, check missing"
+  )
+  expect text.contains(
+    "none       none        step 1      FLAGGED: isolation missing, check missing"
+  )
+  expect text.contains("raised ram: never mentioned\n")
+}
+
+test "control characters don't reach the terminal" {
+  text = section(press("A\nB"), outcome_of("1. Remove \u{1b}[2J"))
+  expect text.starts_with("A\u{fffd}B (press.txt)") and text.contains("1. Remove \u{fffd}[2J")
+}
+
+test "a machine that wasn't audited says so, and shows in the totals" {
+  expect section(press(), :not_audited("why")) == "Press (press.txt): NOT AUDITED: why\n\n"
+  expect totals([outcome_of("1. Lock out and verify air"), :not_audited("why")])
+    == "Total: 1 of 2 machines audited, 1 of 2 sources flagged\n"
+}

@@ -9,4 +9,5 @@ folder src/report restricted
 
 // All that this program may access. If its code needs more, stet check says what to add.
 limits src/main.stet
-  may run nothing
+  may read $1, $2
+  only src/main may use files

@@ -1,0 +1,91 @@
+// These tests run the real main on a simulated machine.
+import server/scenarios { CommandResult, run_command, write_file }
+
+const plant_file = `
+  {
+    "verbs": {"isolate": ["lock out"], "verify": ["verify"], "work": ["remove"]},
+    "machines": [
+      {"name": "Press", "procedure": "press.txt", "sources": [{"name": "air", "phrases": ["air"]}]},
+      {"name": "Saw", "procedure": "saw.txt", "sources": [{"name": "mains", "phrases": ["mains"]}]}
+    ]
+  }
+  `
+
+// Both machines pass until a test changes a file.
+fn with_plant(scene: fn()) {
+  files = [
+    ("plant.json", plant_file),
+    ("docs/press.txt", "1. Lock out and verify the air.\n2. Remove the die.\n"),
+    ("docs/saw.txt", "1. Lock out the mains.\n2. Verify the mains.\n3. Remove the blade.\n"),
+  ]
+
+  scenarios.run(main, autostart: false, files: files.map(x => (x.0, x.1.bytes)), scene)
+}
+
+test "a clean plant exits with 0" with scenarios {
+  with_plant(() => {
+    result = run_command("plant.json docs")
+    expect result.exit_code == 0 and result.stderr == ""
+    expect result.stdout.starts_with("Press (press.txt): 0 of 1 source flagged\n")
+    expect result.stdout.contains("\nSaw (saw.txt): 0 of 1 source flagged\n")
+    expect result.stdout.ends_with("\nTotal: 2 of 2 machines audited, 0 of 2 sources flagged\n")
+  })
+}
+
+test "a flagged source exits with 1, whatever another machine's procedure says" with scenarios {
+  with_plant(() => {
+    write_file("docs/press.txt", "1. Lock out the air and the mains.\n2. Remove the die.\n")
+    result = run_command("plant.json docs")
+    expect result.exit_code == 1
+    expect result.stdout.contains(
+      "air     step 1     none        step 2      FLAGGED: check missing"
+    )
+    expect result.stdout.ends_with("\nTotal: 2 of 2 machines audited, 1 of 2 sources flagged\n")
+  })
+}
+
+fn expect_only_saw_audited(first_line: Str) {
+  result = run_command("plant.json docs")
+  expect result.exit_code == 2
+  expect result.stdout.lines()[0] == first_line
+  expect result.stdout.ends_with("\nTotal: 1 of 2 machines audited, 0 of 1 source flagged\n")
+}
+
+test "a bad procedure exits with 2, and the other machines are still audited" with scenarios {
+  with_plant(() => {
+    write_file("docs/press.txt", "")
+    expect_only_saw_audited("Press (press.txt): NOT AUDITED: it has no numbered steps")
+
+    write_file("docs/press.txt", "2. a\n1. b")
+    expect_only_saw_audited(
+      "Press (press.txt): NOT AUDITED: line 2: step 1 follows step 2, but the numbers have to go up"
+    )
+
+    write_file("docs/press.txt", concat(["1. a", [u8(0xff)]]))
+    expect_only_saw_audited("Press (press.txt): NOT AUDITED: docs/press.txt: it isn't UTF-8 text")
+
+    write_file("plant.json", plant_file.replace("press.txt", "x"))
+    expect_only_saw_audited("Press (x): NOT AUDITED: docs/x: no such file or folder")
+
+    write_file("plant.json", plant_file.replace("press.txt", "../x"))
+    expect_only_saw_audited(
+      "Press (../x): NOT AUDITED: a procedure has to be named as in a.txt or presses/a.txt"
+    )
+  })
+}
+
+test "a bad plant file or command line exits with 2, and prints no report" with scenarios {
+  with_plant(() => {
+    expect run_command("x docs")
+      == CommandResult { exit_code: 2, stderr: "lockout-audit: x: no such file or folder\n" }
+
+    write_file("plant.json", plant_file.replace("Saw", "Press"))
+    expect run_command("plant.json docs") == CommandResult {
+      exit_code: 2,
+      stderr: "lockout-audit: plant.json: two machines are named \"Press\"\n",
+    }
+
+    expect run_command("plant.json").exit_code == 2
+    expect run_command("--help").stdout.contains("lockout-audit PLANT FOLDER")
+  })
+}

@@ -34,8 +34,23 @@ pub fn Finding.is_flagged(self) -> Bool {
   @timing(@isolation) is not :in_time or @timing(@check) is not :in_time
 }
 
-// `findings` is in the order of the machine's sources.
-pub data Audit { steps: List<MarkedStep>, findings: List<Finding> }
+pub data Audit {
+  steps: List<MarkedStep>,
+  findings: List<Finding>,      // in the order of the machine's sources
+  work_aside_lines: List<Int>,  // where each aside that has a work verb starts
+}
+
+// Returns the numbers of the steps that some finding relies on.
+pub fn Audit.cited_numbers(self) -> Set<Int> {
+  var cited = Set<Int>()
+  for finding in @findings {
+    for step in [finding.isolation, finding.check, finding.first_work] {
+      if step is some(number) { cited.add(number) }
+    }
+  }
+
+  cited
+}
 
 // What a worker relies on: reading down the page, the source is isolated and then checked, and no
 // step up to and including that check says to work on the machine.
@@ -101,7 +116,8 @@ pub fn run(procedure: Procedure, verbs: Verbs, sources: [Source]) -> Audit
 
   for source in 0..sources.size { findings.push(assess(marked, source)) }
 
-  Audit { steps: marked, findings }
+  work_asides = procedure.asides.filter(aside => vocabulary.mark(aside.text).actions.has(:work))
+  Audit { steps: marked, findings, work_aside_lines: work_asides.map(aside => aside.line) }
 }
 
 fn assess(steps: [MarkedStep], source: Int) -> Finding {

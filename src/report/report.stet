@@ -5,6 +5,7 @@ import plant { Machine }
 import printf
 import unicode
 import checking/audit { Audit, Finding }
+import checking/warnings { Warning }
 
 pub type Outcome = audited(Audit) | not_audited(reason: Text)
 
@@ -15,6 +16,7 @@ pub fn section(machine: Machine, outcome: Outcome) -> Text {
     :audited(checked) => [
       ["{title}: {flagged_share(checked.findings)}"],
       indented(findings_table(machine, checked)),
+      titled("Warnings", warnings.find(checked).map(warning => explain(warning, machine))),
       titled("Mentions", mention_lines(machine, checked)),
       titled("Steps cited", cited_steps(checked)),
     ]
@@ -31,16 +33,18 @@ pub fn section(machine: Machine, outcome: Outcome) -> Text {
 }
 
 pub fn totals(outcomes: [Outcome]) -> Text {
-  var findings = List<Finding>(), audited = 0
+  var findings = List<Finding>(), audited = 0, warned = 0
   for outcome in outcomes {
     if outcome is :audited(checked) {
       findings.extend(checked.findings)
       audited += 1
+      warned += warnings.find(checked).size
     }
   }
 
   machines = outcomes.size.with_noun("machine", "machines")
-  "Total: {audited} of {machines} audited, {flagged_share(findings)}\n"
+  cautions: Text = if warned == 0 { "" } else { ", {warned.with_noun("warning", "warnings")}" }
+  "Total: {audited} of {machines} audited, {flagged_share(findings)}{cautions}\n"
 }
 
 fn flagged_share(findings: [Finding]) -> Text {
@@ -82,6 +86,17 @@ fn verdict(finding: Finding) -> Text {
   "FLAGGED: {reasons.join(", ")}"
 }
 
+fn explain(warning: Warning, machine: Machine) -> Text {
+  match warning {
+    :no_work_step => "No step has a work verb, so nothing could be found to be too late."
+    :work_outside_steps(line) => "The text at line {line} has a work verb, but is in no step."
+    :mixed_step(number) =>
+      "Step {number} is taken to both isolate and check every source that it names."
+    :early_check(source, number) =>
+      "Step {number} checks {machine.sources[source].name} before it's isolated, so doesn't count."
+  }
+}
+
 fn mention_lines(machine: Machine, checked: Audit) -> List<Text> {
   var by_source = List.filled(machine.sources.size, List<Text>())
   for step in checked.steps {
@@ -103,13 +118,7 @@ fn mention_lines(machine: Machine, checked: Audit) -> List<Text> {
 
 // Matching words can't tell "lock out" from "do not lock out", so the auditor gets to read them.
 fn cited_steps(checked: Audit) -> List<Text> {
-  var cited = Set<Int>()
-  for finding in checked.findings {
-    for step in [finding.isolation, finding.check, finding.first_work] {
-      if step is some(number) { cited.add(number) }
-    }
-  }
-
+  cited = checked.cited_numbers()
   checked.steps.filter(step => cited.has(step.number)).map(step => "{step.number}. {step.text}")
 }
 

@@ -1,0 +1,42 @@
+// Finds what an auditor should read before trusting a result. A warning never changes a flag.
+pub module
+
+import ./audit { Audit, Finding, MarkedStep }
+
+pub type Warning =
+  | no_work_step
+  | work_outside_steps(line: Int)
+  | mixed_step(number: Int)
+  | early_check(source: Size, number: Int)
+
+pub fn find(checked: Audit) -> List<Warning> {
+  var warnings = List<Warning>()
+  if not checked.steps.any(step => step.does(:work)) { warnings.push(:no_work_step) }
+  for line in checked.work_aside_lines { warnings.push(:work_outside_steps(line)) }
+
+  cited = checked.cited_numbers()
+  for step in checked.steps {
+    if cited.has(step.number) and is_mixed(step) { warnings.push(:mixed_step(step.number)) }
+  }
+
+  for source, finding in checked.findings {
+    if early_check(checked.steps, source, finding) is some(number) {
+      warnings.push(:early_check(source, number))
+    }
+  }
+
+  warnings
+}
+
+// A step such as "Lock out the air and verify the ram" is credited with more than it says.
+fn is_mixed(step: MarkedStep) -> Bool {
+  sources = Set.of(step.marks.mentions.map(mention => mention.source))
+  step.does(:isolate) and step.does(:verify) and sources.size > 1
+}
+
+// Returns a check that was passed over, if that may be why the source has none in time.
+fn early_check(steps: [MarkedStep], source: Int, finding: Finding) -> Int? {
+  if finding.timing(finding.check) is :in_time { return none }
+  isolation = try finding.isolation
+  steps.last_where(step => step.number < isolation and step.does_to(:verify, source))?.number
+}

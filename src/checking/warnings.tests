@@ -1,0 +1,32 @@
+import plant { Source, Verbs }
+import steps
+
+fn warnings_in(text: Str) -> List<Warning> {
+  verbs = Verbs { isolate: ["lock out"], verify: ["verify"], work: ["remove"] }
+  sources = [Source { name: "air", phrases: ["air"] }, Source { name: "ram", phrases: ["ram"] }]
+  find(audit.run(steps.parse(text), verbs, sources))
+}
+
+test "a plain procedure has no warnings" {
+  expect warnings_in("Press\n1. Lock out air and ram\n2. Verify air and ram\n3. Remove it") == []
+}
+
+expect warnings_in("1. Lock out air\n2. Take the guard off") == [:no_work_step]
+
+test "work that's in no step is pointed out" {
+  expect warnings_in("Press\n1. Lock out air\n\nRemove the guard\n2. Verify air\n3. Remove it")
+    == [:work_outside_steps(4)]
+}
+
+test "a step that isolates and verifies is pointed out if it's cited and names several sources" {
+  expect warnings_in("1. Lock out air and verify ram\n2. Remove it") == [:mixed_step(1)]
+  expect warnings_in("1. Lock out air and verify air\n2. Remove it") == []
+  expect warnings_in(
+    "1. Lock out air, ram\n2. Verify air, ram\n3. Remove\n4. Lock out air, verify ram"
+  ) == []
+}
+
+test "a check before the isolation is pointed out unless another comes in time" {
+  expect warnings_in("1. Verify ram\n2. Lock out ram\n3. Remove it") == [:early_check(1, 1)]
+  expect warnings_in("1. Verify ram\n2. Lock out ram\n3. Verify ram\n4. Remove it") == []
+}

@@ -55,7 +55,8 @@ data Block { number: Int?, line: Int, indent: Int, text: Text }
 // After a blank line, only indented text is still part of a step. Otherwise the heading "Compressed
 // air" would join the step above it, and that step would seem to isolate the air.
 fn Block.continues_with(self, indent: Int, follows_blank: Bool) -> Bool {
-  not follows_blank or (@number is not none and indent > @indent)
+  awaits_text = @text.is_empty()  // The label was on a line of its own.
+  not follows_blank or awaits_text or (@number is not none and indent > @indent)
 }
 
 fn split_blocks(text: Str) -> List<Block> {

@@ -24,6 +24,10 @@ test "after a blank line, only indented text continues a step" {
   ]
 }
 
+test "a label on a line of its own takes the next paragraph" {
+  expect listed("Step 1\n\na\n\nHeading\n\n2.\n\n3.\n\nb") == ["1|a", "2|", "3|b"]
+}
+
 test "any line ending works, and so does a byte-order mark" {
   ending = each("\n", "\r\n", "\r", "\u{b}", "\u{c}", "\u{85}", "\u{2028}", "\u{2029}")
   expect listed("\u{feff}1. a{ending}b{ending}2.\u{a0}c") == ["1|a b", "2|c"]

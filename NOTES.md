@@ -14,14 +14,36 @@
    a source. The report warns of it, since the list of work verbs may be incomplete.
 4. **What if the numbering repeats or goes backward?** "At or after" would be ambiguous, so that
    machine is reported as not audited.
+5. **What about work that's in no numbered step?** It has no number to compare, so it's a warning and
+   not a flag. No warning changes the exit code.
 
 ## Rules that must always hold
 1. A source is flagged exactly when its isolation step or its zero-energy check is absent, or is
    numbered at or after the first work step.
-2. A source never passes unless it's isolated, and checked no earlier than that, before anyone is
-   told to work on the machine.
+2. A source never passes unless it's isolated, and checked no earlier than that, before any step
+   says to work on the machine.
 3. Every reported mention falls inside exactly one step, and its text equals one of that source's
    phrases, ignoring case.
 4. A mention of one source's phrase never also counts for another source.
 5. Every listed source of every machine is in the report. A machine that couldn't be audited is
    never taken for one that passed.
+
+## Other rules
+- A step's text and a phrase are both tidied before they're compared: any run of whitespace or line
+  breaks is one space, accents are composed, and invisible characters are dropped. The report quotes
+  the tidied text.
+- Case is ignored in every alphabet, a letter at a time, so "ß" doesn't match "ss".
+- A match can't begin or end between two letters or digits. Punctuation ends a word, so "air" is
+  found in "air-cooled". Text that's written without spaces between its words isn't supported.
+- Where source phrases overlap, the one that starts first counts, and then the longest.
+- A verb doesn't count inside a mention ("the bleed valve") or inside a longer verb ("remove power").
+  A source's phrase does count inside a verb.
+- A verb that's in two lists counts for both, and one step can both isolate and check a source.
+- A step's label on a line of its own takes the next paragraph as its text, even after a blank line.
+- The report warns of a check that came before the isolation, unless another check comes in time.
+- The whole plant file is refused for an unknown or repeated field, a blank name or phrase, an empty
+  list, two machines with one name, or two sources of a machine with one name. It's also refused if a
+  phrase belongs to two sources of one machine, or is also a verb.
+- A procedure's name can't lead out of the folder, by `..` or by a link. Files that no machine names
+  are ignored.
+- Control characters in names and steps are shown as U+FFFD.

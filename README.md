@@ -1,4 +1,92 @@
 # Energy Procedure Text Auditor
 
 `lockout-audit` reads written lockout procedures, and flags each energy source whose isolation step
-or zero-energy check is missing, or doesn't come before the first work step.
+or zero-energy check is missing, or doesn't come before the first work step. It matches words, and
+doesn't understand sentences, so it quotes the steps that it relied on for an auditor to read.
+
+## Running it
+    stet build
+    tmp/main example/plant.json example/procedures
+
+The first argument is the plant file, and the second is the folder of procedures. That prints:
+
+```
+Press 4 (press-4.txt): 2 of 4 sources flagged
+
+  Source           Isolation  Zero check  First work  Result
+  main electrical  step 2     step 5      step 6      ok
+  compressed air   step 3     step 5      step 6      ok
+  accumulator      step 3     step 7      step 6      FLAGGED: check too late
+  raised ram       step 4     none        step 6      FLAGGED: check missing
+
+  Mentions
+    main electrical: step 2 "Main Disconnect", step 5 "motor terminals"
+    compressed air: step 3 "shop air", step 5 "air"
+    accumulator: step 3 "accumulator", step 7 "accumulator"
+    raised ram: step 4 "ram"
+
+  Steps cited
+    2. Lock out the Main Disconnect.
+    3. Isolate the shop air, and bleed the accumulator.
+    4. Block the ram.
+    5. Verify zero volts at the motor terminals, and 0 bar on the air gauge.
+    6. Remove the front guard.
+    7. Confirm that the accumulator reads 0 bar.
+
+Total: 1 of 1 machine audited, 2 of 4 sources flagged
+```
+
+| Exit code | Meaning |
+|-|-|
+| 0 | Every machine was audited, and no source is flagged. There may still be warnings to read. |
+| 1 | Every machine was audited, and some source is flagged. |
+| 2 | The command line or the plant file is wrong, or a machine couldn't be audited. In that last case the report says why, and still covers the others. |
+| 3 | The report couldn't be written. |
+
+## The plant file
+It's JSON, as in [example/plant.json](example/plant.json).
+
+- `verbs` has the lists `isolate`, `verify` and `work`, for all machines.
+- Each of the `machines` has a `name`, its `sources`, and a `procedure`, which names a file in the folder.
+- Each source has a `name` for the report, and the `phrases` to look for. The name isn't looked for.
+
+Verbs and phrases match whole words, in any case. List each form that people use, such as "remove"
+and "removing".
+
+## Procedures
+A procedure is UTF-8 text. A step begins at a line that starts with `3.`, `3)`, `3:` or `Step 3`, and
+the numbers have to go up. It takes in the lines that follow, including sub-items such as `3.1`. After
+a blank line, only indented text continues it. Titles and other text outside the steps aren't audited,
+but the report warns if they have a work verb.
+
+- A source's **isolation** is the first step that has an isolating verb and mentions it.
+- Its **zero-energy check** is the first step that has a verifying verb and mentions it, leaving out
+  any step before its isolation.
+- The **first work step** is the first that has a work verb.
+
+[NOTES.md](NOTES.md) has the finer rules, and the open questions.
+
+## What's proved and what's tested
+Proved, given the mentions and verbs that were found in each step:
+- Every source of an audited machine gets a result, with the three steps that are defined above.
+- A source is flagged exactly when its isolation or its check is absent, or is numbered at or after
+  the first work step.
+- A source passes exactly when some step checks it, that step or an earlier one isolates it, and no
+  step up to and including that check is a work step.
+- Each mention lies inside one step's text, no two steps have the same number, and no two mentions
+  overlap. So the same words never count for two sources.
+- The exit code that's chosen for the machines' results is 0 exactly when all were audited and no
+  source is flagged.
+
+Checked on every call: each match's text equals the phrase that was searched for, ignoring case.
+
+Only tested: reading the plant file, where steps begin and end, that every mention and verb is found
+and credited to the right source or list, the warnings, and that the printed report and the exit code
+cover every machine's result. The tests compare the audit with a slow model on generated procedures,
+and run the built program on 2,001 machines and a procedure of 100,000 steps, which takes about a
+second.
+
+## The code
+src/main.stet reads the files and prints. The other folders are layers, which can't reach any file:
+`wording` tidies text, `plant` reads the plant file, `steps` splits a procedure, `checking` finds the
+mentions and decides the flags, and `report` words the result.

@@ -44,12 +44,12 @@ pub fn totals(outcomes: [Outcome]) -> Text {
 
   machines = outcomes.size.with_noun("machine", "machines")
   cautions: Text = if warned == 0 { "" } else { ", {warned.with_noun("warning", "warnings")}" }
-  "Total: {audited} of {machines} audited, {flagged_share(findings)}{cautions}\n"
+  "Total: {audited.with_commas()} of {machines} audited, {flagged_share(findings)}{cautions}\n"
 }
 
 fn flagged_share(findings: [Finding]) -> Text {
   flagged = findings.count(finding => finding.is_flagged())
-  "{flagged} of {findings.size.with_noun("source", "sources")} flagged"
+  "{flagged.with_commas()} of {findings.size.with_noun("source", "sources")} flagged"
 }
 
 fn findings_table(machine: Machine, checked: Audit) -> List<Text> {

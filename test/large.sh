@@ -1,0 +1,33 @@
+#!/bin/sh
+# Audits a plant far larger than a real one: 2,000 machines that share a short procedure, and one
+# with 500 sources and 100,000 steps. The last source's check is the only one that comes too late.
+set -eu
+mkdir docs
+printf '1. Lock out line 1.\n2. Verify line 1.\n3. Remove the guard.\n' > docs/short.txt
+
+awk 'BEGIN {
+  for (i = 1; i <= 99000; i++) print ++n ". Look at line " (i % 500 + 1) " and write down what you see."
+  for (i = 1; i <= 500; i++) print ++n ". Lock out LINE " i "."
+  for (i = 1; i < 500; i++) print ++n ". Verify line " i "."
+  print ++n ". Remove the guard, and verify line 500."
+}' > docs/long.txt
+
+awk 'function machine(name, file, sources, i) {
+  printf "{\"name\": \"%s\", \"procedure\": \"%s\", \"sources\": [", name, file
+  for (i = 1; i <= sources; i++)
+    printf "%s{\"name\": \"s%d\", \"phrases\": [\"line %d\"]}", (i > 1 ? "," : ""), i, i
+  print "]}"
+}
+BEGIN {
+  print "{\"verbs\": {\"isolate\": [\"lock out\"], \"verify\": [\"verify\"], \"work\": [\"remove\"]},"
+  print "\"machines\": ["
+  for (m = 1; m <= 2000; m++) { machine("m" m, "short.txt", 1); print "," }
+  machine("long", "long.txt", 500)
+  print "]}"
+}' > plant.json
+
+code=0
+"$PROGRAM" plant.json docs > report || code=$?
+[ "$code" = 1 ]
+[ "$(tail -n 1 report)" = 'Total: 2,001 of 2,001 machines audited, 1 of 2,500 sources flagged' ]
+grep -q 's500  *step 99500  *step 100000  *step 100000  *FLAGGED: check too late' report

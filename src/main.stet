@@ -59,7 +59,7 @@ fn audit_machine(machine: Machine, verbs: Verbs, folder: Path) -> Outcome {
 
 fn exit_code(outcomes: [Outcome]) -> u8 {
   // Success means that every machine was audited, and that none of its sources is flagged.
-  claim (result == all_passed) == every outcome in outcomes {
+  claim (result == 0) == every outcome in outcomes {
     outcome is :audited(checked) and every finding in checked.findings { not finding.is_flagged() }
   }
 

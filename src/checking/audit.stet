@@ -7,9 +7,16 @@ import ./search { Action, Marks, Vocabulary }
 
 pub data MarkedStep { number: Int, text: Text, marks: Marks }
 
-pub fn MarkedStep.does(self, action: Action) -> Bool { @marks.actions.has(action) }
+pub fn MarkedStep.does(self, action: Action) -> Bool {
+  claim result == any found in @marks.actions { found == action }
+
+  @marks.actions.has(action)
+}
 
 pub fn MarkedStep.does_to(self, action: Action, source: Int) -> Bool {
+  // Only a mention of this very source counts for it.
+  claim result == (@does(action) and any mention in @marks.mentions { mention.source == source })
+
   @does(action) and @marks.mentions.any(mention => mention.source == source)
 }
 

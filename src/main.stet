@@ -63,6 +63,10 @@ fn exit_code(outcomes: [Outcome]) -> u8 {
     outcome is :audited(checked) and every finding in checked.findings { not finding.is_flagged() }
   }
 
+  // A flag never hides that some other machine wasn't audited.
+  claim (result == 2) == any outcome in outcomes { outcome is :not_audited(_) }
+  claim result <= 2
+
   if outcomes.any(outcome => outcome is :not_audited(_)) { return bad_input }
   is_flagged = outcomes.any(outcome => {
     outcome is :audited(checked) and checked.findings.any(finding => finding.is_flagged())

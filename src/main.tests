@@ -74,6 +74,17 @@ test "a bad procedure exits with 2, and the other machines are still audited" wi
   })
 }
 
+test "one machine flagged and another not audited exits with 2, in either order" with scenarios {
+  with_plant(() => {
+    (flagged, broken) = each(("press", "saw"), ("saw", "press"))
+    write_file("docs/{flagged}.txt", "1. Remove the guard.\n")
+    write_file("docs/{broken}.txt", "")
+    result = run_command("plant.json docs")
+    expect result.exit_code == 2
+    expect result.stdout.ends_with("\nTotal: 1 of 2 machines audited, 1 of 1 source flagged\n")
+  })
+}
+
 test "a bad plant file or command line exits with 2, and prints no report" with scenarios {
   with_plant(() => {
     expect run_command("x docs")

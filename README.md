@@ -56,8 +56,8 @@ and "removing".
 ## Procedures
 A procedure is UTF-8 text. A step begins at a line that starts with `3.`, `3)`, `3:` or `Step 3`, and
 the numbers have to go up. It takes in the lines that follow, including sub-items such as `3.1`. After
-a blank line, only indented text continues it. Titles and other text outside the steps aren't audited,
-but the report warns if they have a work verb.
+a blank line, only text that's indented further than its label continues it. Titles and other text
+outside the steps aren't audited, but the report warns if they have a work verb.
 
 - A source's **isolation** is the first step that has an isolating verb and mentions it.
 - Its **zero-energy check** is the first step that has a verifying verb and mentions it, leaving out

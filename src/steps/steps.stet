@@ -52,8 +52,8 @@ pub fn parse(text: Str) -> Procedure fails Error {
 // The lines of one step, or of one aside if there's no number.
 data Block { number: Int?, line: Int, indent: Int, text: Text }
 
-// After a blank line, only indented text is still part of a step. Otherwise the heading "Compressed
-// air" would join the step above it, and that step would seem to isolate the air.
+// After a blank line, only text that's indented past a step's label is still part of it. Otherwise
+// the heading "Compressed air" would join the step above, which would then seem to isolate the air.
 fn Block.continues_with(self, indent: Int, follows_blank: Bool) -> Bool {
   awaits_text = @text.is_empty()  // The label was on a line of its own.
   not follows_blank or awaits_text or (@number is not none and indent > @indent)
@@ -65,8 +65,7 @@ fn split_blocks(text: Str) -> List<Block> {
   for index, written in unicode.split_where(unix_text, c => is_line_break(c)) {
     line = index + 1
     content = wording.normalize(written)
-    (margin, _) = unicode.split_prefix_where(written, c => c.is_space())
-    indent = margin.char_count()
+    indent = indent_of(written)
 
     if split_label(content) is some((digits, rest)) {
       number = digits.to_int() else fail Error.number_too_large(line)
@@ -83,6 +82,25 @@ fn split_blocks(text: Str) -> List<Block> {
   }
 
   blocks
+}
+
+const tab_width = 8
+
+// Returns the column at which the line's text appears to start. An invisible character, such as the
+// byte-order mark before the first label, takes no room and doesn't end the margin.
+fn indent_of(line: Str) -> Int {
+  var column = 0
+  for c in line.chars {
+    if c == '\t' {
+      column += tab_width - column % tab_width
+    } else if c.is_space() {
+      column += 1
+    } else if not unicode.is_default_ignorable(c) {
+      break
+    }
+  }
+
+  column
 }
 
 fn is_line_break(c: Char) -> Bool {

@@ -24,6 +24,17 @@ test "after a blank line, only indented text continues a step" {
   ]
 }
 
+test "a heading that's level with the label above it, or left of it, doesn't join that step" {
+  (label_margin, heading_margin) =
+    each(("  ", "  "), ("  ", " "), ("\u{feff}  ", "  "), ("\t", "  "), ("\t", "  \t"))
+  expect listed("{label_margin}1. a\n\n{heading_margin}Air\n2. b") == ["1|a", "2|b"]
+}
+
+test "text that looks deeper than its label continues the step" {
+  (label_margin, text_margin) = each(("  ", "   "), ("  ", "\t"), ("", "\u{200b} "))
+  expect listed("{label_margin}1. a\n\n{text_margin}b") == ["1|a b"]
+}
+
 test "a label on a line of its own takes the next paragraph" {
   expect listed("Step 1\n\na\n\nHeading\n\n2.\n\n3.\n\nb") == ["1|a", "2|", "3|b"]
 }

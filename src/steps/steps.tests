@@ -56,3 +56,147 @@ test "any text is split or refused, without a panic" (before: Text, after: Text)
   procedure = parse("{before}\nStep 1{after}") catch _ { return }
   expect not procedure.steps.is_empty()
 }
+
+// The rest of this file draws procedures line by line. Each line's text has a word of its own, so
+// that the tests can tell where it ended up.
+table Margin | text: Str    | column: Int {
+  flush      | ""           | 0
+  no_break   | "\u{a0}"     | 1
+  two        | "  "         | 2
+  hidden_two | "\u{feff}  " | 2
+  four       | "    "       | 4
+  tab        | "\t"         | 8
+  padded_tab | "  \t"       | 8
+  nine       | "\t "        | 9
+}
+
+table Label | before: Str | after: Str {
+  period    | ""          | "."
+  bracket   | ""          | ")"
+  colon     | ""          | ":"
+  word      | "Step "     | ""
+  both      | "STEP "     | ":"
+}
+
+// How a line that has no label begins. Most of these look a little like one.
+table Opening | text: Str {
+  plain       | ""
+  sub_item    | "3.1 "
+  quantity    | "90 psi "
+  time        | "10:30 "
+  verb        | "Step back "
+  ordinal     | "Step 2nd "
+}
+
+table Ending | text: Str {
+  unix       | "\n"
+  windows    | "\r\n"
+  old_mac    | "\r"
+  separator  | "\u{2028}"
+}
+
+type Kind = blank | prose(Opening) | labeled(Label) | label_alone(Label)
+data Line { margin: Margin, kind: Kind }
+
+fn Line.has_label(self) -> Bool { @kind is :labeled(_) | :label_alone(_) }
+
+// The text of the line at this position, without any margin or label.
+fn Line.words(self, at: Int) -> Text? {
+  match @kind {
+    :prose(opening) => "{opening.text}<{at}>"
+    :labeled(_) => "<{at}>"
+    :blank | :label_alone(_) => none
+  }
+}
+
+// A step's number is its line's position.
+fn written(lines: [Line], ending: Ending) -> Text {
+  var text = ""
+  for at, line in lines {
+    text.add(line.margin.text)
+    if line.kind is :labeled(label) | :label_alone(label) {
+      text.add("{label.before}{at}{label.after} ")
+    }
+
+    if line.words(at) is some(words) { text.add(words) }
+    text.add(ending.text)
+  }
+
+  text
+}
+
+// A slow model of the README's rules. It returns the position of the line that begins the step or
+// aside which this line is in, or none for a blank line.
+fn owner_of(lines: [Line], at: Int) -> Int? {
+  if lines[at].kind is :blank { return none }
+  if lines[at].has_label() { return at }
+  above = lines[..at].find_last_where(line => line.kind is not :blank) else return at
+  owner = try owner_of(lines, above)
+
+  is_deeper = lines[owner].has_label() and lines[at].margin.column > lines[owner].margin.column
+  if above == at - 1 or lines[above].kind is :label_alone(_) or is_deeper { owner } else { at }
+}
+
+fn expect_same_as_model(lines: [Line], ending: Ending) {
+  var steps = List<Step>(), asides = List<Aside>()
+  owners = List.filled_by(lines.size, at => owner_of(lines, at))
+  for first, line in lines {
+    if owners[first] != first { continue }
+    var parts = List<Text>()
+    for at, owner in owners {
+      if owner == first and lines[at].words(at) is some(words) { parts.push(words) }
+    }
+
+    if line.has_label() {
+      steps.push(Step { number: first, text: parts.join(" ") })
+    } else {
+      asides.push(Aside { line: first + 1, text: parts.join(" ") })
+    }
+  }
+
+  procedure = parse(written(lines, ending))
+  expect procedure.steps == steps
+  expect procedure.asides == asides
+}
+
+fn around_a_step(before: [Line], after: [Line]) -> List<Line> {
+  before + [Line { margin: :two, kind: :labeled(:period) }] + after
+}
+
+test "every line is in exactly one step or aside" (before: [Line], after: [Line], ending: Ending) {
+  lines = around_a_step(before, after)
+  procedure = parse(written(lines, ending))
+  texts = procedure.steps.map(step => step.text) + procedure.asides.map(aside => aside.text)
+  expect procedure.steps.size == lines.count(line => line.has_label())
+  for at, line in lines {
+    if line.words(at) is some(words) { expect texts.sum(text => text.count(words)) == 1 }
+  }
+}
+
+test "any procedure is split as the model says" (before: [Line], after: [Line], ending: Ending) {
+  expect_same_as_model(around_a_step(before, after), ending)
+}
+
+test "every four lines after a step are split as the model says" {
+  var after = List<Line>()
+  for _ in 0..4 {
+    after.push(
+      each(
+        Line { margin: :four, kind: :blank },
+        Line { margin: :flush, kind: :prose(:plain) },
+        Line { margin: :two, kind: :prose(:plain) },
+        Line { margin: :four, kind: :prose(:plain) },
+        Line { margin: :flush, kind: :labeled(:period) },
+        Line { margin: :two, kind: :label_alone(:word) },
+      )
+    )
+  }
+
+  expect_same_as_model(around_a_step([], after), :unix)
+}
+
+test "after a blank line, any two margins compare as the model says" {
+  label = Line { margin: each(Margin.all), kind: :labeled(:period) }
+  prose = Line { margin: each(Margin.all), kind: :prose(:plain) }
+  expect_same_as_model([label, Line { margin: :flush, kind: :blank }, prose], :unix)
+}

@@ -67,42 +67,74 @@ table Word | text: Str {
   remove   | "remove"
 }
 
-data Written { word: Word, is_upper: Bool, wraps: Bool }
+data Written { word: Word, is_upper: Bool = false, wraps: Bool = false }
+
+// The list that a phrase is in. The last three are sources.
+table Role | action: Action? | source: Int? {
+  isolate  | :isolate        | none
+  verify   | :verify         | none
+  work     | :work           | none
+  first    | none            | 0
+  second   | none            | 1
+  third    | none            | 2
+}
+
+type Phrase = List<Written> where 1 <= it.size <= 3
+data Entry { role: Role, phrase: Phrase }
 data Span { start: Int, end: Int }
 data ModelStep { mentions: List<(Int, Span)>, isolates: Bool, verifies: Bool, works: Bool }
 
-// Each phrase with its source, longest first.
-const model_phrases: List<(Int, List<Word>)> = [
-  (0, [:shop, :air]),
-  (1, [:air, :spring]),
-  (1, [:bleed, :valve]),
-  (0, [:air]),
-  (1, [:spring]),
-]
-
-fn is_at(words: [Word], at: Int, phrase: [Word]) -> Bool {
-  words[at..].first_items(phrase.size) == phrase
+fn entry(role: Role, words: [Word]) -> Entry {
+  Entry { role, phrase: words.map(word => Written { word }) }
 }
 
-fn model_step(words: [Word]) -> ModelStep {
+fn words_of(text: [Written]) -> List<Word> { text.map(written => written.word) }
+
+fn Entry.is_at(self, words: [Word], at: Int) -> Bool {
+  words[at..].first_items(@phrase.size) == words_of(@phrase)
+}
+
+fn model_mentions(entries: [Entry], words: [Word]) -> List<(Int, Span)> {
   var mentions = List<(Int, Span)>(), at = 0
   while at < words.size {
-    if model_phrases.first_where(entry => is_at(words, at, entry.1)) is some((source, phrase)) {
-      mentions.push((source, Span { start: at, end: at + phrase.size }))
-      at += phrase.size
+    here = entries.filter(entry => entry.role.source is not none and entry.is_at(words, at))
+    if here.max_by(entry => entry.phrase.size) is some(best) and best.role.source is some(source) {
+      mentions.push((source, Span { start: at, end: at + best.phrase.size }))
+      at += best.phrase.size
     } else {
       at += 1
     }
   }
 
-  var isolates = false, works = false
-  for i, word in words {
-    removes_air = is_at(words, i, [:remove, :air])
-    if removes_air or (word is :bleed and not is_at(words, i, [:bleed, :valve])) { isolates = true }
-    if word is :remove and not removes_air { works = true }
+  mentions
+}
+
+fn model_step(entries: [Entry], words: [Word]) -> ModelStep {
+  var verbs = List<(Action, Span)>()
+  for entry in entries {
+    for at in 0..words.size {
+      if entry.role.action is some(action) and entry.is_at(words, at) {
+        verbs.push((action, Span { start: at, end: at + entry.phrase.size }))
+      }
+    }
   }
 
-  ModelStep { mentions, isolates, verifies: words.has(:verify), works }
+  mentions = model_mentions(entries, words)
+  spans = verbs.map(verb => verb.1) + mentions.map(mention => mention.1)
+  actions = verbs
+    .filter(((_, inner)) => {
+      not spans.any(
+        outer => outer != inner and outer.start <= inner.start and inner.end <= outer.end
+      )
+    })
+    .map(verb => verb.0)
+
+  ModelStep {
+    mentions,
+    isolates: actions.has(:isolate),
+    verifies: actions.has(:verify),
+    works: actions.has(:work),
+  }
 }
 
 fn model_finding(model: [ModelStep], source: Int) -> Finding {
@@ -121,24 +153,47 @@ fn model_finding(model: [ModelStep], source: Int) -> Finding {
   finding
 }
 
-fn expect_same_as_model(procedure: [List<Written>]) {
+fn spelled(words: [Written]) -> Text {
   var text = ""
-  for at, step in procedure {
-    text.add("\n{at + 1}.")
-    for written in step {
-      text.add(if written.wraps { "\n   " } else { " " })
-      text.add(if written.is_upper { written.word.text.upper_ascii() } else { written.word.text })
-    }
+  for written in words {
+    text.add(if written.wraps { "\n   " } else { " " })
+    text.add(if written.is_upper { written.word.text.upper_ascii() } else { written.word.text })
   }
 
-  verbs = Verbs { isolate: ["bleed", "remove air"], verify: ["verify"], work: ["remove"] }
-  checked = run(steps.parse(text), verbs, [
-    Source { name: "air", phrases: ["air", "shop air"] },
-    Source { name: "spring", phrases: ["spring", "air spring", "bleed valve"] },
-  ])
+  text
+}
 
-  model = procedure.map(step => model_step(step.map(written => written.word)))
-  expect checked.findings == [model_finding(model, 0), model_finding(model, 1)]
+// A list can't be empty, so one that has no entries gets a word that's in no step.
+fn phrases_for(entries: [Entry], role: Role) -> plant.Phrases {
+  listed = entries.filter(entry => entry.role == role).map(entry => spelled(entry.phrase))
+  if listed.is_empty() {
+    ["unused{Int(role)}"]
+  } else {
+    listed.map(phrase => plant.Wording(phrase))
+  }
+}
+
+fn expect_same_as_model(entries: [Entry], procedure: [List<Written>]) {
+  var text = ""
+  for at, step in procedure { text.add("\n{at + 1}.{spelled(step)}") }
+
+  verbs = Verbs {
+    isolate: phrases_for(entries, :isolate),
+    verify: phrases_for(entries, :verify),
+    work: phrases_for(entries, :work),
+  }
+
+  sources = [Role.first, :second, :third].map(role => Source {
+    name: role.name,
+    phrases: phrases_for(entries, role),
+  })
+
+  checked = run(steps.parse(text), verbs, sources)
+
+  model = procedure.map(step => model_step(entries, words_of(step)))
+  expect checked.findings == [0, 1, 2].map(source => model_finding(model, source))
+  expect checked.steps.map(step => (step.does(:isolate), step.does(:verify), step.does(:work)))
+    == model.map(step => (step.isolates, step.verifies, step.works))
   for at, step in checked.steps {
     words = procedure[at].map(written => written.word.text)
     expect step.marks.mentions.map(m => (Int(m.source), step.text[m.start..m.end].lower_ascii()))
@@ -146,15 +201,55 @@ fn expect_same_as_model(procedure: [List<Written>]) {
   }
 }
 
+// Each way for phrases and verbs to overlap shows up here within four words.
+const overlapping: List<Entry> = [
+  entry(:isolate, [:bleed]),
+  entry(:isolate, [:remove, :air]),
+  entry(:verify, [:verify]),
+  entry(:work, [:remove]),
+  entry(:first, [:air]),
+  entry(:first, [:shop, :air]),
+  entry(:second, [:spring]),
+  entry(:second, [:air, :spring]),
+  entry(:second, [:bleed, :valve]),
+]
+
 test "any procedure matches the model" (first: List<Written>, rest: List<List<Written>>) {
-  expect_same_as_model([first] + rest)
+  expect_same_as_model(overlapping, [first] + rest)
 }
 
 test "every step of four words matches the model" {
   var words = List<Written>()
-  for _ in 0..4 {
-    words.push(Written { word: each(Word.all), is_upper: false, wraps: false })
+  for _ in 0..4 { words.push(Written { word: each(Word.all) }) }
+
+  expect_same_as_model(overlapping, [words])
+}
+
+// Leaves out a phrase that already has another meaning, since the plant file refuses that. A verb
+// may be in two lists, and a source may repeat its own phrase.
+fn without_clashes(drawn: [Entry]) -> List<Entry> {
+  var entries = List<Entry>()
+  for new in drawn {
+    clashes = entries.any(kept => {
+      words_of(kept.phrase) == words_of(new.phrase) and kept.role.source != new.role.source
+    })
+
+    if not clashes { entries.push(new) }
   }
 
-  expect_same_as_model([words])
+  entries
+}
+
+// Drawn words would seldom spell a phrase of three, so a step may also quote a listed one.
+type Piece = word(Written) | quote(entry: u8)
+type Pieces = List<Piece> where it.size <= 6
+type DrawnSteps = List<Pieces> where 1 <= it.size <= 8
+type DrawnEntries = List<Entry> where 6 <= it.size <= 24
+
+test "any verbs and phrases match the model" (drawn: DrawnEntries, procedure: DrawnSteps) {
+  entries = without_clashes(drawn)
+  expect_same_as_model(entries, procedure.map(step => step.flat_map(piece => match piece {
+    :word(written) => [written]
+    :quote(at) => entries[Int(at) % entries.size].phrase
+  })))
 }

@@ -60,6 +60,27 @@ test "a verb in two lists counts for both" {
   expect actions.size == 2 and actions.has(:isolate) and actions.has(:verify)
 }
 
+fn numbered(word: Str, count: Size) -> plant.Phrases {
+  List.filled_by(count, n => plant.Wording("{word} {n}"))
+}
+
+test "every entry of every list is searched for, however long the list" {
+  count = each(2, 300)
+  verbs = Verbs {
+    isolate: numbered("isolate", count),
+    verify: numbered("verify", count),
+    work: numbered("work", count),
+  }
+
+  words =
+    Vocabulary(verbs, ["air", "ram"].map(name => Source { name, phrases: numbered(name, count) }))
+
+  for n in 0..count {
+    for action in Action.all { expect words.mark("{action.name} {n}").actions == [action] }
+    expect words.mark("ram {n}, air {n}").mentions.map(found => found.source) == [1, 0]
+  }
+}
+
 test "any phrase is found in any text" (before: Text, phrase: Text, after: Text) {
   wanted = wording.normalize(phrase)
   if wanted.is_empty() { return }

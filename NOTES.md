@@ -33,8 +33,10 @@
   breaks is one space, accents are composed, and invisible characters are dropped. The report quotes
   the tidied text.
 - Case is ignored in every alphabet, a letter at a time, so "ß" doesn't match "ss".
-- A match can't begin or end between two letters or digits. Punctuation ends a word, so "air" is
-  found in "air-cooled". Text that's written without spaces between its words isn't supported.
+- A match can't begin or end between two letters or digits, and a combining accent or vowel sign
+  counts as a letter. Punctuation ends a word, so "air" is found in "air-cooled". So does a raised or
+  lowered digit: "remove" is found before a footnote's "²", and "CO" is found in "CO₂". Text that's
+  written without spaces between its words isn't supported.
 - Where source phrases overlap, the one that starts first counts, and then the longest.
 - A verb doesn't count inside a mention ("the bleed valve") or inside a longer verb ("remove power").
   A source's phrase does count inside a verb.

@@ -34,6 +34,27 @@ test "only whole words match" {
   expect actions_in("unlock outlet, removed").is_empty()
 }
 
+test "a letter, a digit or a combining mark joins the word beside it" {
+  // The marks are a line below, which has no composed form here, and two Hindi vowel signs.
+  joined = each("x", "Ж", "ª", "ʰ", "中", "7", "٧", "\u{332}", "\u{941}", "\u{93e}")
+  expect mentions_in("air{joined} x{joined}air").is_empty()
+  expect actions_in("remove{joined} x{joined}remove").is_empty()
+}
+
+test "punctuation, a symbol or a footnote's number ends a word" {
+  between = each("-", "_", "/", "’", "(", "+", "°", "→", "²", "₂")
+  expect mentions_in("x{between}air{between}x") == ["0 air"]
+  expect actions_in("x{between}remove{between}x") == [:work]
+}
+
+test "a phrase isn't found in a word that only adds a vowel sign to it" {
+  // In Hindi, "बिजली" is electricity, "तेल" is oil, and "तेली" is someone who presses oil.
+  verbs = Verbs { isolate: ["a"], verify: ["b"], work: ["c"] }
+  words = Vocabulary(verbs, [Source { name: "0", phrases: ["बिजली", "तेल"] }])
+  expect words.mark("बिजली, तेल").mentions.size == 2
+  expect words.mark("तेली").mentions.is_empty()
+}
+
 test "overlapping phrases count once, for the leftmost and then the longest" {
   expect mentions_in("the air spring") == ["1 air spring"]
   expect mentions_in("shop air spring") == ["0 shop air"]

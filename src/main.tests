@@ -1,5 +1,6 @@
 // These tests run the real main on a simulated machine.
 import server/scenarios { CommandResult, run_command, write_file }
+import ./drawn_plants
 
 const plant_file = `
   {
@@ -99,4 +100,40 @@ test "a bad plant file or command line exits with 2, and prints no report" with 
     expect run_command("plant.json").exit_code == 2
     expect run_command("--help").stdout.contains("lockout-audit PLANT FOLDER")
   })
+}
+
+fn expect_model_report(seed: u64) {
+  drawn = drawn_plants.draw(seed)
+  for (name, text) in drawn.files() { write_file("{name}", text) }
+  expect run_command("plant.json docs")
+    == CommandResult { exit_code: drawn.exit_code(), stdout: drawn.report() }
+}
+
+test "any plant gets the model's report and exit code" (seed: u64) with scenarios {
+  with_plant(() => expect_model_report(seed))
+}
+
+test "a hundred fixed plants get the model's report, and show every kind of result" with scenarios {
+  with_plant(() => for seed in 0..100 { expect_model_report(u64(seed)) })
+
+  plants = List.filled_by(100, seed => drawn_plants.draw(u64(seed)))
+  reports = plants.map(drawn => drawn.report()).join("")
+  for code in 0..=2 { expect plants.any(drawn => drawn.exit_code() == code) }
+  for words in [
+    "  ok\n",
+    "FLAGGED: check missing",
+    "FLAGGED: check too late",
+    "FLAGGED: isolation missing\n",
+    "isolation missing, check missing",
+    "isolation missing, check too late",
+    "isolation too late, check missing",
+    "isolation too late, check too late",
+    "never mentioned",
+    "No step has a work verb",
+    "is in no step",
+    "both isolate and check",
+    "before it's isolated",
+  ] {
+    expect reports.contains(words)
+  }
 }

@@ -1,0 +1,222 @@
+// Draws whole plants, and says what their reports should be. Each step is written from its meaning,
+// so this model has nothing to search for, and it calls none of the program's code.
+import random { Rng }
+
+table Energy | phrases: List<Text> {
+  pneumatic  | ["air", "shop air"]
+  gravity    | ["ram", "slide"]
+  stored     | ["air spring", "coil"]
+  electrical | ["mains", "main disconnect"]
+}
+
+const isolating: List<Text> = ["lock out", "bleed", "remove power from"]
+const verifying: List<Text> = ["verify", "try", "test for"]
+const working: List<Text> = ["remove", "replace", "reach into"]
+
+data Step {
+  number: Int,
+  text: Text,
+  isolates: Bool,
+  verifies: Bool,
+  works: Bool,
+  named: List<(Energy, Text)>,  // which may include sources that only other machines have
+}
+
+// A machine that has no steps can't be audited.
+data Machine { name: Text, sources: List<Energy>, title_has_work: Bool, steps: List<Step> }
+
+pub type DrawnPlant { machines: List<Machine> }
+
+pub fn draw(seed: u64) -> DrawnPlant {
+  var rng = random.new(seed), machines = List<Machine>()
+  for at in 0..rng.between(1, 4) { machines.push(draw_machine(edit rng, "m{at}")) }
+  DrawnPlant { machines }
+}
+
+fn draw_machine(edit rng: Rng, name: Text) -> Machine {
+  var sources = copy Energy.all[..], steps = List<Step>(), number = rng.below(2)
+  rng.shuffle(edit sources)
+  sources.truncate(rng.between(1, 4))
+
+  // Alone, "air" would be found in "air spring". The search's own tests cover that.
+  nameable = Energy.all.filter(energy => energy is not :stored or sources.has(:stored))
+  for _ in 0..rng.below(9) {
+    steps.push(draw_step(edit rng, number, nameable))
+    number += rng.between(1, 4)
+  }
+
+  Machine { name, sources, title_has_work: rng.chance(0.2), steps }
+}
+
+fn draw_step(edit rng: Rng, number: Int, nameable: [Energy]) -> Step {
+  (isolates, verifies, works) = (rng.chance(0.5), rng.chance(0.5), rng.chance(0.15))
+  var parts: List<Text> = ["Now"], named = List<(Energy, Text)>()
+  for (does, verbs) in [(isolates, isolating), (verifies, verifying), (works, working)] {
+    if does { parts.push(draw_wording(edit rng, verbs)) }
+  }
+
+  for _ in 0..rng.below(5) {
+    energy = nameable[rng.below(nameable.size)]
+    phrase = draw_wording(edit rng, energy.phrases)
+    parts.push(phrase)
+    named.push((energy, phrase))
+  }
+
+  Step { number, text: parts.join(", "), isolates, verifies, works, named }
+}
+
+fn draw_wording(edit rng: Rng, choices: [Text]) -> Text {
+  chosen = choices[rng.below(choices.size)]
+  if rng.chance(0.3) { chosen.upper_ascii() } else { chosen }
+}
+
+// Returns the name and the text of the plant file, and of each procedure.
+pub fn DrawnPlant.files(self) -> List<(Text, Text)> {
+  verbs = "\{\"isolate\": {quoted(isolating)}, \"verify\": {quoted(verifying)}, "
+    + "\"work\": {quoted(working)}}"
+  machines = @machines.map(machine => machine.listing()).join(", ")
+  var files: List<(Text, Text)> = [
+    ("plant.json", "\{\"verbs\": {verbs}, \"machines\": [{machines}]}"),
+  ]
+  for machine in @machines { files.push(("docs/{machine.name}.txt", machine.procedure())) }
+  files
+}
+
+fn quoted(phrases: [Text]) -> Text { "[\"{phrases.join("\", \"")}\"]" }
+
+fn Machine.listing(self) -> Text {
+  sources = @sources.map(energy => {
+    "\{\"name\": \"{energy.name}\", \"phrases\": {quoted(energy.phrases)}}"
+  })
+
+  "\{\"name\": \"{@name}\", \"procedure\": \"{@name}.txt\", \"sources\": [{sources.join(", ")}]}"
+}
+
+fn Machine.procedure(self) -> Text {
+  title = if @title_has_work { "Replace the air filter" } else { "Lock out and verify the air" }
+  "{title}\n\n" + @steps.map(step => "{step.number}. {step.text}\n").join("")
+}
+
+fn Step.names(self, energy: Energy) -> Bool { @named.any(named => named.0 == energy) }
+
+data Row { isolation: Int?, check: Int?, work: Int? }
+
+fn Machine.row(self, energy: Energy) -> Row {
+  about = @steps.filter(step => step.names(energy))
+  isolation = about.first_where(step => step.isolates)?.number
+  Row {
+    isolation,
+    check: about.first_where(step => step.verifies and step.number >= (isolation else 0))?.number,
+    work: @steps.first_where(step => step.works)?.number,
+  }
+}
+
+fn Row.faults(self) -> List<Text> {
+  var faults = List<Text>()
+  for (name, step) in [("isolation", @isolation), ("check", @check)] {
+    if step is none { faults.push("{name} missing") }
+    if step is some(number) and @work is some(work) and number >= work {
+      faults.push("{name} too late")
+    }
+  }
+
+  faults
+}
+
+fn Machine.flagged(self) -> Int {
+  @sources.count(energy => not @row(energy).faults().is_empty())
+}
+
+fn Machine.cited(self) -> List<Step> {
+  rows = @sources.map(energy => @row(energy))
+  @steps.filter(step => rows.any(row => [row.isolation, row.check, row.work].has(step.number)))
+}
+
+fn Machine.warnings(self) -> List<Text> {
+  var lines = List<Text>()
+  if @steps.all(step => not step.works) {
+    lines.push("No step has a work verb, so nothing could be found to be too late.")
+  }
+
+  if @title_has_work {
+    lines.push("The text at line 1 has a work verb, but is in no step.")
+  }
+
+  for step in @cited() {
+    if step.isolates and step.verifies and @sources.count(energy => step.names(energy)) >= 2 {
+      lines.push(
+        "Step {step.number} is taken to both isolate and check every source that it names."
+      )
+    }
+  }
+
+  for energy in @sources {
+    row = @row(energy)
+    isolation = row.isolation else continue
+    early = @steps.filter(step => step.verifies and step.names(energy) and step.number < isolation)
+    if early.last() is some(step) and row.faults().any(fault => fault.starts_with("check")) {
+      lines.push("Step {step.number} checks {energy.name} before it's isolated, so doesn't count.")
+    }
+  }
+
+  lines
+}
+
+fn Machine.mentions(self, energy: Energy) -> Text {
+  mentions = @steps.flat_map(step => {
+    step.named.filter(named => named.0 == energy).map(named => "step {step.number} \"{named.1}\"")
+  })
+
+  if mentions.is_empty() { "never mentioned" } else { mentions.join(", ") }
+}
+
+fn Machine.table(self) -> Text {
+  width = @sources.map(energy => energy.name.size).max() else 0
+  var text = "  {"Source".pad_end(width)}  Isolation  Zero check  First work  Result\n"
+  for energy in @sources {
+    row = @row(energy)
+    text.add("  {energy.name.pad_end(width)}  ")
+    for (step, room) in [(row.isolation, 11), (row.check, 12), (row.work, 12)] {
+      text.add((step.map(number => "step {number}") else "none").pad_end(room))
+    }
+
+    text.add(if row.faults().is_empty() { "ok\n" } else { "FLAGGED: {row.faults().join(", ")}\n" })
+  }
+
+  text
+}
+
+fn Machine.section(self) -> Text {
+  title = "{@name} ({@name}.txt)"
+  if @steps.is_empty() { return "{title}: NOT AUDITED: it has no numbered steps\n\n" }
+
+  "{title}: {@flagged()} of {counted(@sources.size, "source")} flagged\n\n{@table()}\n"
+    + paragraph("Warnings", @warnings())
+    + paragraph("Mentions", @sources.map(energy => "{energy.name}: {@mentions(energy)}"))
+    + paragraph("Steps cited", @cited().map(step => "{step.number}. {step.text}"))
+}
+
+fn paragraph(title: Str, lines: [Text]) -> Text {
+  if lines.is_empty() { "" } else { "  {title}\n    {lines.join("\n    ")}\n\n" }
+}
+
+fn counted(count: Int, noun: Str) -> Text {
+  if count == 1 { "1 {noun}" } else { "{count} {noun}s" }
+}
+
+pub fn DrawnPlant.report(self) -> Text {
+  audited = @machines.filter(machine => not machine.steps.is_empty())
+  flagged = audited.sum(machine => machine.flagged())
+  sources = audited.sum(machine => machine.sources.size)
+  warnings = audited.sum(machine => machine.warnings().size)
+
+  @machines.map(machine => machine.section()).join("")
+    + "Total: {audited.size} of {counted(@machines.size, "machine")} audited, "
+    + "{flagged} of {counted(sources, "source")} flagged"
+    + if warnings == 0 { "\n" } else { ", {counted(warnings, "warning")}\n" }
+}
+
+pub fn DrawnPlant.exit_code(self) -> u8 {
+  if @machines.any(machine => machine.steps.is_empty()) { return 2 }
+  if @machines.any(machine => machine.flagged() > 0) { 1 } else { 0 }
+}

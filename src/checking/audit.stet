@@ -114,6 +114,30 @@ pub fn run(procedure: Procedure, verbs: Verbs, sources: [Source]) -> Audit
     }
   }
 
+  // Each mention's text is a phrase of the very source that it's credited to, and a step only
+  // isolates, checks or works if its text has a verb from that list.
+  claim if succeeds {
+    every step in result.steps {
+      every mention in step.marks.mentions {
+        mention.source < sources.size
+          and search.spells_one_of(
+            sources[mention.source].phrases,
+            step.text,
+            mention.start,
+            mention.end,
+          )
+      }
+    }
+  }
+
+  claim if succeeds {
+    every step in result.steps {
+      every action in step.marks.actions {
+        search.has_one_of(search.listed_for(:verb(action), verbs, sources), step.text)
+      }
+    }
+  }
+
   vocabulary = Vocabulary(verbs, sources)
   var marked = List<MarkedStep>(), findings = List<Finding>()
   for step in procedure.steps {

@@ -14,7 +14,7 @@ pub data Mention { source: Size, start: Size, end: Size } where start < end
 // What was found in one step.
 pub data Marks { mentions: List<Mention>, actions: List<Action> }
 
-type Meaning = source(Size) | verb(Action)
+pub type Meaning = source(Size) | verb(Action)
 data Term { text: Text, meaning: Meaning }
 
 // A place where a term appears as whole words. Hits may overlap.
@@ -25,7 +25,40 @@ pub type Vocabulary { terms: List<Term>, searcher: multi_search.Searcher }
 
 pub data TooManyPhrases {}
 
+// Whether this part of the text equals one of the phrases, ignoring case.
+pub spec fn spells_one_of(phrases: [plant.Wording], text: Str, start: Int, end: Int) -> Bool {
+  text.slice(start, end) is some(words)
+    and any phrase in phrases { unicode.equals_no_case(words, wording.normalize(phrase)) }
+}
+
+pub spec fn has_one_of(phrases: [plant.Wording], text: Str) -> Bool {
+  any start: Size {
+    any end: Size { spells_one_of(phrases, text, start, end) }
+  }
+}
+
+// What the plant file lists for a source, or for a kind of step.
+pub spec fn listed_for(meaning: Meaning, verbs: Verbs, sources: [Source]) -> [plant.Wording] {
+  match meaning {
+    :source(source) => if source < sources.size { sources[source].phrases } else { [] }
+    :verb(:isolate) => verbs.isolate
+    :verb(:verify) => verbs.verify
+    :verb(:work) => verbs.work
+  }
+}
+
+pub spec fn Vocabulary.has_only(self, verbs: Verbs, sources: [Source]) -> Bool {
+  every term in @terms {
+    any phrase in listed_for(term.meaning, verbs, sources) {
+      term.text == wording.normalize(phrase)
+    }
+  }
+}
+
 pub fn Vocabulary.new(verbs: Verbs, sources: [Source]) -> Vocabulary fails TooManyPhrases {
+  // No phrase or verb is credited to a source or a list that isn't its own.
+  claim if succeeds { result.has_only(verbs, sources) }
+
   var terms = terms_for(verbs.isolate, :verb(:isolate))
     + terms_for(verbs.verify, :verb(:verify))
     + terms_for(verbs.work, :verb(:work))
@@ -40,6 +73,11 @@ pub fn Vocabulary.new(verbs: Verbs, sources: [Source]) -> Vocabulary fails TooMa
 }
 
 fn terms_for(phrases: plant.Phrases, meaning: Meaning) -> List<Term> {
+  claim result.size == phrases.size
+  claim every at, term in result {
+    term.meaning == meaning and term.text == wording.normalize(phrases[at])
+  }
+
   phrases.map(phrase => Term { text: wording.normalize(phrase), meaning })
 }
 
@@ -49,11 +87,29 @@ pub spec fn are_apart(mentions: [Mention]) -> Bool {
   }
 }
 
+// Whether this part of the text is, ignoring case, a term that has this meaning.
+pub spec fn Vocabulary.spells(self, meaning: Meaning, text: Str, start: Int, end: Int) -> Bool {
+  text.slice(start, end) is some(words) and any term in @terms {
+    term.meaning == meaning and unicode.equals_no_case(words, term.text)
+  }
+}
+
 // `text` has to be normalized, as a step's is.
 pub fn Vocabulary.mark(self, text: Str) -> Marks {
   // Each mention is inside the text, and no word of it is part of another mention.
   claim every mention in result.mentions { mention.end <= text.size }
   claim are_apart(result.mentions)
+
+  // Nothing is marked that the text doesn't say.
+  claim every mention in result.mentions {
+    @spells(:source(mention.source), text, mention.start, mention.end)
+  }
+
+  claim every action in result.actions {
+    any start: Size {
+      any end: Size { @spells(:verb(action), text, start, end) }
+    }
+  }
 
   hits = @find_hits(text)
   mentions = choose_mentions(hits)
@@ -63,15 +119,19 @@ pub fn Vocabulary.mark(self, text: Str) -> Marks {
 // Returns the hits from left to right, and the longest first where several start together.
 fn Vocabulary.find_hits(self, text: Str) -> List<Hit> {
   claim every hit in result { hit.end <= text.size }
+  claim every hit in result { @spells(hit.meaning, text, hit.start, hit.end) }
 
   folded = fold(text)
   var hits = List<Hit>()
   @searcher.each_end(folded.text, (folded_end, index) => {
     invariant every hit in hits { hit.end <= text.size }
+    invariant every hit in hits { @spells(hit.meaning, text, hit.start, hit.end) }
 
     folded_start = folded_end - @searcher.needle_size(index)
     if folded.edges[folded_start] is some(start) and folded.edges[folded_end] is some(end) {
       term = @terms[index]
+
+      // The searcher has no claims about this kind of search, so the proofs rest on this test.
       if not unicode.equals_no_case(text[start..end], term.text) {
         panic("the search only finds a term's own text")
       }
@@ -110,7 +170,11 @@ fn is_word_char(c: Char) -> Bool {
 fn choose_mentions(hits: [Hit]) -> List<Mention> {
   claim are_apart(result)
   claim every mention in result {
-    any hit in hits { hit.end == mention.end }
+    any hit in hits {
+      hit.meaning == :source(mention.source)
+        and hit.start == mention.start
+        and hit.end == mention.end
+    }
   }
 
   var mentions = List<Mention>(), free_from = 0
@@ -129,6 +193,10 @@ fn choose_mentions(hits: [Hit]) -> List<Mention> {
 // A verb doesn't count inside a mention, as in "the bleed valve", or inside a longer verb, as in
 // "remove power". A verb that's in two lists counts for both.
 fn choose_actions(hits: [Hit], mentions: [Mention]) -> List<Action> {
+  claim every action in result {
+    any hit in hits { hit.meaning == :verb(action) }
+  }
+
   mention_spans = Set.of(mentions.map(mention => (mention.start, mention.end)))
   var actions = List<Action>(), furthest = (0, 0)
   for hit in hits {

@@ -55,9 +55,34 @@ pub spec fn Vocabulary.has_only(self, verbs: Verbs, sources: [Source]) -> Bool {
   }
 }
 
+spec fn Vocabulary.has_all(self, phrases: [plant.Wording], meaning: Meaning) -> Bool {
+  every phrase in phrases {
+    any term in @terms {
+      term.meaning == meaning and term.text == wording.normalize(phrase)
+    }
+  }
+}
+
 pub fn Vocabulary.new(verbs: Verbs, sources: [Source]) -> Vocabulary fails TooManyPhrases {
   // No phrase or verb is credited to a source or a list that isn't its own.
   claim if succeeds { result.has_only(verbs, sources) }
+
+  // Every verb of every list, and every phrase of every source, is given to the searcher.
+  claim if succeeds {
+    result.has_all(verbs.isolate, :verb(:isolate))
+      and result.has_all(verbs.verify, :verb(:verify))
+      and result.has_all(verbs.work, :verb(:work))
+      and every index, source in sources { result.has_all(source.phrases, :source(index)) }
+  }
+
+  claim if succeeds {
+    any multi_search.compile(needles, kind, _) returned some(searcher) {
+      identical(searcher, result.searcher)
+        and kind is :overlapping
+        and needles.size == result.terms.size
+        and every at, term in result.terms { needles[at] == unicode.folded(term.text) }
+    }
+  }
 
   var terms = terms_for(verbs.isolate, :verb(:isolate))
     + terms_for(verbs.verify, :verb(:verify))
@@ -111,13 +136,29 @@ pub fn Vocabulary.mark(self, text: Str) -> Marks {
     }
   }
 
+  // Whatever the search finds is marked, unless something that overlaps it takes its place.
+  claim covers_phrases(result.mentions, @find_hits(text))
+  claim every action: Action {
+    result.actions.has(action) == has_verb(action, @find_hits(text), result.mentions)
+  }
+
   hits = @find_hits(text)
   mentions = choose_mentions(hits)
   Marks { actions: choose_actions(hits, mentions), mentions }
 }
 
-// Returns the hits from left to right, and the longest first where several start together.
+// From left to right, and the longest first where several start together.
+spec fn are_in_order(hits: [Hit]) -> Bool {
+  every j in 0..hits.size {
+    every i in 0..j {
+      hits[i].start < hits[j].start
+        or (hits[i].start == hits[j].start and hits[i].end >= hits[j].end)
+    }
+  }
+}
+
 fn Vocabulary.find_hits(self, text: Str) -> List<Hit> {
+  claim are_in_order(result)
   claim every hit in result { hit.end <= text.size }
   claim every hit in result { @spells(hit.meaning, text, hit.start, hit.end) }
 
@@ -166,8 +207,23 @@ fn is_word_char(c: Char) -> Bool {
   unicode.is_letter(c) or unicode.category(c) is :decimal_number | :nonspacing_mark | :spacing_mark
 }
 
+// Each phrase that was found is a mention, or else begins inside one that starts earlier or is
+// longer.
+spec fn covers_phrases(mentions: [Mention], hits: [Hit]) -> Bool {
+  every hit in hits {
+    if hit.meaning is :source(_) {
+      any mention in mentions {
+        mention.start < hit.start < mention.end
+          or (mention.start == hit.start and mention.end >= hit.end)
+      }
+    }
+  }
+}
+
 // Where phrases overlap, the first hit wins, so "air spring" is never also a mention of "air".
 fn choose_mentions(hits: [Hit]) -> List<Mention> {
+  proved require are_in_order(hits)
+  claim covers_phrases(result, hits)
   claim are_apart(result)
   claim every mention in result {
     any hit in hits {
@@ -178,8 +234,13 @@ fn choose_mentions(hits: [Hit]) -> List<Mention> {
   }
 
   var mentions = List<Mention>(), free_from = 0
-  for hit in hits {
+  for at, hit in hits {
     invariant every mention in mentions { mention.end <= free_from }
+    invariant covers_phrases(mentions, hits[..at])
+    invariant free_from == 0 or any mention in mentions {
+      mention.end == free_from
+        and any i in 0..at { hits[i].start == mention.start and hits[i].end == free_from }
+    }
 
     if hit.meaning is :source(source) and hit.start >= free_from {
       mentions.push(Mention { source, start: hit.start, end: hit.end })
@@ -190,19 +251,63 @@ fn choose_mentions(hits: [Hit]) -> List<Mention> {
   mentions
 }
 
+spec fn Hit.is_inside(self, start: Int, end: Int) -> Bool {
+  start <= @start and @end <= end and (start < @start or @end < end)
+}
+
+spec fn Hit.is_hidden(self, hits: [Hit], mentions: [Mention]) -> Bool {
+  (any mention in mentions { @is_inside(mention.start, mention.end) }) or any other in hits {
+    other.meaning is :verb(_) and @is_inside(other.start, other.end)
+  }
+}
+
+spec fn has_verb(action: Action, hits: [Hit], mentions: [Mention]) -> Bool {
+  any hit in hits {
+    hit.meaning == :verb(action) and not hit.is_hidden(hits, mentions)
+  }
+}
+
+spec fn Hit.can_hide(self, mentions: [Mention]) -> Bool {
+  @meaning is :verb(_)
+    or any mention in mentions { mention.start == @start and mention.end == @end }
+}
+
 // A verb doesn't count inside a mention, as in "the bleed valve", or inside a longer verb, as in
 // "remove power". A verb that's in two lists counts for both.
 fn choose_actions(hits: [Hit], mentions: [Mention]) -> List<Action> {
-  claim every action in result {
-    any hit in hits { hit.meaning == :verb(action) }
+  proved require are_in_order(hits)
+  proved require every mention in mentions {
+    any hit in hits { hit.start == mention.start and hit.end == mention.end }
   }
+
+  claim every action: Action { result.has(action) == has_verb(action, hits, mentions) }
 
   mention_spans = Set.of(mentions.map(mention => (mention.start, mention.end)))
   var actions = List<Action>(), furthest = (0, 0)
-  for hit in hits {
+  for at, hit in hits {
+    // Of the hits so far that can hide a verb, `furthest` is the first of those that end last.
+    invariant furthest == (0, 0) or any i in 0..at {
+      hits[i].can_hide(mentions) and furthest == (hits[i].start, hits[i].end)
+    }
+
+    invariant every i in 0..at {
+      if hits[i].can_hide(mentions) {
+        hits[i].end < furthest.1 or (hits[i].end == furthest.1 and hits[i].start >= furthest.0)
+      }
+    }
+
+    invariant every action: Action {
+      actions.has(action) == any i in 0..at {
+        hits[i].meaning == :verb(action) and not hits[i].is_hidden(hits, mentions)
+      }
+    }
+
     span = (hit.start, hit.end)
     can_hide_verbs = hit.meaning is :verb(_) or mention_spans.has(span)
+    prove can_hide_verbs == hit.can_hide(mentions)
     if can_hide_verbs and hit.end > furthest.1 { furthest = span }
+    prove if hit.meaning is :verb(_) and span == furthest { not hit.is_hidden(hits, mentions) }
+    prove if hit.meaning is :verb(_) and span != furthest { hit.is_hidden(hits, mentions) }
     if hit.meaning is :verb(action) and span == furthest { actions.push_unique(action) }
   }
 

@@ -21,6 +21,11 @@ const bad_input: u8 = 2
 const output_lost: u8 = 3
 
 fn main() -> u8 {
+  // Once a plant file has been accepted, the exit code is that of its audit.
+  claim after plant.parse(_) returned parsed {
+    any audit_plant(listed, _) returned code { listed == parsed and result == code }
+  }
+
   options = cli.read<Options>("lockout-audit") catch e { return cli.report(e) }
   listed = plant.parse(io.read_text(options.plant.path())) catch e {
     return match e {
@@ -29,9 +34,34 @@ fn main() -> u8 {
     }
   }
 
+  audit_plant(listed, options.folder.path())
+}
+
+spec fn is_safe(machine: Machine, outcome: Outcome) -> Bool {
+  outcome is :audited(checked)
+    and every source in 0..machine.sources.size { audit.is_made_safe(checked.steps, source) }
+}
+
+// Prints the report, and returns the exit code.
+fn audit_plant(listed: Plant, folder: Path) -> u8 {
+  // Success means that every listed machine was audited, that every one of its sources is made safe
+  // before the work, and that the report was written.
+  claim if result == 0 {
+    every machine in listed.machines {
+      any audit_machine(audited, verbs, from) returned outcome {
+        audited == machine
+          and verbs == listed.verbs
+          and from == folder
+          and is_safe(machine, outcome)
+      }
+    }
+  }
+
+  claim if result == 0 { io.write_stdout returned _ }
+
   var outcomes = List<Outcome>(), text = ""
   for machine in listed.machines {
-    outcome = audit_machine(machine, listed.verbs, options.folder.path())
+    outcome = audit_machine(machine, listed.verbs, folder)
     text.add(report.section(machine, outcome))
     outcomes.push(outcome)
   }
@@ -46,6 +76,23 @@ fn main() -> u8 {
 
 // A bad procedure only stops its own machine's audit.
 fn audit_machine(machine: Machine, verbs: Verbs, folder: Path) -> Outcome {
+  claim if result is :audited(checked) {
+    checked.findings.size == machine.sources.size and every source, finding in checked.findings {
+      finding.is_flagged() == not audit.is_made_safe(checked.steps, source)
+    }
+  }
+
+  // The steps that are audited are those of the machine's own file, with its own sources.
+  claim if result is :audited(checked) {
+    any audit.run(_, used_verbs, sources) returned found {
+      found == checked and used_verbs == verbs and sources == machine.sources
+    }
+  }
+
+  claim before audit.run(procedure, _, _) { steps.parse returned procedure }
+  claim before steps.parse(text) { io.read_text returned text }
+  claim before io.read_text(path, _) { folder.inside(machine.procedure) == path }
+
   path = folder.inside(machine.procedure)
     else return :not_audited("a procedure has to be named as in a.txt or presses/a.txt")
   text = io.read_text(path) catch e { return :not_audited(e.unquoted()) }

@@ -61,7 +61,7 @@ pub fn Audit.cited_numbers(self) -> Set<Int> {
 
 // What a worker relies on: reading down the page, the source is isolated and then checked, and no
 // step up to and including that check says to work on the machine.
-spec fn is_made_safe(steps: [MarkedStep], source: Int) -> Bool {
+pub spec fn is_made_safe(steps: [MarkedStep], source: Int) -> Bool {
   any check in 0..steps.size {
     steps[check].does_to(:verify, source)
       and (any isolation in 0..=check { steps[isolation].does_to(:isolate, source) })

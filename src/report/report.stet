@@ -53,6 +53,22 @@ fn flagged_share(findings: [Finding]) -> Text {
 }
 
 fn findings_table(machine: Machine, checked: Audit) -> List<Text> {
+  unicode.format_table(findings_rows(machine, checked), []).lines().map(line => "{line}")
+}
+
+fn findings_rows(machine: Machine, checked: Audit) -> List<List<Text>> {
+  // Below the heading, each source has a row under its own name, which says "ok" exactly when that
+  // source isn't flagged.
+  claim result.size == checked.findings.size + 1
+  claim every source, finding in checked.findings {
+    result[source + 1] is [name, isolation, check, first_work, verdict_cell]
+      and name == machine.sources[source].name
+      and isolation == step_cell(finding.isolation)
+      and check == step_cell(finding.check)
+      and first_work == step_cell(finding.first_work)
+      and (verdict_cell == "ok") == not finding.is_flagged()
+  }
+
   var rows: List<List<Text>> = [["Source", "Isolation", "Zero check", "First work", "Result"]]
   for source, finding in checked.findings {
     rows.push([
@@ -64,7 +80,7 @@ fn findings_table(machine: Machine, checked: Audit) -> List<Text> {
     ])
   }
 
-  unicode.format_table(rows, []).lines().map(line => "{line}")
+  rows
 }
 
 fn step_cell(step: Int?) -> Text {
@@ -72,6 +88,8 @@ fn step_cell(step: Int?) -> Text {
 }
 
 fn verdict(finding: Finding) -> Text {
+  claim if finding.is_flagged() { result.starts_with("FLAGGED: ") } else { result == "ok" }
+
   if not finding.is_flagged() { return "ok" }
 
   var reasons = List<Text>()

@@ -19,7 +19,22 @@ pub data Source is Json { name: Wording, phrases: Phrases }
 
 pub data Invalid { message: Text }
 
+spec fn has_no_shared_phrase(sources: [Source]) -> Bool {
+  every j in 0..sources.size {
+    every i in 0..j {
+      every first in sources[i].phrases {
+        every second in sources[j].phrases { key(first) != key(second) }
+      }
+    }
+  }
+}
+
 pub fn parse(text: Str) -> Plant fails Invalid {
+  // No words could be a mention of either of two sources.
+  claim if succeeds {
+    every machine in result.machines { has_no_shared_phrase(machine.sources) }
+  }
+
   plant = json.decode_strict<Plant>(text) catch e { fail Invalid { message: describe(e, text) } }
 
   var names = Set<Text>()
@@ -43,24 +58,53 @@ fn describe(e: json.Error, text: Str) -> Text {
 }
 
 // Two phrases with the same key would match the same words of a step.
-fn key(phrase: Str) -> Text { unicode.fold_simple(wording.normalize(phrase)) }
+fn key(phrase: Str) -> Text {
+  claim result == unicode.folded(wording.normalize(phrase))
+
+  unicode.fold_simple(wording.normalize(phrase))
+}
 
 // Refuses a phrase with two meanings, since a mention of it could only be guessed at.
 fn check_sources(machine: Machine, verbs: Verbs) fails Invalid {
+  claim if succeeds { has_no_shared_phrase(machine.sources) }
+
   var names = Set<Text>(), meanings = Map<Text, Text>()
   for verb in verbs.isolate + verbs.verify + verbs.work { meanings[key(verb)] = "a verb" }
 
-  for source in machine.sources {
+  for at, source in machine.sources {
+    invariant every i in 0..at { names.has(key(machine.sources[i].name)) }
+    invariant are_recorded(machine.sources[..at], meanings)
+    invariant has_no_shared_phrase(machine.sources[..at])
+
     if not names.add(key(source.name)) {
       fail Invalid { message: "{machine.name}: two sources are named \"{source.name}\"" }
     }
 
-    meaning = "a phrase for \"{source.name}\""
-    for phrase in source.phrases {
+    meaning = source.meaning()
+    prove every i in 0..at { machine.sources[i].meaning() != meaning } by {
+      meanings_differ(machine.sources[i], source)
+    }
+
+    for done, phrase in source.phrases {
+      invariant are_recorded(machine.sources[..at], meanings)
+      invariant every k in 0..done { meanings.get(key(source.phrases[k])) == meaning }
+
       first = meanings.get_or_insert(key(phrase), meaning)
       if first != meaning {
         fail Invalid { message: "{machine.name}: \"{phrase}\" is both {first} and {meaning}" }
       }
     }
   }
+}
+
+fn Source.meaning(self) -> Text { "a phrase for \"{@name}\"" }
+
+spec fn are_recorded(sources: [Source], meanings: Map<Text, Text>) -> Bool {
+  every source in sources {
+    every phrase in source.phrases { meanings.get(key(phrase)) == source.meaning() }
+  }
+}
+
+proof fn meanings_differ(a: Source, b: Source) {
+  claim if a.meaning() == b.meaning() { a.name == b.name }
 }

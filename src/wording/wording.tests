@@ -1,0 +1,26 @@
+// The claims about phrases call `normalize` too, so only these tests would notice a slip in it.
+
+test "an invisible character doesn't split a word or an accent from its letter" {
+  hidden = each("\u{ad}", "\u{200b}", "\u{200d}", "\u{200e}", "\u{2060}", "\u{fe0f}", "\u{feff}")
+  expect normalize("{hidden}re{hidden}move {hidden} ve{hidden}\u{301}rin") == "remove v\u{e9}rin"
+}
+
+test "any kind of space is one space" {
+  space = each("\t", "\r\n", "\u{c}", "\u{a0}", "\u{2009}", "\u{202f}", "\u{2028}", "\u{3000}")
+  expect normalize("{space}shop{space}{space}air{space}") == "shop air"
+}
+
+test "what looks different is left as it was written" {
+  text = "CO₂ at 5 m³, Remove² the ½\u{2033} Stößel #2-B"
+  expect normalize(text) == text
+}
+
+// A step's lines are normalized and then so is the whole step, but a phrase only once.
+test "normalizing twice changes nothing more" (text: Text) {
+  expect normalize(normalize(text)) == normalize(text)
+}
+
+test "words that are wrapped over lines read as they do on one" (first: Text, second: Text) {
+  parts = [normalize(first), normalize(second)].filter(part => not part.is_empty())
+  expect normalize("{first}\n{second}") == parts.join(" ")
+}

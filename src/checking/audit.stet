@@ -138,6 +138,15 @@ pub fn run(procedure: Procedure, verbs: Verbs, sources: [Source]) -> Audit
     }
   }
 
+  // A step's marks are all that the search for these verbs and sources finds in its text.
+  claim if succeeds {
+    any Vocabulary.new(used_verbs, used_sources) returned words {
+      used_verbs == verbs
+        and used_sources == sources
+        and every step in result.steps { step.marks == words.mark(step.text) }
+    }
+  }
+
   vocabulary = Vocabulary(verbs, sources)
   var marked = List<MarkedStep>(), findings = List<Finding>()
   for step in procedure.steps {

@@ -48,6 +48,7 @@
 - The whole plant file is refused for an unknown or repeated field, a blank name or phrase, an empty
   list, two machines with one name, or two sources of a machine with one name. It's also refused if a
   phrase belongs to two sources of one machine, or is also a verb.
-- A procedure's name can't lead out of the folder, by `..` or by a link. Files that no machine names
-  are ignored.
+- A procedure's name can't lead out of the folder, by `..` or by a link. A link that stays inside it
+  is followed. Files that no machine names are ignored.
+- A form feed, a vertical tab or a Unicode line separator ends a line, and counts in line numbers.
 - Control characters in names and steps are shown as U+FFFD.

@@ -67,24 +67,46 @@ outside the steps aren't audited, but the report warns if they have a work verb.
 [NOTES.md](NOTES.md) has the finer rules, and the open questions.
 
 ## What's proved and what's tested
-Proved, given the mentions and verbs that were found in each step:
+The proofs take the plant file as it was read, and each procedure as it was split into steps and
+tidied. They say what's in a result, and not that a plant is accepted or a machine is audited.
+
+**Proved about the words:**
+- Every listed verb and phrase is given to the search, under its own list or source.
+- Each match that the search finds counts, unless an overlapping one takes its place by the rules in
+  NOTES.md. That it finds every match is only tested.
+- Each mention lies inside one step's text, no two steps have the same number, and no two mentions
+  overlap. So the same words never count for two sources.
+- No two sources of a machine share a phrase, in a plant file that's accepted.
+
+**Checked on every call:** each match's text equals the words that were searched for, ignoring case.
+The program stops if it doesn't. From that check, it's proved that:
+- A mention's text equals a phrase of the source that it's credited to, ignoring case.
+- A step only isolates, checks or works if its text has a verb from that list.
+
+**Proved about the results,** given the mentions and verbs that were found:
 - Every source of an audited machine gets a result, with the three steps that are defined above.
 - A source is flagged exactly when its isolation or its check is absent, or is numbered at or after
   the first work step.
 - A source passes exactly when some step checks it, that step or an earlier one isolates it, and no
   step up to and including that check is a work step.
-- Each mention lies inside one step's text, no two steps have the same number, and no two mentions
-  overlap. So the same words never count for two sources.
-- The exit code that's chosen for the machines' results is 0 exactly when all were audited and no
-  source is flagged.
+- The table is built with a row for each source, under its own name, which says "ok" exactly when
+  the source isn't flagged. Its step numbers, its layout and its printing are only tested.
+- Once the plant file is accepted, the exit code is 0 only if every machine in it was audited from
+  its own file, every source of each passes, and the report was written.
+- The exit code that's chosen for the machines' results is 2 if any wasn't audited, or else 1 if any
+  source is flagged, or else 0.
 
-Checked on every call: each match's text equals the phrase that was searched for, ignoring case.
+**Only tested:**
 
-Only tested: reading the plant file, where steps begin and end, that every mention and verb is found
-and credited to the right source or list, the warnings, and that the printed report and the exit code
-cover every machine's result. The tests compare the audit with a slow model on generated procedures,
-and run the built program on 2,001 machines and a procedure of 100,000 steps, which takes about a
-second.
+| What | How |
+|-|-|
+| That every verb and phrase is found, and only as whole words | Against a slow model, on drawn verbs, phrases and steps. Examples cover long lists, other alphabets and combining marks. |
+| Where steps begin and end, and that each line is in exactly one step or aside | Against a slow model, on drawn procedures. |
+| The printed report, its warnings and totals, and the exit codes 1 and 2 for a whole plant | All the output, against a slow model's, on drawn plants. |
+| Tidying of spaces, accents and invisible characters | Examples and drawn text. |
+| Reading the plant file, and its other refusals | Examples. |
+| That a procedure's name can't lead out of the folder | The built program, on real links. |
+| Exit code 3, and size | The built program, on a full device, and on 2,001 machines and a procedure of 100,000 steps, which takes about a second. |
 
 ## The code
 src/main.stet reads the files and prints. The other folders are layers, which can't reach any file:

@@ -1,8 +1,8 @@
 fn audit_of(text: Str) -> Audit {
-  verbs = Verbs { isolate: ["lock out"], verify: ["verify"], work: ["remove"] }
+  verbs = Verbs { isolate: ["lock out"], verify: ["verify"], work: ["remove", "re-tension"] }
   run(steps.parse(text), verbs, [
     Source { name: "air", phrases: ["air", "shop air"] },
-    Source { name: "spring", phrases: ["air spring"] },
+    Source { name: "spring", phrases: ["air spring", "high-pressure air"] },
   ])
 }
 
@@ -52,6 +52,16 @@ test "one source's steps don't count for another" {
 test "a phrase doesn't reach across steps, or in from a heading" {
   expect audit_of("1. Lock out the air\n2. spring").findings[1].isolation is none
   expect air_in("1. Lock out the door\n\nShop air\n2. Verify air") == (none, 2, none, true)
+}
+
+test "a work verb that wraps at a hyphen is still work" {
+  verb = each("re-\n   tension", "re\u{ad}\n   move")
+  expect air_in("1. Now {verb} the belt\n2. Lock out air\n3. Verify air") == (2, 3, 1, true)
+}
+
+test "a phrase that wraps at a hyphen counts for its own source alone" {
+  findings = audit_of("1. Lock out and verify the high-\n   pressure air\n2. Remove it").findings
+  expect findings.map(finding => finding.is_flagged()) == [true, false]
 }
 
 // The rest of this file is a slow model of the audit. It works on lists of words, and calls none of

@@ -57,6 +57,32 @@ test "any text is split or refused, without a panic" (before: Text, after: Text)
   expect not procedure.steps.is_empty()
 }
 
+// What may come between two parts of a step, as it's written on one line and where a line ends.
+table Joint     | unbroken: Str | broken: Str {
+  space         | " "           | ""
+  comma         | ", "          | ","
+  hyphen        | "-"           | "-"
+  soft_hyphen   | "\u{ad}"      | "\u{ad}"
+  shared_ending | "- "          | "-"
+  dash          | " - "         | " -"
+}
+
+data Part { joint: Joint, is_number: Bool, wraps: Bool }
+
+test "a step reads the same wherever its lines break" (parts: List<Part>, ending: Ending) {
+  var one_line = "1. start", wrapped = "1. start"
+  for part in parts {
+    word = if part.is_number { "90" } else { "air" }
+    one_line.add("{part.joint.unbroken}{word}")
+    wrapped.add(
+      if part.wraps { "{part.joint.broken} {ending.text}   " } else { part.joint.unbroken }
+    )
+    wrapped.add(word)
+  }
+
+  expect listed(wrapped) == listed(one_line)
+}
+
 // The rest of this file draws procedures line by line. Each line's text has a word of its own, so
 // that the tests can tell where it ended up.
 table Margin | text: Str    | column: Int {

@@ -32,6 +32,8 @@
 - A step's text and a phrase are both tidied before they're compared: any run of whitespace or line
   breaks is one space, accents are composed, and invisible characters are dropped. The report quotes
   the tidied text.
+- A word may wrap at a hyphen, or at a soft hyphen. So tidying drops any space after a hyphen that
+  follows a letter or a digit, and "pre- and post-start" is quoted as "pre-and post-start".
 - Case is ignored in every alphabet, a letter at a time, so "ß" doesn't match "ss".
 - A match can't begin or end between two letters or digits, and a combining accent or vowel sign
   counts as a letter. Punctuation ends a word, so "air" is found in "air-cooled". So does a raised or

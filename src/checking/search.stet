@@ -192,7 +192,7 @@ data Folded { text: Text, edges: List<Size?> }
 fn fold(original: Str) -> Folded {
   var text = "", edges = List<Size?>(), follows_word = false
   for (offset, c) in unicode.char_indices(original) {
-    is_word = is_word_char(c)
+    is_word = wording.is_word_char(c)
     edges.push(if follows_word and is_word { none } else { offset })
     text.push_char(unicode.fold_char(c))
     edges.grow_to(text.size, none)
@@ -201,10 +201,6 @@ fn fold(original: Str) -> Folded {
 
   edges.push(original.size)
   Folded { text, edges }
-}
-
-fn is_word_char(c: Char) -> Bool {
-  unicode.is_letter(c) or unicode.category(c) is :decimal_number | :nonspacing_mark | :spacing_mark
 }
 
 // Each phrase that was found is a mention, or else begins inside one that starts earlier or is

@@ -60,7 +60,7 @@ fn Block.continues_with(self, indent: Int, follows_blank: Bool) -> Bool {
 }
 
 fn split_blocks(text: Str) -> List<Block> {
-  var blocks = List<Block>(), follows_blank = false
+  var blocks = List<Block>(), follows_blank = false, follows_soft_hyphen = false
   unix_text = text.replace("\r\n", "\n")
   for index, written in unicode.split_where(unix_text, c => is_line_break(c)) {
     line = index + 1
@@ -72,13 +72,14 @@ fn split_blocks(text: Str) -> List<Block> {
       blocks.push(Block { number, line, indent, text: rest })
     } else if not content.is_empty() {
       if blocks.last() is some(last) and last.continues_with(indent, follows_blank) {
-        blocks[blocks.size - 1].text.add(" {content}")
+        blocks[blocks.size - 1].text.add(if follows_soft_hyphen { content } else { " {content}" })
       } else {
         blocks.push(Block { number: none, line, indent, text: content })
       }
     }
 
     follows_blank = content.is_empty()
+    follows_soft_hyphen = wording.ends_mid_word(unicode.trim(written), "\u{ad}")
   }
 
   blocks

@@ -11,10 +11,33 @@ pub fn normalize(text: Str) -> Text {
     if not unicode.is_default_ignorable(c) { visible.push_char(c) }
   }
 
-  unicode.nfc(unicode.words(visible).join(" "))
+  join_words(unicode.words(unicode.nfc(visible)))
+}
+
+// A line may have broken after a hyphen, so "high- pressure" has to be the same as "high-pressure".
+fn join_words(words: [Str]) -> Text {
+  var text = ""
+  for word in words {
+    if not text.is_empty() and not ends_mid_word(text, "-") { text.add(" ") }
+    text.add(word)
+  }
+
+  text
+}
+
+// Whether the text ends with this kind of hyphen, straight after a letter or a digit.
+pub fn ends_mid_word(text: Str, hyphen: Str) -> Bool {
+  stem = text.strip_suffix(hyphen) else return false
+  (_, last_word) = unicode.split_suffix_where(stem, c => is_word_char(c))
+  not last_word.is_empty()
+}
+
+pub fn is_word_char(c: Char) -> Bool {
+  unicode.is_letter(c) or unicode.category(c) is :decimal_number | :nonspacing_mark | :spacing_mark
 }
 
 expect normalize("  Compressed\n\t air\u{a0}line ") == "Compressed air line"
+expect normalize("high-\n  pressure air - or -- oil") == "high-pressure air - or -- oil"
 expect normalize("re\u{ad}move") == "remove"
 expect normalize("ve\u{301}rin") == "v\u{e9}rin"
 expect normalize(" \u{200b} ") == ""

@@ -22,5 +22,6 @@ test "normalizing twice changes nothing more" (text: Text) {
 
 test "words that are wrapped over lines read as they do on one" (first: Text, second: Text) {
   parts = [normalize(first), normalize(second)].filter(part => not part.is_empty())
-  expect normalize("{first}\n{second}") == parts.join(" ")
+  separator = if ends_mid_word(normalize(first), "-") { "" } else { " " }
+  expect normalize("{first}\n{second}") == parts.join(separator)
 }

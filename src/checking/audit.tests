@@ -1,8 +1,13 @@
 fn audit_of(text: Str) -> Audit {
-  verbs = Verbs { isolate: ["lock out"], verify: ["verify"], work: ["remove", "re-tension"] }
+  verbs = Verbs {
+    isolate: ["lock out"],
+    verify: ["verify"],
+    work: ["remove", "re-tension", "refit"],
+  }
+
   run(steps.parse(text), verbs, [
     Source { name: "air", phrases: ["air", "shop air"] },
-    Source { name: "spring", phrases: ["air spring", "high-pressure air"] },
+    Source { name: "spring", phrases: ["air spring", "high-pressure air", "ram's air"] },
   ])
 }
 
@@ -61,6 +66,16 @@ test "a work verb that wraps at a hyphen is still work" {
 
 test "a phrase that wraps at a hyphen counts for its own source alone" {
   findings = audit_of("1. Lock out and verify the high-\n   pressure air\n2. Remove it").findings
+  expect findings.map(finding => finding.is_flagged()) == [true, false]
+}
+
+test "a work verb that a word processor has typeset is still work" {
+  verb = each("Re\u{fb01}t", "Re\u{2011}tension")
+  expect air_in("1. {verb} the belt\n2. Lock out air\n3. Verify air") == (2, 3, 1, true)
+}
+
+test "a phrase with a curly apostrophe counts for its own source alone" {
+  findings = audit_of("1. Lock out and verify the ram\u{2019}s air\n2. Remove it").findings
   expect findings.map(finding => finding.is_flagged()) == [true, false]
 }
 

@@ -10,6 +10,27 @@ test "any kind of space is one space" {
   expect normalize("{space}shop{space}{space}air{space}") == "shop air"
 }
 
+// What a person types, and what a word processor or a PDF may have in its place.
+const typeset_forms: List<(Text, Text)> = [
+  ("-", "\u{2010}\u{2011}\u{2012}\u{2013}\u{2212}"),
+  ("'", "\u{2018}\u{2019}"),
+  ("\"", "\u{201c}\u{201d}"),
+  ("ff", "\u{fb00}"),
+  ("fi", "\u{fb01}"),
+  ("fl", "\u{fb02}"),
+  ("ffi", "\u{fb03}"),
+  ("ffl", "\u{fb04}"),
+  ("st", "\u{fb05}\u{fb06}"),
+]
+
+test "typeset text is tidied to the same as what was typed" (before: Text, after: Text) {
+  for (typed, forms) in typeset_forms {
+    for form in forms.chars {
+      expect normalize("{before}{form}{after}") == normalize("{before}{typed}{after}")
+    }
+  }
+}
+
 test "what looks different is left as it was written" {
   text = "CO₂ at 5 m³, Remove² the ½\u{2033} Stößel #2-B"
   expect normalize(text) == text

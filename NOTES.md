@@ -30,8 +30,9 @@
 
 ## Other rules
 - A step's text and a phrase are both tidied before they're compared: any run of whitespace or line
-  breaks is one space, accents are composed, and invisible characters are dropped. The report quotes
-  the tidied text.
+  breaks is one space, accents are composed, and invisible characters are dropped. Curly quotes,
+  ligatures such as "ﬁ", en dashes and other kinds of hyphen become what a keyboard types. The report
+  quotes the tidied text.
 - A word may wrap at a hyphen, or at a soft hyphen. So tidying drops any space after a hyphen that
   follows a letter or a digit, and "pre- and post-start" is quoted as "pre-and post-start".
 - Case is ignored in every alphabet, a letter at a time, so "ß" doesn't match "ss".

@@ -3,15 +3,31 @@ pub module
 
 import unicode
 
-// Puts one space between words, composes accents, and drops invisible characters such as the soft
-// hyphens that a word processor leaves. Case is kept.
+// Puts one space between words, composes accents, undoes typesetting, and drops invisible
+// characters such as the soft hyphens that a word processor leaves. Case is kept.
 pub fn normalize(text: Str) -> Text {
   var visible = ""
   for c in text.chars {
-    if not unicode.is_default_ignorable(c) { visible.push_char(c) }
+    if typed_form(c) is some(typed) {
+      visible.add(typed)
+    } else if not unicode.is_default_ignorable(c) {
+      visible.push_char(c)
+    }
   }
 
   join_words(unicode.words(unicode.nfc(visible)))
+}
+
+// What a person would type for a hyphen, a curly quote or a ligature. NFKC is no use here, since it
+// leaves the quotes, and would turn "Remove²" into another word.
+fn typed_form(c: Char) -> Text? {
+  match c {
+    '\u{2010}'..='\u{2013}' | '\u{2212}' => "-"
+    '‘' | '’' => "'"
+    '“' | '”' => "\""
+    'ﬀ'..='ﬆ' => unicode.nfkd("{c}")
+    else => none
+  }
 }
 
 // A line may have broken after a hyphen, so "high- pressure" has to be the same as "high-pressure".

@@ -55,6 +55,13 @@ test "a phrase isn't found in a word that only adds a vowel sign to it" {
   expect words.mark("तेली").mentions.is_empty()
 }
 
+test "a gas isn't found in the formula of another" {
+  verbs = Verbs { isolate: ["a"], verify: ["b"], work: ["c"] }
+  words = Vocabulary(verbs, [Source { name: "0", phrases: ["H₂", "CO"] }])
+  expect words.mark("H₂, CO").mentions.size == 2
+  expect words.mark(each("H₂O", "CO₂")).mentions.is_empty()
+}
+
 test "overlapping phrases count once, for the leftmost and then the longest" {
   expect mentions_in("the air spring") == ["1 air spring"]
   expect mentions_in("shop air spring") == ["0 shop air"]

@@ -62,6 +62,18 @@ test "a gas isn't found in the formula of another" {
   expect words.mark(each("H₂O", "CO₂")).mentions.is_empty()
 }
 
+test "a lowered digit matches wherever an ordinary one does, and nowhere else" {
+  verbs = Verbs { isolate: ["a"], verify: ["b"], work: ["c"] }
+  digit = each(0..10)
+  (phrase, text) = (each("X", "X#", "X#Y", "#Y", "Y"), each("X#", "X#Y", "X##", "X# Y", "X #Y"))
+  counts = ["{digit}", "{"₀₁₂₃₄₅₆₇₈₉".char_list()[digit]}"].map(written => {
+    source = Source { name: "0", phrases: [phrase.replace("#", written)] }
+    Vocabulary(verbs, [source]).mark(text.replace("#", written)).mentions.size
+  })
+
+  expect counts[0] == counts[1]
+}
+
 test "overlapping phrases count once, for the leftmost and then the longest" {
   expect mentions_in("the air spring") == ["1 air spring"]
   expect mentions_in("shop air spring") == ["0 shop air"]

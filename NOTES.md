@@ -37,8 +37,8 @@
   follows a letter or a digit, and "pre- and post-start" is quoted as "pre-and post-start".
 - Case is ignored in every alphabet, a letter at a time, so "ß" doesn't match "ss".
 - A match can't begin or end between two letters or digits, and a combining accent or vowel sign
-  counts as a letter. Punctuation ends a word, so "air" is found in "air-cooled". So does a raised or
-  lowered digit: "remove" is found before a footnote's "²", and "CO" is found in "CO₂". Text that's
+  counts as a letter. Punctuation ends a word, so "air" is found in "air-cooled". So does a raised
+  digit, so "remove" is found before a footnote's "²", but "CO" isn't found in "CO₂". Text that's
   written without spaces between its words isn't supported.
 - Where source phrases overlap, the one that starts first counts, and then the longest.
 - A verb doesn't count inside a mention ("the bleed valve") or inside a longer verb ("remove power").

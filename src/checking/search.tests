@@ -36,13 +36,13 @@ test "only whole words match" {
 
 test "a letter, a digit or a combining mark joins the word beside it" {
   // The marks are a line below, which has no composed form here, and two Hindi vowel signs.
-  joined = each("x", "Ж", "ª", "ʰ", "中", "7", "٧", "\u{332}", "\u{941}", "\u{93e}")
+  joined = each("x", "Ж", "ª", "ʰ", "中", "7", "٧", "₂", "\u{332}", "\u{941}", "\u{93e}")
   expect mentions_in("air{joined} x{joined}air").is_empty()
   expect actions_in("remove{joined} x{joined}remove").is_empty()
 }
 
 test "punctuation, a symbol or a footnote's number ends a word" {
-  between = each("-", "_", "/", "’", "(", "+", "°", "→", "²", "₂")
+  between = each("-", "_", "/", "’", "(", "+", "°", "→", "²")
   expect mentions_in("x{between}air{between}x") == ["0 air"]
   expect actions_in("x{between}remove{between}x") == [:work]
 }

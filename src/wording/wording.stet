@@ -48,8 +48,11 @@ pub fn ends_mid_word(text: Str, hyphen: Str) -> Bool {
   not last_word.is_empty()
 }
 
+// A lowered digit is part of a formula, as in "CO₂", but a raised one may mark a footnote.
 pub fn is_word_char(c: Char) -> Bool {
-  unicode.is_letter(c) or unicode.category(c) is :decimal_number | :nonspacing_mark | :spacing_mark
+  unicode.is_letter(c)
+    or c is '₀'..='₉'
+    or unicode.category(c) is :decimal_number | :nonspacing_mark | :spacing_mark
 }
 
 expect normalize("  Compressed\n\t air\u{a0}line ") == "Compressed air line"

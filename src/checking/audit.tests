@@ -79,6 +79,11 @@ test "a phrase with a curly apostrophe counts for its own source alone" {
   expect findings.map(finding => finding.is_flagged()) == [true, false]
 }
 
+test "a step whose label runs into its text doesn't take the verbs of the step above" {
+  step = each("Step 2—Read the air gauge", "Step 2-Read the air gauge", "2)90 psi of air is normal")
+  expect air_in("1. Lock out the door\n{step}\n3. Verify air\n4. Remove it") == (none, 3, 4, true)
+}
+
 // The rest of this file is a slow model of the audit. It works on lists of words, and calls none of
 // the program's code. The words are few, so that phrases and verbs often overlap.
 table Word | text: Str {

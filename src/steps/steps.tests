@@ -102,6 +102,9 @@ table Label | before: Str | after: Str {
   colon     | ""          | ":"
   word      | "Step "     | ""
   both      | "STEP "     | ":"
+  hyphen    | "Step "     | "-"
+  en_dash   | "Step "     | "–"
+  em_dash   | "Step "     | "—"
 }
 
 // How a line that has no label begins. Most of these look a little like one.
@@ -112,6 +115,8 @@ table Opening | text: Str {
   time        | "10:30 "
   verb        | "Step back "
   ordinal     | "Step 2nd "
+  range       | "80-90 psi "
+  step_range  | "Step 3-5 "
 }
 
 table Ending | text: Str {
@@ -225,4 +230,14 @@ test "after a blank line, any two margins compare as the model says" {
   label = Line { margin: each(Margin.all), kind: :labeled(:period) }
   prose = Line { margin: each(Margin.all), kind: :prose(:plain) }
   expect_same_as_model([label, Line { margin: :flush, kind: :blank }, prose], :unix)
+}
+
+test "any label begins a step, even if its text follows with no space" {
+  label = each(Label.all.filter(label => not label.after.is_empty()))
+  text = each("air", "(air)", "#2 pump", "Öl", "90 psi")
+
+  // These marks can also come inside a number, as in "2.90", "2:90" and "2-90".
+  is_one_number = text == "90 psi" and label.after is "." | ":" | "-" | "–"
+  procedure = parse("1. a\n{label.before}2{label.after}{text}")
+  expect procedure.steps.get(1) == if is_one_number { none } else { Step { number: 2, text } }
 }

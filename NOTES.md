@@ -46,6 +46,8 @@
 - A verb that's in two lists counts for both, and one step can both isolate and check a source.
 - Indents are compared as they look: tab stops are 8 columns apart, and an invisible character, such
   as a byte-order mark, takes no room.
+- `Step 3` has to be followed by a space, a dash, `.`, `)`, `:` or the line's end. A number that goes
+  on, as in `2.5`, `10:30` or `Step 3-5`, is no label.
 - A step's label on a line of its own takes the next paragraph as its text, even after a blank line.
 - The report warns of a check that came before the isolation, unless another check comes in time.
 - The whole plant file is refused for an unknown or repeated field, a blank name or phrase, an empty

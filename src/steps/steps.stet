@@ -117,9 +117,9 @@ fn split_label(line: Str) -> (Str, Str)? {
   (digits, rest) = unicode.split_prefix_where(numbered, c => c is '0'..='9')
   if digits.is_empty() { return none }
 
-  match rest.get(0) {
-    some('.' | ')' | ':') => if rest.get(1) is some('0'..='9') { none } else { (digits, rest[1..]) }
-    some(' ') | none => if has_word { (digits, rest) } else { none }
-    else => none
-  }
+  (mark, size) = rest.bytes.decode_char(0) else (' ', 0)
+  after = rest[size..]
+  if mark is '.' | ':' | '-' and after.get(0) is some('0'..='9') { return none }
+  ends_label = mark is '.' | ')' | ':' or (has_word and mark is ' ' | '-' | '—')
+  if ends_label { (digits, after) } else { none }
 }

@@ -110,7 +110,6 @@ table Label | before: Str | after: Str {
 // How a line that has no label begins. Most of these look a little like one.
 table Opening | text: Str {
   plain       | ""
-  sub_item    | "3.1 "
   quantity    | "90 psi "
   time        | "10:30 "
   verb        | "Step back "
@@ -126,14 +125,29 @@ table Ending | text: Str {
   separator  | "\u{2028}"
 }
 
-type Kind = blank | prose(Opening) | labeled(Label) | label_alone(Label)
+// A sub-item's number begins with that of the step above it, and a stray one's doesn't.
+type Kind =
+  | blank
+  | prose(Opening)
+  | labeled(Label)
+  | label_alone(Label)
+  | sub_item(has_word: Bool)
+  | stray_sub_item
+
 data Line { margin: Margin, kind: Kind }
 
 fn Line.has_label(self) -> Bool { @kind is :labeled(_) | :label_alone(_) }
 
+fn step_above(lines: [Line], at: Int) -> Int? {
+  lines[..at].find_last_where(line => line.has_label())
+}
+
 // The text of the line at this position, without any margin or label.
-fn Line.words(self, at: Int) -> Text? {
-  match @kind {
+fn words_at(lines: [Line], at: Int) -> Text? {
+  number = step_above(lines, at) else 0
+  match lines[at].kind {
+    :sub_item(has_word) => "{if has_word { "Step " } else { "" }}{number}.1 <{at}>"
+    :stray_sub_item => "{number + 1}.1 <{at}>"
     :prose(opening) => "{opening.text}<{at}>"
     :labeled(_) => "<{at}>"
     :blank | :label_alone(_) => none
@@ -149,7 +163,7 @@ fn written(lines: [Line], ending: Ending) -> Text {
       text.add("{label.before}{at}{label.after} ")
     }
 
-    if line.words(at) is some(words) { text.add(words) }
+    if words_at(lines, at) is some(words) { text.add(words) }
     text.add(ending.text)
   }
 
@@ -161,6 +175,7 @@ fn written(lines: [Line], ending: Ending) -> Text {
 fn owner_of(lines: [Line], at: Int) -> Int? {
   if lines[at].kind is :blank { return none }
   if lines[at].has_label() { return at }
+  if lines[at].kind is :sub_item(_) and step_above(lines, at) is some(step) { return step }
   above = lines[..at].find_last_where(line => line.kind is not :blank) else return at
   owner = try owner_of(lines, above)
 
@@ -175,7 +190,7 @@ fn expect_same_as_model(lines: [Line], ending: Ending) {
     if owners[first] != first { continue }
     var parts = List<Text>()
     for at, owner in owners {
-      if owner == first and lines[at].words(at) is some(words) { parts.push(words) }
+      if owner == first and words_at(lines, at) is some(words) { parts.push(words) }
     }
 
     if line.has_label() {
@@ -199,8 +214,8 @@ test "every line is in exactly one step or aside" (before: [Line], after: [Line]
   procedure = parse(written(lines, ending))
   texts = procedure.steps.map(step => step.text) + procedure.asides.map(aside => aside.text)
   expect procedure.steps.size == lines.count(line => line.has_label())
-  for at, line in lines {
-    if line.words(at) is some(words) { expect texts.sum(text => text.count(words)) == 1 }
+  for at in 0..lines.size {
+    if words_at(lines, at) is some(words) { expect texts.sum(text => text.count(words)) == 1 }
   }
 }
 
@@ -217,6 +232,7 @@ test "every four lines after a step are split as the model says" {
         Line { margin: :flush, kind: :prose(:plain) },
         Line { margin: :two, kind: :prose(:plain) },
         Line { margin: :four, kind: :prose(:plain) },
+        Line { margin: :flush, kind: :sub_item(false) },
         Line { margin: :flush, kind: :labeled(:period) },
         Line { margin: :two, kind: :label_alone(:word) },
       )

@@ -55,9 +55,9 @@ and "removing".
 
 ## Procedures
 A procedure is UTF-8 text. A step begins at a line that starts with `3.`, `3)`, `3:` or `Step 3`, and
-the numbers have to go up. It takes in the lines that follow, including sub-items such as `3.1`. After
-a blank line, only text that's indented further than its label continues it. Titles and other text
-outside the steps aren't audited, but the report warns if they have a work verb.
+the numbers have to go up. It takes in the lines that follow. After a blank line, only its own
+sub-items, such as `3.1`, and text that's indented further than its label continue it. Titles and
+other text outside the steps aren't audited, but the report warns if they have a work verb.
 
 - A source's **isolation** is the first step that has an isolating verb and mentions it.
 - Its **zero-energy check** is the first step that has a verifying verb and mentions it, leaving out

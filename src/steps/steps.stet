@@ -59,8 +59,17 @@ fn Block.continues_with(self, indent: Int, follows_blank: Bool) -> Bool {
   not follows_blank or awaits_text or (@number is not none and indent > @indent)
 }
 
+// A line such as "3.1" or "Step 3.1" belongs to step 3, whatever has come between them.
+fn Block.has_sub_item(self, line: Str) -> Bool {
+  numbered = split_number(line) else return false
+  numbered.digits.to_int() == @number
+    and numbered.rest.starts_with(".")
+    and numbered.rest.get(1) is some('0'..='9')
+}
+
 fn split_blocks(text: Str) -> List<Block> {
   var blocks = List<Block>(), follows_blank = false, follows_soft_hyphen = false
+  var step: Size? = none, current: Size? = none  // the blocks of the latest label and latest text
   unix_text = text.replace("\r\n", "\n")
   for index, written in unicode.split_where(unix_text, c => is_line_break(c)) {
     line = index + 1
@@ -69,11 +78,17 @@ fn split_blocks(text: Str) -> List<Block> {
 
     if split_label(content) is some((digits, rest)) {
       number = digits.to_int() else fail Error.number_too_large(line)
+      step = blocks.size
+      current = step
       blocks.push(Block { number, line, indent, text: rest })
+    } else if step is some(at) and blocks[at].has_sub_item(content) {
+      current = step
+      blocks[at].text.add(" {content}")
     } else if not content.is_empty() {
-      if blocks.last() is some(last) and last.continues_with(indent, follows_blank) {
-        blocks[blocks.size - 1].text.add(if follows_soft_hyphen { content } else { " {content}" })
+      if current is some(at) and blocks[at].continues_with(indent, follows_blank) {
+        blocks[at].text.add(if follows_soft_hyphen { content } else { " {content}" })
       } else {
+        current = blocks.size
         blocks.push(Block { number: none, line, indent, text: content })
       }
     }
@@ -108,15 +123,21 @@ fn is_line_break(c: Char) -> Bool {
   c is '\n' | '\r' | '\u{b}' | '\u{c}' | '\u{85}' | '\u{2028}' | '\u{2029}'
 }
 
-// If the line begins with a label such as "3.", "3)", "3:" or "Step 3", returns its digits and the
-// rest of the line. A wrapped line that begins "2.5 bar" or "90 psi" has no label.
-fn split_label(line: Str) -> (Str, Str)? {
+// A line that begins with a number, or with the word "Step" and a number.
+data Numbered { has_word: Bool, digits: Str, rest: Str }
+
+fn split_number(line: Str) -> Numbered? {
   word = "step "
   has_word = line.first_bytes(word.size).equals_no_case_ascii(word)
   numbered = if has_word { line[word.size..] } else { line }
   (digits, rest) = unicode.split_prefix_where(numbered, c => c is '0'..='9')
-  if digits.is_empty() { return none }
+  if digits.is_empty() { none } else { Numbered { has_word, digits, rest } }
+}
 
+// If the line begins with a label such as "3.", "3)", "3:" or "Step 3", returns its digits and the
+// rest of the line. A wrapped line that begins "2.5 bar" or "90 psi" has no label.
+fn split_label(line: Str) -> (Str, Str)? {
+  Numbered { has_word, digits, rest } = try split_number(line)
   (mark, size) = rest.bytes.decode_char(0) else (' ', 0)
   after = rest[size..]
   if mark is '.' | ':' | '-' and after.get(0) is some('0'..='9') { return none }

@@ -49,6 +49,11 @@ test "numbers that repeat or go backward are refused" {
   expect parse("1. a\r\n3. b\r\n\r\n2. c") fails :out_of_order(4, 2, 3)
 }
 
+test "a page break doesn't shift the line numbers" {
+  expect parse("1. a\n\u{c}2. b\n\u{c}2. c") fails :out_of_order(3, 2, 2)
+  expect parse("1. a\n\n\u{c}Page 2").asides == [Aside { line: 3, text: "Page 2" }]
+}
+
 expect parse(each("", "\n\n", "Lock out the air.", "1.1 a\n1.2 b")) fails :no_steps
 expect parse("1. a\n99999999999999999999. b") fails :number_too_large(2)
 

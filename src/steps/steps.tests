@@ -123,11 +123,14 @@ table Opening | text: Str {
   step_range  | "Step 3-5 "
 }
 
-table Ending | text: Str {
-  unix       | "\n"
-  windows    | "\r\n"
-  old_mac    | "\r"
-  separator  | "\u{2028}"
+// `lines` is how far an editor's line number goes up at each one.
+table Ending | text: Str  | lines: Int {
+  unix       | "\n"       | 1
+  windows    | "\r\n"     | 1
+  old_mac    | "\r"       | 1
+  separator  | "\u{2028}" | 0
+  form_feed  | "\u{c}"    | 0
+  soft_break | "\u{b}"    | 0
 }
 
 // A sub-item's number begins with that of the step above it, and a stray one's doesn't.
@@ -201,7 +204,7 @@ fn expect_same_as_model(lines: [Line], ending: Ending) {
     if line.has_label() {
       steps.push(Step { number: first, text: parts.join(" ") })
     } else {
-      asides.push(Aside { line: first + 1, text: parts.join(" ") })
+      asides.push(Aside { line: 1 + first * ending.lines, text: parts.join(" ") })
     }
   }
 

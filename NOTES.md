@@ -55,5 +55,6 @@
   phrase belongs to two sources of one machine, or is also a verb.
 - A procedure's name can't lead out of the folder, by `..` or by a link. A link that stays inside it
   is followed. Files that no machine names are ignored.
-- A form feed, a vertical tab or a Unicode line separator ends a line, and counts in line numbers.
+- A form feed, a vertical tab or a Unicode line separator ends a line, so one at the start of a line
+  acts as a blank line. Line numbers only count LF, CR and CR LF, as an editor does.
 - Control characters in names and steps are shown as U+FFFD.

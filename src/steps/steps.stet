@@ -70,9 +70,7 @@ fn Block.has_sub_item(self, line: Str) -> Bool {
 fn split_blocks(text: Str) -> List<Block> {
   var blocks = List<Block>(), follows_blank = false, follows_soft_hyphen = false
   var step: Size? = none, current: Size? = none  // the blocks of the latest label and latest text
-  unix_text = text.replace("\r\n", "\n")
-  for index, written in unicode.split_where(unix_text, c => is_line_break(c)) {
-    line = index + 1
+  for (line, written) in numbered_lines(text) {
     content = wording.normalize(written)
     indent = indent_of(written)
 
@@ -119,8 +117,20 @@ fn indent_of(line: Str) -> Int {
   column
 }
 
-fn is_line_break(c: Char) -> Bool {
-  c is '\n' | '\r' | '\u{b}' | '\u{c}' | '\u{85}' | '\u{2028}' | '\u{2029}'
+// Numbers the lines as an editor does. A break such as a form feed ends a line, but isn't counted.
+fn numbered_lines(text: Str) -> List<(Int, Text)> {
+  var lines = List<(Int, Text)>()
+  for index, counted in text.replace("\r\n", "\n").replace("\r", "\n").lines() {
+    for line in unicode.split_where(counted, c => is_uncounted_break(c)) {
+      lines.push((index + 1, line))
+    }
+  }
+
+  lines
+}
+
+fn is_uncounted_break(c: Char) -> Bool {
+  c is '\u{b}' | '\u{c}' | '\u{85}' | '\u{2028}' | '\u{2029}'
 }
 
 // A line that begins with a number, or with the word "Step" and a number.

@@ -51,6 +51,11 @@ test "a source that's never mentioned is listed and flagged" {
   expect text.contains("raised ram: never mentioned\n")
 }
 
+test "a source that's only named outside the steps is said to be in no step" {
+  text = section(press(), outcome_of("Lock out the ram first.\n\n1. Remove the die."))
+  expect text.contains("raised ram: not mentioned in any step\n")
+}
+
 test "each warning is explained" {
   outcome = outcome_of("Remove\n1. Verify ram.\n2. Lock out ram.")
   expect section(press(), outcome).contains(

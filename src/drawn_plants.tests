@@ -167,7 +167,7 @@ fn Machine.mentions(self, energy: Energy) -> Text {
     step.named.filter(named => named.0 == energy).map(named => "step {step.number} \"{named.1}\"")
   })
 
-  if mentions.is_empty() { "never mentioned" } else { mentions.join(", ") }
+  if mentions.is_empty() { "not mentioned in any step" } else { mentions.join(", ") }
 }
 
 fn Machine.table(self) -> Text {

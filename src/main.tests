@@ -128,7 +128,7 @@ test "a hundred fixed plants get the model's report, and show every kind of resu
     "isolation missing, check too late",
     "isolation too late, check missing",
     "isolation too late, check too late",
-    "never mentioned",
+    "not mentioned in any step",
     "No step has a work verb",
     "is in no step",
     "both isolate and check",

@@ -127,7 +127,12 @@ fn mention_lines(machine: Machine, checked: Audit) -> List<Text> {
 
   var lines = List<Text>()
   for source, mentions in by_source {
-    listed: Text = if mentions.is_empty() { "never mentioned" } else { mentions.join(", ") }
+    listed: Text = if mentions.is_empty() {
+      "not mentioned in any step"
+    } else {
+      mentions.join(", ")
+    }
+
     lines.push("{machine.sources[source].name}: {listed}")
   }
 

@@ -48,7 +48,7 @@ test "a source that's never mentioned is listed and flagged" {
   expect text.contains(
     "none       none        step 1      FLAGGED: isolation missing, check missing"
   )
-  expect text.contains("raised ram: never mentioned\n")
+  expect text.contains("raised ram: not mentioned in any step\n")
 }
 
 test "a source that's only named outside the steps is said to be in no step" {

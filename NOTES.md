@@ -9,13 +9,35 @@
 2. **Which source does a verb apply to?** The spec has verbs mark whole steps, so a step's verbs
    apply to every source that it names. "Lock out the air and verify the ram" isolates and checks
    both, and "Do not lock out the air" isolates the air. The report quotes each step that it relies
-   on, and warns of a step that both isolates and verifies and names several sources.
+   on, and warns of a step that both isolates and verifies and names several sources. Order inside a
+   step isn't seen, so "Verify the air, then lock out the air" passes. Nor is a later step that turns
+   the air back on. Should the plant file also list words that negate or restore?
 3. **What if a procedure has no work step?** Then nothing can be late, and only an absent step flags
-   a source. The report warns of it, since the list of work verbs may be incomplete.
+   a source. The report warns of it, since the list of work verbs may be incomplete. The alternative
+   is to report that machine as not audited.
 4. **What if the numbering repeats or goes backward?** "At or after" would be ambiguous, so that
-   machine is reported as not audited.
+   machine is reported as not audited. That includes a list inside a step that starts again at "1.".
 5. **What about work that's in no numbered step?** It has no number to compare, so it's a warning and
-   not a flag. No warning changes the exit code.
+   not a flag. No warning changes the exit code. That covers a common layout: "Step 1: Access", a
+   blank line, and then "Remove the guard" with no indent. Such a procedure can exit with 0 though its
+   work comes first. The alternative is an exit code for warnings, or not auditing that machine.
+6. **Should a doubtful layout be refused?** The spec gives none, so we go by how each line begins, and
+   give no warning in these cases, each of which can pass a source wrongly:
+   - A mistyped label ("2 Read the air gauge"), or a heading with no blank line above it, joins the
+     step above, and shares its verbs.
+   - A wrapped line that begins "step 12 of the manual" or "25. Then" starts a new step. More often
+     that puts the numbers out of order, and the machine isn't audited.
+
+   The alternative is to warn of, or refuse, a skipped number or a wrapped line with no indent. That
+   would also catch sound procedures, such as those numbered 10, 20, 30.
+7. **Should a match be looser than letter for letter?** "SCHWEISSEN" doesn't match "schweißen", nor the
+   Turkish "DEĞİŞTİR" "değiştir", nor "re-" and "move" on two lines "remove". A work step that's
+   missed in this way can let a late source pass with no warning, so list those forms too. Looser
+   matching would take different words for one, such as "Maße" and "Masse", or "re-cover" and "recover".
+8. **Should a phrase match part of a longer name?** "valve 1" is found in "valve 1.2", and "V-1" in
+   "V-1-B", unless the longer name is another source's phrase. And if "remove power" is an isolating
+   verb, "Remove power cable cover" isn't work. The alternative for tags is that punctuation inside a
+   word doesn't end it, and then "air" wouldn't be found in "air-line".
 
 ## Rules that must always hold
 1. A source is flagged exactly when its isolation step or its zero-energy check is absent, or is
@@ -35,7 +57,7 @@
   quotes the tidied text.
 - A word may wrap at a hyphen, or at a soft hyphen. So tidying drops any space after a hyphen that
   follows a letter or a digit, and "pre- and post-start" is quoted as "pre-and post-start".
-- Case is ignored in every alphabet, a letter at a time, so "ß" doesn't match "ss".
+- Case is ignored a letter at a time, in any alphabet. Question 7 has the exceptions.
 - A match can't begin or end between two letters or digits, and a combining accent or vowel sign
   counts as a letter. Punctuation ends a word, so "air" is found in "air-cooled". So does a raised
   digit, so "remove" is found before a footnote's "²", but "CO" isn't found in "CO₂". Text that's
@@ -48,6 +70,8 @@
   as a byte-order mark, takes no room.
 - `Step 3` has to be followed by a space, a dash, `.`, `)`, `:` or the line's end. A number that goes
   on, as in `2.5`, `10:30` or `Step 3-5`, is no label.
+- A line that begins with the latest step's number, a period and a digit is its sub-item, even after
+  a note or a heading, and even if it's a quantity such as "2.5 bar" under step 2.
 - A step's label on a line of its own takes the next paragraph as its text, even after a blank line.
 - The report warns of a check that came before the isolation, unless another check comes in time.
 - The whole plant file is refused for an unknown or repeated field, a blank name or phrase, an empty

@@ -64,11 +64,13 @@ other text outside the steps aren't audited, but the report warns if they have a
   any step before its isolation.
 - The **first work step** is the first that has a work verb.
 
-[NOTES.md](NOTES.md) has the finer rules, and the open questions.
+[NOTES.md](NOTES.md) has the finer rules. Its open questions list the wordings and layouts that can
+pass a source wrongly.
 
 ## What's proved and what's tested
-The proofs take the plant file as it was read, and each procedure as it was split into steps and
-tidied. They say what's in a result, and not that a plant is accepted or a machine is audited.
+The proofs take the plant file as it was read, each procedure as it was split into steps, and both
+steps and phrases as they were tidied. They say what's in a result, and not that a plant is accepted
+or a machine is audited.
 
 **Proved about the words:**
 - Every listed verb and phrase is given to the search, under its own list or source.
@@ -92,7 +94,7 @@ The program stops if it doesn't. From that check, it's proved that:
 - The table is built with a row for each source, under its own name, which says "ok" exactly when
   the source isn't flagged. Its step numbers, its layout and its printing are only tested.
 - Once the plant file is accepted, the exit code is 0 only if every machine in it was audited from
-  its own file, every source of each passes, and the report was written.
+  its own file, every source of each passes, and printing didn't fail. What's printed is only tested.
 - The exit code that's chosen for the machines' results is 2 if any wasn't audited, or else 1 if any
   source is flagged, or else 0.
 
@@ -101,9 +103,9 @@ The program stops if it doesn't. From that check, it's proved that:
 | What | How |
 |-|-|
 | That every verb and phrase is found, and only as whole words | Against a slow model, on drawn verbs, phrases and steps. Examples cover long lists, other alphabets and combining marks. |
-| Where steps begin and end, and that each line is in exactly one step or aside | Against a slow model, on drawn procedures. |
+| Where steps begin and end, that each line is in exactly one step or aside, and line numbers | Against a slow model, on drawn procedures. |
 | The printed report, its warnings and totals, and the exit codes 1 and 2 for a whole plant | All the output, against a slow model's, on drawn plants. |
-| Tidying of spaces, accents and invisible characters | Examples and drawn text. |
+| Tidying of spaces, accents, quotes, ligatures, hyphens and invisible characters | Examples, drawn text, and steps that wrap at drawn places. |
 | Reading the plant file, and its other refusals | Examples. |
 | That a procedure's name can't lead out of the folder | The built program, on real links. |
 | Exit code 3, and size | The built program, on a full device, and on 2,001 machines and a procedure of 100,000 steps, which takes about a second. |

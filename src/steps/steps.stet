@@ -148,7 +148,7 @@ fn split_number(line: Str) -> Numbered? {
 // rest of the line. A wrapped line that begins "2.5 bar" or "90 psi" has no label.
 fn split_label(line: Str) -> (Str, Str)? {
   Numbered { has_word, digits, rest } = try split_number(line)
-  (mark, size) = rest.bytes.decode_char(0) else (' ', 0)
+  (mark, size) = rest.bytes.decode_char(0) else (' ', 0)  // The line's end counts as a space.
   after = rest[size..]
   if mark is '.' | ':' | '-' and after.get(0) is some('0'..='9') { return none }
   ends_label = mark is '.' | ')' | ':' or (has_word and mark is ' ' | '-' | '—')

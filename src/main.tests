@@ -102,6 +102,54 @@ test "a bad plant file or command line exits with 2, and prints no report" with 
   })
 }
 
+const usual_verbs =
+  `"isolate": ["lock out", "close"], "verify": ["verify"], "work": ["remove", "replace"]`
+
+const air = `{"name": "air", "phrases": ["air"]}`
+
+fn write_machines(machines: [Text], verbs: Str = usual_verbs) {
+  write_file("plant.json", "\{\"verbs\": \{{verbs}}, \"machines\": [{machines.join(", ")}]}")
+}
+
+// Writes the machine's procedure, and returns its entry for the plant file.
+fn machine_with(name: Str, file: Str, procedure: Str, sources: Str = air) -> Text {
+  write_file("docs/{file}", procedure)
+  "\{\"name\": \"{name}\", \"procedure\": \"{file}\", \"sources\": [{sources}]}"
+}
+
+fn audit_press(procedure: Str, sources: Str = air, verbs: Str = usual_verbs) -> CommandResult {
+  write_machines([machine_with("Press", "a.txt", procedure, sources)], verbs)
+  run_command("plant.json docs")
+}
+
+fn printed(exit_code: u8, text: Str) -> CommandResult {
+  CommandResult { exit_code, stdout: "{text}\n" }
+}
+
+test "a procedure whose work verbs aren't listed is in doubt" with scenarios {
+  with_plant(() => {
+    expect audit_press("1. Swap the die.\n2. Close the air valve.\n3. Verify the air.\n")
+      == printed(4, `
+        Press (a.txt): 0 of 1 source flagged, IN DOUBT
+
+          Source  Isolation  Zero check  First work  Result
+          air     step 2     step 3      none        ok
+
+          Doubts
+            No step has a work verb, so nothing could be found to be too late.
+
+          Mentions
+            air: step 2 "air", step 3 "air"
+
+          Steps cited
+            2. Close the air valve.
+            3. Verify the air.
+
+        Total: 1 of 1 machine audited, 0 of 1 source flagged, 1 machine in doubt
+        `)
+  })
+}
+
 fn expect_model_report(seed: u64) {
   drawn = drawn_plants.draw(seed)
   for (name, text) in drawn.files() { write_file("{name}", text) }

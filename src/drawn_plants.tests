@@ -132,12 +132,17 @@ fn Machine.cited(self) -> List<Step> {
   @steps.filter(step => rows.any(row => [row.isolation, row.check, row.work].has(step.number)))
 }
 
-fn Machine.warnings(self) -> List<Text> {
+fn Machine.doubts(self) -> List<Text> {
   var lines = List<Text>()
   if @steps.all(step => not step.works) {
     lines.push("No step has a work verb, so nothing could be found to be too late.")
   }
 
+  lines
+}
+
+fn Machine.warnings(self) -> List<Text> {
+  var lines = List<Text>()
   if @title_has_work {
     lines.push("The text at line 1 has a work verb, but is in no step.")
   }
@@ -190,7 +195,9 @@ fn Machine.section(self) -> Text {
   title = "{@name} ({@name}.txt)"
   if @steps.is_empty() { return "{title}: NOT AUDITED: it has no numbered steps\n\n" }
 
-  "{title}: {@flagged()} of {counted(@sources.size, "source")} flagged\n\n{@table()}\n"
+  doubt = if @doubts().is_empty() { "" } else { ", IN DOUBT" }
+  "{title}: {@flagged()} of {counted(@sources.size, "source")} flagged{doubt}\n\n{@table()}\n"
+    + paragraph("Doubts", @doubts())
     + paragraph("Warnings", @warnings())
     + paragraph("Mentions", @sources.map(energy => "{energy.name}: {@mentions(energy)}"))
     + paragraph("Steps cited", @cited().map(step => "{step.number}. {step.text}"))
@@ -209,14 +216,17 @@ pub fn DrawnPlant.report(self) -> Text {
   flagged = audited.sum(machine => machine.flagged())
   sources = audited.sum(machine => machine.sources.size)
   warnings = audited.sum(machine => machine.warnings().size)
+  in_doubt = audited.count(machine => not machine.doubts().is_empty())
 
   @machines.map(machine => machine.section()).join("")
     + "Total: {audited.size} of {counted(@machines.size, "machine")} audited, "
     + "{flagged} of {counted(sources, "source")} flagged"
-    + if warnings == 0 { "\n" } else { ", {counted(warnings, "warning")}\n" }
+    + (if warnings == 0 { "" } else { ", {counted(warnings, "warning")}" })
+    + if in_doubt == 0 { "\n" } else { ", {counted(in_doubt, "machine")} in doubt\n" }
 }
 
 pub fn DrawnPlant.exit_code(self) -> u8 {
   if @machines.any(machine => machine.steps.is_empty()) { return 2 }
-  if @machines.any(machine => machine.flagged() > 0) { 1 } else { 0 }
+  if @machines.any(machine => machine.flagged() > 0) { return 1 }
+  if @machines.any(machine => not machine.doubts().is_empty()) { 4 } else { 0 }
 }

@@ -39,13 +39,14 @@ fn main() -> u8 {
 
 spec fn is_safe(machine: Machine, outcome: Outcome) -> Bool {
   outcome is :audited(checked)
+    and (any step in checked.steps { step.does(:work) })
     and every source in 0..machine.sources.size { audit.is_made_safe(checked.steps, source) }
 }
 
 // Prints the report, and returns the exit code.
 fn audit_plant(listed: Plant, folder: Path) -> u8 {
-  // Success means that every listed machine was audited, that every one of its sources is made safe
-  // before the work, and that printing didn't fail.
+  // Success means that every listed machine was audited, that its work was found, that every one of
+  // its sources is made safe before that work, and that printing didn't fail.
   claim if result == 0 {
     every machine in listed.machines {
       any audit_machine(audited, verbs, from) returned outcome {

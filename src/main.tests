@@ -166,7 +166,7 @@ test "a hundred fixed plants get the model's report, and show every kind of resu
 
   plants = List.filled_by(100, seed => drawn_plants.draw(u64(seed)))
   reports = plants.map(drawn => drawn.report()).join("")
-  for code in 0..=2 { expect plants.any(drawn => drawn.exit_code() == code) }
+  for code in [0, 1, 2, 4] { expect plants.any(drawn => drawn.exit_code() == code) }
   for words in [
     "  ok\n",
     "FLAGGED: check missing",
@@ -178,6 +178,8 @@ test "a hundred fixed plants get the model's report, and show every kind of resu
     "isolation too late, check too late",
     "not mentioned in any step",
     "No step has a work verb",
+    "1 machine in doubt",
+    "2 machines in doubt",
     "is in no step",
     "both isolate and check",
     "before it's isolated",

@@ -13,8 +13,7 @@
    step isn't seen, so "Verify the air, then lock out the air" passes. Nor is a later step that turns
    the air back on. Should the plant file also list words that negate or restore?
 3. **What if a procedure has no work step?** Then nothing can be late, and only an absent step flags
-   a source. The report warns of it, since the list of work verbs may be incomplete. The alternative
-   is to report that machine as not audited.
+   a source. The machine is in doubt, since the list of work verbs may be incomplete.
 4. **What if the numbering repeats or goes backward?** "At or after" would be ambiguous, so that
    machine is reported as not audited. That includes a list inside a step that starts again at "1.".
 5. **What about work that's in no numbered step?** It has no number to compare, so it's a warning and
@@ -49,6 +48,9 @@
 4. A mention of one source's phrase never also counts for another source.
 5. Every listed source of every machine is in the report. A machine that couldn't be audited is
    never taken for one that passed.
+6. Exit code 0 means that every machine was audited, no source is flagged, and no machine is in
+   doubt.
+7. A doubt never changes a flag.
 
 ## Other rules
 - A step's text and a phrase are both tidied before they're compared: any run of whitespace or line

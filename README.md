@@ -38,10 +38,11 @@ Total: 1 of 1 machine audited, 2 of 4 sources flagged
 
 | Exit code | Meaning |
 |-|-|
-| 0 | Every machine was audited, and no source is flagged. There may still be warnings to read. |
+| 0 | Every machine was audited, no source is flagged, and no machine is in doubt. There may still be warnings to read. |
 | 1 | Every machine was audited, and some source is flagged. |
 | 2 | The command line or the plant file is wrong, or a machine couldn't be audited. In that last case the report says why, and still covers the others. |
 | 3 | The report couldn't be written. |
+| 4 | Every machine was audited and no source is flagged, but some machine is in doubt. |
 
 ## The plant file
 It's JSON, as in [example/plant.json](example/plant.json).
@@ -66,6 +67,13 @@ other text outside the steps aren't audited, but the report warns if they have a
 
 [NOTES.md](NOTES.md) has the finer rules. Its open questions list the wordings and layouts that can
 pass a source wrongly.
+
+## Doubts
+Where words can't settle whether a procedure is safe, its machine is in doubt, and someone has to
+read it. Its heading ends `IN DOUBT`, a `Doubts` block follows its table, and the totals count it.
+A doubt never changes a flag, and isn't counted as a warning. A machine is in doubt when:
+
+- No step has a work verb. The plant file may lack the verbs that this procedure uses.
 
 ## What's proved and what's tested
 The proofs take the plant file as it was read, each procedure as it was split into steps, and both

@@ -6,6 +6,7 @@ import report { Outcome }
 import steps
 import system
 import checking/audit
+import checking/doubts
 
 // Flags each energy source that a lockout procedure doesn't isolate and check before the work.
 data Options {
@@ -19,6 +20,7 @@ const all_passed: u8 = 0
 const some_flagged: u8 = 1
 const bad_input: u8 = 2
 const output_lost: u8 = 3
+const some_in_doubt: u8 = 4
 
 fn main() -> u8 {
   // Once a plant file has been accepted, the exit code is that of its audit.
@@ -39,14 +41,14 @@ fn main() -> u8 {
 
 spec fn is_safe(machine: Machine, outcome: Outcome) -> Bool {
   outcome is :audited(checked)
-    and (any step in checked.steps { step.does(:work) })
+    and doubts.is_beyond_doubt(checked)
     and every source in 0..machine.sources.size { audit.is_made_safe(checked.steps, source) }
 }
 
 // Prints the report, and returns the exit code.
 fn audit_plant(listed: Plant, folder: Path) -> u8 {
-  // Success means that every listed machine was audited, that its work was found, that every one of
-  // its sources is made safe before that work, and that printing didn't fail.
+  // Success means that every listed machine was audited, that none is in doubt, that every one of
+  // its sources is made safe before the work, and that printing didn't fail.
   claim if result == 0 {
     every machine in listed.machines {
       any audit_machine(audited, verbs, from) returned outcome {
@@ -106,21 +108,29 @@ fn audit_machine(machine: Machine, verbs: Verbs, folder: Path) -> Outcome {
 }
 
 fn exit_code(outcomes: [Outcome]) -> u8 {
-  // Success means that every machine was audited, and that none of its sources is flagged.
+  // Success means that every machine was audited, no source is flagged, and no machine is in doubt.
   claim (result == 0) == every outcome in outcomes {
+    outcome is :audited(checked)
+      and doubts.is_beyond_doubt(checked)
+      and every finding in checked.findings { not finding.is_flagged() }
+  }
+
+  // A doubt never hides a flag.
+  claim (result == 0 or result == 4) == every outcome in outcomes {
     outcome is :audited(checked) and every finding in checked.findings { not finding.is_flagged() }
   }
 
   // A flag never hides that some other machine wasn't audited.
   claim (result == 2) == any outcome in outcomes { outcome is :not_audited(_) }
-  claim result <= 2
+  claim result is 0 | 1 | 2 | 4
 
   if outcomes.any(outcome => outcome is :not_audited(_)) { return bad_input }
   is_flagged = outcomes.any(outcome => {
     outcome is :audited(checked) and checked.findings.any(finding => finding.is_flagged())
   })
 
-  if is_flagged { some_flagged } else { all_passed }
+  if is_flagged { return some_flagged }
+  if outcomes.any(outcome => outcome.is_in_doubt()) { some_in_doubt } else { all_passed }
 }
 
 fn complain(code: u8, message: Str) -> u8 {

@@ -4,14 +4,12 @@ pub module
 import ./audit { Audit, Finding, MarkedStep }
 
 pub type Warning =
-  | no_work_step
   | work_outside_steps(line: Int)
   | mixed_step(number: Int)
   | early_check(source: Size, number: Int)
 
 pub fn find(checked: Audit) -> List<Warning> {
   var warnings = List<Warning>()
-  if not checked.steps.any(step => step.does(:work)) { warnings.push(:no_work_step) }
   for line in checked.work_aside_lines { warnings.push(:work_outside_steps(line)) }
 
   cited = checked.cited_numbers()

@@ -11,7 +11,7 @@ test "a plain procedure has no warnings" {
   expect warnings_in("Press\n1. Lock out air and ram\n2. Verify air and ram\n3. Remove it") == []
 }
 
-expect warnings_in("1. Lock out air\n2. Take the guard off") == [:no_work_step]
+expect warnings_in("1. Lock out air\n2. Take the guard off") == []
 
 test "work that's in no step is pointed out" {
   expect warnings_in("Press\n1. Lock out air\n\nRemove the guard\n2. Verify air\n3. Remove it")

@@ -5,18 +5,27 @@ import plant { Machine }
 import printf
 import unicode
 import checking/audit { Audit, Finding }
+import checking/doubts { Doubt }
 import checking/warnings { Warning }
 
 pub type Outcome = audited(Audit) | not_audited(reason: Text)
 
+pub fn Outcome.is_in_doubt(self) -> Bool {
+  claim result == (self is :audited(checked) and not doubts.is_beyond_doubt(checked))
+
+  self is :audited(checked) and not doubts.find(checked).is_empty()
+}
+
 pub fn section(machine: Machine, outcome: Outcome) -> Text {
   title = "{machine.name} ({machine.procedure})"
+  caveat = if outcome.is_in_doubt() { ", IN DOUBT" } else { "" }
   paragraphs: List<List<Text>> = match outcome {
     :not_audited(reason) => [["{title}: NOT AUDITED: {reason}"]]
     :audited(checked) => [
-      ["{title}: {flagged_share(checked.findings)}"],
+      ["{title}: {flagged_share(checked.findings)}{caveat}"],
       indented(findings_table(machine, checked)),
-      titled("Warnings", warnings.find(checked).map(warning => explain(warning, machine))),
+      titled("Doubts", doubts.find(checked).map(doubt => explain_doubt(doubt))),
+      titled("Warnings", warnings.find(checked).map(warning => explain_warning(warning, machine))),
       titled("Mentions", mention_lines(machine, checked)),
       titled("Steps cited", cited_steps(checked)),
     ]
@@ -43,8 +52,14 @@ pub fn totals(outcomes: [Outcome]) -> Text {
   }
 
   machines = outcomes.size.with_noun("machine", "machines")
-  cautions: Text = if warned == 0 { "" } else { ", {warned.with_noun("warning", "warnings")}" }
-  "Total: {audited.with_commas()} of {machines} audited, {flagged_share(findings)}{cautions}\n"
+  in_doubt = outcomes.count(outcome => outcome.is_in_doubt())
+  var text = "Total: {audited.with_commas()} of {machines} audited, {flagged_share(findings)}"
+  if warned > 0 { text.add(", {warned.with_noun("warning", "warnings")}") }
+  if in_doubt > 0 {
+    text.add(", {in_doubt.with_noun("machine", "machines")} in doubt")
+  }
+
+  "{text}\n"
 }
 
 fn flagged_share(findings: [Finding]) -> Text {
@@ -104,9 +119,14 @@ fn verdict(finding: Finding) -> Text {
   "FLAGGED: {reasons.join(", ")}"
 }
 
-fn explain(warning: Warning, machine: Machine) -> Text {
-  match warning {
+fn explain_doubt(doubt: Doubt) -> Text {
+  match doubt {
     :no_work_step => "No step has a work verb, so nothing could be found to be too late."
+  }
+}
+
+fn explain_warning(warning: Warning, machine: Machine) -> Text {
+  match warning {
     :work_outside_steps(line) => "The text at line {line} has a work verb, but is in no step."
     :mixed_step(number) =>
       "Step {number} is taken to both isolate and check every source that it names."

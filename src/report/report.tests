@@ -56,15 +56,16 @@ test "a source that's only named outside the steps is said to be in no step" {
   expect text.contains("raised ram: not mentioned in any step\n")
 }
 
-test "each warning is explained" {
+test "each warning is explained, after any doubts" {
   outcome = outcome_of("Remove\n1. Verify ram.\n2. Lock out ram.")
   expect section(press(), outcome).contains(
-    "  Warnings\n"
-      + "    No step has a work verb, so nothing could be found to be too late.\n"
+    "  Doubts\n"
+      + "    No step has a work verb, so nothing could be found to be too late.\n\n"
+      + "  Warnings\n"
       + "    The text at line 1 has a work verb, but is in no step.\n"
       + "    Step 1 checks raised ram before it's isolated, so doesn't count.\n\n"
   )
-  expect totals([outcome]).ends_with(", 3 warnings\n")
+  expect totals([outcome]).ends_with(", 2 warnings, 1 machine in doubt\n")
   expect section(press(), outcome_of("1. Lock out air, verify ram."))
     .contains("Step 1 is taken to both isolate and check every source that it names.\n")
 }
@@ -77,5 +78,5 @@ test "control characters don't reach the terminal" {
 test "a machine that wasn't audited says so, and shows in the totals" {
   expect section(press(), :not_audited("why")) == "Press (press.txt): NOT AUDITED: why\n\n"
   expect totals([outcome_of("1. Lock out and verify air"), :not_audited("why")])
-    == "Total: 1 of 2 machines audited, 1 of 2 sources flagged, 1 warning\n"
+    == "Total: 1 of 2 machines audited, 1 of 2 sources flagged, 1 machine in doubt\n"
 }

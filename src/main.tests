@@ -150,6 +150,59 @@ test "a procedure whose work verbs aren't listed is in doubt" with scenarios {
   })
 }
 
+test "unnumbered work before the lockout is a doubt" with scenarios {
+  with_plant(() => {
+    procedure = "Step 1: Access\n\nRemove the guard.\n\n"
+      + "Step 2: Close the air valve.\nStep 3: Verify the air.\nStep 4: Replace the die.\n"
+    expect audit_press(procedure) == printed(4, `
+      Press (a.txt): 0 of 1 source flagged, IN DOUBT
+
+        Source  Isolation  Zero check  First work  Result
+        air     step 2     step 3      step 4      ok
+
+        Doubts
+          The text at line 3 has a work verb, but is in no step.
+
+        Mentions
+          air: step 2 "air", step 3 "air"
+
+        Steps cited
+          2. Close the air valve.
+          3. Verify the air.
+          4. Replace the die.
+
+      Total: 1 of 1 machine audited, 0 of 1 source flagged, 1 machine in doubt
+      `)
+  })
+}
+
+test "a work verb in the title, or after the checks, is only a warning" with scenarios {
+  with_plant(() => {
+    procedure = "How to replace the die\n\n10. Close the air valve.\n20. Verify the air.\n\n"
+      + "REPLACE THE DIE\n\n25. Remove the guard.\n"
+    expect audit_press(procedure) == printed(0, `
+      Press (a.txt): 0 of 1 source flagged
+
+        Source  Isolation  Zero check  First work  Result
+        air     step 10    step 20     step 25     ok
+
+        Warnings
+          The text at line 1 has a work verb, but is in no step.
+          The text at line 6 has a work verb, but is in no step.
+
+        Mentions
+          air: step 10 "air", step 20 "air"
+
+        Steps cited
+          10. Close the air valve.
+          20. Verify the air.
+          25. Remove the guard.
+
+      Total: 1 of 1 machine audited, 0 of 1 source flagged, 2 warnings
+      `)
+  })
+}
+
 fn expect_model_report(seed: u64) {
   drawn = drawn_plants.draw(seed)
   for (name, text) in drawn.files() { write_file("{name}", text) }

@@ -20,10 +20,18 @@ data Step {
   verifies: Bool,
   works: Bool,
   named: List<(Energy, Text)>,  // which may include sources that only other machines have
+  notes: List<Bool>,            // whether each paragraph below its label's line has a work verb
+  has_sub_item: Bool,           // which follows the notes, and ends the step's text
 }
 
 // A machine that has no steps can't be audited.
-data Machine { name: Text, sources: List<Energy>, title_has_work: Bool, steps: List<Step> }
+data Machine {
+  name: Text,
+  sources: List<Energy>,
+  title_has_work: Bool,
+  steps: List<Step>,
+  is_one_line: Bool,  // Its lines end in form feeds, which line numbers don't count.
+}
 
 pub type DrawnPlant { machines: List<Machine> }
 
@@ -45,7 +53,7 @@ fn draw_machine(edit rng: Rng, name: Text) -> Machine {
     number += rng.between(1, 4)
   }
 
-  Machine { name, sources, title_has_work: rng.chance(0.2), steps }
+  Machine { name, sources, title_has_work: rng.chance(0.2), steps, is_one_line: rng.chance(0.2) }
 }
 
 fn draw_step(edit rng: Rng, number: Int, nameable: [Energy]) -> Step {
@@ -62,7 +70,11 @@ fn draw_step(edit rng: Rng, number: Int, nameable: [Energy]) -> Step {
     named.push((energy, phrase))
   }
 
-  Step { number, text: parts.join(", "), isolates, verifies, works, named }
+  var notes = List<Bool>()
+  while rng.chance(0.2) { notes.push(rng.chance(0.5)) }
+
+  text = parts.join(", ")
+  Step { number, text, isolates, verifies, works, named, notes, has_sub_item: rng.chance(0.3) }
 }
 
 fn draw_wording(edit rng: Rng, choices: [Text]) -> Text {
@@ -92,9 +104,35 @@ fn Machine.listing(self) -> Text {
   "\{\"name\": \"{@name}\", \"procedure\": \"{@name}.txt\", \"sources\": [{sources.join(", ")}]}"
 }
 
+// `step` is none for a line that's in no step.
+data Line { text: Text, step: Int? = none, is_stray_work: Bool = false }
+
+fn paragraph_outside_steps(has_work: Bool) -> List<Line> {
+  text = if has_work { "Replace the air filter" } else { "Lock out and verify the air" }
+  [Line { text: "" }, Line { text, is_stray_work: has_work }, Line { text: "" }]
+}
+
+fn Step.sub_item(self) -> Text { "{@number}.1 Wait" }
+
+fn Step.whole_text(self) -> Text {
+  if @has_sub_item { "{@text} {@sub_item()}" } else { @text }
+}
+
+fn Machine.lines(self) -> List<Line> {
+  var lines = paragraph_outside_steps(@title_has_work)
+  for step in @steps {
+    lines.push(Line { text: "{step.number}. {step.text}", step: step.number })
+    for has_work in step.notes { lines.append(paragraph_outside_steps(has_work)) }
+    if step.has_sub_item {
+      lines.push(Line { text: step.sub_item(), step: step.number })
+    }
+  }
+
+  lines
+}
+
 fn Machine.procedure(self) -> Text {
-  title = if @title_has_work { "Replace the air filter" } else { "Lock out and verify the air" }
-  "{title}\n\n" + @steps.map(step => "{step.number}. {step.text}\n").join("")
+  @lines().map(line => line.text).join(if @is_one_line { "\u{c}" } else { "\n" })
 }
 
 fn Step.names(self, energy: Energy) -> Bool { @named.any(named => named.0 == energy) }
@@ -132,21 +170,37 @@ fn Machine.cited(self) -> List<Step> {
   @steps.filter(step => rows.any(row => [row.isolation, row.check, row.work].has(step.number)))
 }
 
+fn Machine.passing(self) -> List<Energy> {
+  @sources.filter(energy => @row(energy).faults().is_empty())
+}
+
+// Returns the sentences about work outside the steps that are doubts, or those that are warnings.
+fn Machine.stray_work(self, are_doubts: Bool) -> List<Text> {
+  (lines, checks) = (@lines(), @passing().map(energy => @row(energy).check))
+  var sentences = List<Text>()
+  for at, line in lines {
+    is_doubt = lines[..at].any(above => above.step is not none)
+      and lines[at..].any(below => checks.has(below.step))
+    if line.is_stray_work and is_doubt == are_doubts {
+      number = if @is_one_line { 1 } else { at + 1 }
+      sentences.push("The text at line {number} has a work verb, but is in no step.")
+    }
+  }
+
+  sentences
+}
+
 fn Machine.doubts(self) -> List<Text> {
   var lines = List<Text>()
   if @steps.all(step => not step.works) {
     lines.push("No step has a work verb, so nothing could be found to be too late.")
   }
 
-  lines
+  lines + @stray_work(are_doubts: true)
 }
 
 fn Machine.warnings(self) -> List<Text> {
-  var lines = List<Text>()
-  if @title_has_work {
-    lines.push("The text at line 1 has a work verb, but is in no step.")
-  }
-
+  var lines = @stray_work(are_doubts: false)
   for step in @cited() {
     if step.isolates and step.verifies and @sources.count(energy => step.names(energy)) >= 2 {
       lines.push(
@@ -200,7 +254,7 @@ fn Machine.section(self) -> Text {
     + paragraph("Doubts", @doubts())
     + paragraph("Warnings", @warnings())
     + paragraph("Mentions", @sources.map(energy => "{energy.name}: {@mentions(energy)}"))
-    + paragraph("Steps cited", @cited().map(step => "{step.number}. {step.text}"))
+    + paragraph("Steps cited", @cited().map(step => "{step.number}. {step.whole_text()}"))
 }
 
 fn paragraph(title: Str, lines: [Text]) -> Text {

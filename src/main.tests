@@ -233,7 +233,8 @@ test "a hundred fixed plants get the model's report, and show every kind of resu
     "No step has a work verb",
     "1 machine in doubt",
     "2 machines in doubt",
-    "is in no step",
+    "Doubts\n    The text at line",
+    "Warnings\n    The text at line",
     "both isolate and check",
     "before it's isolated",
   ] {

@@ -16,10 +16,8 @@
    a source. The machine is in doubt, since the list of work verbs may be incomplete.
 4. **What if the numbering repeats or goes backward?** "At or after" would be ambiguous, so that
    machine is reported as not audited. That includes a list inside a step that starts again at "1.".
-5. **What about work that's in no numbered step?** It has no number to compare, so it's a warning and
-   not a flag. No warning changes the exit code. That covers a common layout: "Step 1: Access", a
-   blank line, and then "Remove the guard" with no indent. Such a procedure can exit with 0 though its
-   work comes first. The alternative is an exit code for warnings, or not auditing that machine.
+5. **What about work that's in no numbered step?** It has no number to compare, so it's never a flag.
+   It's a doubt between the first label and the end of a passing source's check, and else a warning.
 6. **Should a doubtful layout be refused?** The spec gives none, so we go by how each line begins, and
    give no warning in these cases, each of which can pass a source wrongly:
    - A mistyped label ("2 Read the air gauge"), or a heading with no blank line above it, joins the

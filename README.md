@@ -58,7 +58,7 @@ and "removing".
 A procedure is UTF-8 text. A step begins at a line that starts with `3.`, `3)`, `3:` or `Step 3`, and
 the numbers have to go up. It takes in the lines that follow. After a blank line, only its own
 sub-items, such as `3.1`, and text that's indented further than its label continue it. Titles and
-other text outside the steps aren't audited, but the report warns if they have a work verb.
+other text outside the steps aren't audited, but the report points out any with a work verb.
 
 - A source's **isolation** is the first step that has an isolating verb and mentions it.
 - Its **zero-energy check** is the first step that has a verifying verb and mentions it, leaving out
@@ -74,6 +74,8 @@ read it. Its heading ends `IN DOUBT`, a `Doubts` block follows its table, and th
 A doubt never changes a flag, and isn't counted as a warning. A machine is in doubt when:
 
 - No step has a work verb. The plant file may lack the verbs that this procedure uses.
+- Text that's in no step has a work verb, and comes after the first step's label and before the last
+  line of a passing source's check. Anywhere else, it's only a warning.
 
 ## What's proved and what's tested
 The proofs take the plant file as it was read, each procedure as it was split into steps, and both

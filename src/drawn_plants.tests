@@ -37,27 +37,36 @@ pub type DrawnPlant { machines: List<Machine> }
 
 pub fn draw(seed: u64) -> DrawnPlant {
   var rng = random.new(seed), machines = List<Machine>()
-  for at in 0..rng.between(1, 4) { machines.push(draw_machine(edit rng, "m{at}")) }
+
+  // Left to chance, hardly any plant would be free of flags and doubts.
+  is_careful = rng.chance(0.5)
+  for at in 0..rng.between(1, if is_careful { 2 } else { 4 }) {
+    machines.push(draw_machine(edit rng, "m{at}", is_careful))
+  }
+
   DrawnPlant { machines }
 }
 
-fn draw_machine(edit rng: Rng, name: Text) -> Machine {
+// A careful procedure only names its own sources, and leaves the work for its last step.
+fn draw_machine(edit rng: Rng, name: Text, is_careful: Bool) -> Machine {
   var sources = copy Energy.all[..], steps = List<Step>(), number = rng.below(2)
   rng.shuffle(edit sources)
   sources.truncate(rng.between(1, 4))
 
   // Alone, "air" would be found in "air spring". The search's own tests cover that.
   nameable = Energy.all.filter(energy => energy is not :stored or sources.has(:stored))
-  for _ in 0..rng.below(9) {
-    steps.push(draw_step(edit rng, number, nameable))
+  count = rng.between(if is_careful { 5 } else { 0 }, 8)
+  for at in 0..count {
+    works = if is_careful { at == count - 1 } else { rng.chance(0.15) }
+    steps.push(draw_step(edit rng, number, if is_careful { sources } else { nameable }, works))
     number += rng.between(1, 4)
   }
 
   Machine { name, sources, title_has_work: rng.chance(0.2), steps, is_one_line: rng.chance(0.2) }
 }
 
-fn draw_step(edit rng: Rng, number: Int, nameable: [Energy]) -> Step {
-  (isolates, verifies, works) = (rng.chance(0.5), rng.chance(0.5), rng.chance(0.15))
+fn draw_step(edit rng: Rng, number: Int, nameable: [Energy], works: Bool) -> Step {
+  (isolates, verifies) = (rng.chance(0.5), rng.chance(0.5))
   var parts: List<Text> = ["Now"], named = List<(Energy, Text)>()
   for (does, verbs) in [(isolates, isolating), (verifies, verifying), (works, working)] {
     if does { parts.push(draw_wording(edit rng, verbs)) }

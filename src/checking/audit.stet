@@ -2,7 +2,7 @@
 pub module
 
 import plant { Source, Verbs }
-import steps { Procedure }
+import steps { Aside, Procedure }
 import ./search { Action, Marks, Vocabulary }
 
 pub data MarkedStep { number: Int, text: Text, marks: Marks }
@@ -43,8 +43,13 @@ pub fn Finding.is_flagged(self) -> Bool {
 
 pub data Audit {
   steps: List<MarkedStep>,
-  findings: List<Finding>,      // in the order of the machine's sources
-  work_aside_lines: List<Int>,  // where each aside that has a work verb starts
+  findings: List<Finding>,   // in the order of the machine's sources
+  work_asides: List<Aside>,  // those that have a work verb
+}
+
+// Returns the number of the last step that's the check of a source that passes.
+pub fn Audit.last_passing_check(self) -> Int? {
+  @findings.filter_map(finding => if finding.is_flagged() { none } else { finding.check }).max()
 }
 
 // Returns the numbers of the steps that some finding relies on.
@@ -138,12 +143,16 @@ pub fn run(procedure: Procedure, verbs: Verbs, sources: [Source]) -> Audit
     }
   }
 
-  // A step's marks are all that the search for these verbs and sources finds in its text.
+  // A step's marks are all that the search for these verbs and sources finds in its text, and
+  // every aside in which it finds a work verb is kept.
   claim if succeeds {
     any Vocabulary.new(used_verbs, used_sources) returned words {
       used_verbs == verbs
         and used_sources == sources
         and every step in result.steps { step.marks == words.mark(step.text) }
+        and every aside in procedure.asides {
+          if words.mark(aside.text).actions.has(:work) { result.work_asides.has(aside) }
+        }
     }
   }
 
@@ -157,7 +166,7 @@ pub fn run(procedure: Procedure, verbs: Verbs, sources: [Source]) -> Audit
   for source in 0..sources.size { findings.push(assess(marked, source)) }
 
   work_asides = procedure.asides.filter(aside => vocabulary.mark(aside.text).actions.has(:work))
-  Audit { steps: marked, findings, work_aside_lines: work_asides.map(aside => aside.line) }
+  Audit { steps: marked, findings, work_asides }
 }
 
 fn assess(steps: [MarkedStep], source: Int) -> Finding {

@@ -2,18 +2,51 @@
 // changes a flag.
 pub module
 
+import steps { Aside }
 import ./audit { Audit }
 
-pub type Doubt = | no_work_step
+pub type Doubt = no_work_step | work_outside_steps(line: Int)
 
 // What an auditor relies on when they file a report unread, besides its flags.
 pub spec fn is_beyond_doubt(checked: Audit) -> Bool {
-  any step in checked.steps { step.does(:work) }
+  (any step in checked.steps { step.does(:work) }) and has_no_stray_work(checked)
+}
+
+// Once the steps have begun, no unnumbered work comes until every passing source has been checked.
+spec fn has_no_stray_work(checked: Audit) -> Bool {
+  every aside in checked.work_asides {
+    every finding in checked.findings {
+      finding.is_flagged() or not interrupts(aside, finding.check)
+    }
+  }
 }
 
 // Returns the doubts in the order of the report.
 pub fn find(checked: Audit) -> List<Doubt> {
   claim result.is_empty() == is_beyond_doubt(checked)
 
-  if checked.steps.any(step => step.does(:work)) { [] } else { [:no_work_step] }
+  no_work: List<Doubt> = if checked.steps.any(step => step.does(:work)) {
+    []
+  } else {
+    [:no_work_step]
+  }
+
+  no_work + stray_work(checked)
+}
+
+fn stray_work(checked: Audit) -> List<Doubt> {
+  claim result.is_empty() == has_no_stray_work(checked)
+
+  last_check = checked.last_passing_check()
+  checked.work_asides
+    .filter(aside => interrupts(aside, last_check))
+    .map(aside => Doubt.work_outside_steps(aside.line))
+}
+
+// Whether the aside comes after the first step's label, and before the last line of this step.
+pub fn interrupts(aside: Aside, step: Int?) -> Bool {
+  aside.step_above is not none
+    and aside.step_below is some(below)
+    and step is some(number)
+    and below <= number
 }

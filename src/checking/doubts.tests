@@ -12,3 +12,19 @@ test "a plain procedure has no doubts" {
 }
 
 expect doubts_in("1. Lock out air\n2. Take the guard off") == [:no_work_step]
+
+test "unnumbered work is a doubt from the first label to the last line of a passing check" {
+  parts = ["Press", "1. Lock out air", "2. Verify air", "2.1 Wait", "3. Remove it"]
+  at = each(0..=5)
+  ending = each("\n\n", "\u{c}\u{c}")
+  text = (parts[..at] + ["Remove the guard"] + parts[at..]).join(ending)
+  line = if ending == "\n\n" { 2 * at + 1 } else { 1 }
+  expected: List<Doubt> = if at is 2..=3 { [:work_outside_steps(line)] } else { [] }
+  expect doubts_in(text) == expected
+}
+
+test "unnumbered work is measured against every source that passes, and no other" {
+  start = "1. Lock out air, ram\n2. Verify air\n\nRemove the guard\n\n"
+  expect doubts_in("{start}3. Verify ram\n4. Remove it") == [:work_outside_steps(4)]
+  expect doubts_in("{start}3. Remove it\n4. Verify ram") == []
+}

@@ -2,6 +2,7 @@
 pub module
 
 import ./audit { Audit, Finding, MarkedStep }
+import ./doubts
 
 pub type Warning =
   | work_outside_steps(line: Int)
@@ -10,7 +11,10 @@ pub type Warning =
 
 pub fn find(checked: Audit) -> List<Warning> {
   var warnings = List<Warning>()
-  for line in checked.work_aside_lines { warnings.push(:work_outside_steps(line)) }
+  last_check = checked.last_passing_check()
+  for aside in checked.work_asides {
+    if not doubts.interrupts(aside, last_check) { warnings.push(:work_outside_steps(aside.line)) }
+  }
 
   cited = checked.cited_numbers()
   for step in checked.steps {

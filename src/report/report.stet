@@ -122,17 +122,22 @@ fn verdict(finding: Finding) -> Text {
 fn explain_doubt(doubt: Doubt) -> Text {
   match doubt {
     :no_work_step => "No step has a work verb, so nothing could be found to be too late."
+    :work_outside_steps(line) => explain_stray_work(line)
   }
 }
 
 fn explain_warning(warning: Warning, machine: Machine) -> Text {
   match warning {
-    :work_outside_steps(line) => "The text at line {line} has a work verb, but is in no step."
+    :work_outside_steps(line) => explain_stray_work(line)
     :mixed_step(number) =>
       "Step {number} is taken to both isolate and check every source that it names."
     :early_check(source, number) =>
       "Step {number} checks {machine.sources[source].name} before it's isolated, so doesn't count."
   }
+}
+
+fn explain_stray_work(line: Int) -> Text {
+  "The text at line {line} has a work verb, but is in no step."
 }
 
 fn mention_lines(machine: Machine, checked: Audit) -> List<Text> {

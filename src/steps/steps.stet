@@ -8,7 +8,9 @@ import wording
 pub data Step { number: Int, text: Text }
 
 // A paragraph that's in no step, such as a title or a heading, and the line that it starts on.
-pub data Aside { line: Int, text: Text }
+// The steps are those of the nearest lines that are in one. They're the same step if a sub-item
+// follows. Line numbers can't tell what comes first, since not every break is counted.
+pub data Aside { line: Int, text: Text, step_above: Int?, step_below: Int? }
 
 pub type Procedure { pub readonly steps: List<Step>, pub readonly asides: List<Aside> }
   // A number names exactly one step, and a lower number always means an earlier step.
@@ -41,7 +43,8 @@ pub fn parse(text: Str) -> Procedure fails Error {
 
       steps.push(Step { number, text: words })
     } else {
-      asides.push(Aside { line: block.line, text: words })
+      step_above = steps.last()?.number
+      asides.push(Aside { line: block.line, text: words, step_above, step_below: block.step_below })
     }
   }
 
@@ -50,7 +53,7 @@ pub fn parse(text: Str) -> Procedure fails Error {
 }
 
 // The lines of one step, or of one aside if there's no number.
-data Block { number: Int?, line: Int, indent: Int, text: Text }
+data Block { number: Int?, line: Int, indent: Int, text: Text, step_below: Int? = none }
 
 // After a blank line, only text that's indented past a step's label is still part of it. Otherwise
 // the heading "Compressed air" would join the step above, which would then seem to isolate the air.
@@ -70,6 +73,7 @@ fn Block.has_sub_item(self, line: Str) -> Bool {
 fn split_blocks(text: Str) -> List<Block> {
   var blocks = List<Block>(), follows_blank = false, follows_soft_hyphen = false
   var step: Size? = none, current: Size? = none  // the blocks of the latest label and latest text
+  var placed = 0  // how many blocks began at or above the latest line of a step
   for (line, written) in numbered_lines(text) {
     content = wording.normalize(written)
     indent = indent_of(written)
@@ -89,6 +93,12 @@ fn split_blocks(text: Str) -> List<Block> {
         current = blocks.size
         blocks.push(Block { number: none, line, indent, text: content })
       }
+    }
+
+    if step is some(at) and current == step {
+      number = blocks[at].number
+      for edit block in blocks[placed..] { block.step_below = number }
+      placed = blocks.size
     }
 
     follows_blank = content.is_empty()

@@ -18,9 +18,9 @@ test "after a blank line, only indented text continues a step" {
   procedure = parse("Press 4\nRev. B\n\n  Draft\n1. a\n\n   b\n\nCompressed air\n2. c\n")
   expect procedure.steps == [Step { number: 1, text: "a b" }, Step { number: 2, text: "c" }]
   expect procedure.asides == [
-    Aside { line: 1, text: "Press 4 Rev. B" },
-    Aside { line: 4, text: "Draft" },
-    Aside { line: 9, text: "Compressed air" },
+    Aside { line: 1, text: "Press 4 Rev. B", step_above: none, step_below: 1 },
+    Aside { line: 4, text: "Draft", step_above: none, step_below: 1 },
+    Aside { line: 9, text: "Compressed air", step_above: 1, step_below: 2 },
   ]
 }
 
@@ -51,7 +51,8 @@ test "numbers that repeat or go backward are refused" {
 
 test "a page break doesn't shift the line numbers" {
   expect parse("1. a\n\u{c}2. b\n\u{c}2. c") fails :out_of_order(3, 2, 2)
-  expect parse("1. a\n\n\u{c}Page 2").asides == [Aside { line: 3, text: "Page 2" }]
+  expect parse("1. a\n\n\u{c}Page 2").asides
+    == [Aside { line: 3, text: "Page 2", step_above: 1, step_below: none }]
 }
 
 expect parse(each("", "\n\n", "Lock out the air.", "1.1 a\n1.2 b")) fails :no_steps
@@ -204,7 +205,14 @@ fn expect_same_as_model(lines: [Line], ending: Ending) {
     if line.has_label() {
       steps.push(Step { number: first, text: parts.join(" ") })
     } else {
-      asides.push(Aside { line: 1 + first * ending.lines, text: parts.join(" ") })
+      asides.push(Aside {
+        line: 1 + first * ending.lines,
+        text: parts.join(" "),
+        step_above: step_above(lines, first),
+        step_below: owners[first..]
+          .filter_map(owner => owner)
+          .first_where(at => lines[at].has_label()),
+      })
     }
   }
 

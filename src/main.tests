@@ -106,6 +106,7 @@ const usual_verbs =
   `"isolate": ["lock out", "close"], "verify": ["verify"], "work": ["remove", "replace"]`
 
 const air = `{"name": "air", "phrases": ["air"]}`
+const power = `{"name": "power", "phrases": ["disconnect", "voltage"]}`
 
 fn write_machines(machines: [Text], verbs: Str = usual_verbs) {
   write_file("plant.json", "\{\"verbs\": \{{verbs}}, \"machines\": [{machines.join(", ")}]}")
@@ -199,6 +200,63 @@ test "a work verb in the title, or after the checks, is only a warning" with sce
           25. Remove the guard.
 
       Total: 1 of 1 machine audited, 0 of 1 source flagged, 2 warnings
+      `)
+  })
+}
+
+test "a label that lacks its period is a doubt" with scenarios {
+  with_plant(() => {
+    result = audit_press("1. Close the door.\n2 Read the air gauge.\n3. Verify air.\n4. Remove it.")
+    expect result.exit_code == 4
+    expect result.stdout.contains("Doubts\n    Step 3 follows step 1, so a label may be missing.\n")
+  })
+}
+
+test "a machine can be both flagged and in doubt, and the flag sets the exit code" with scenarios {
+  with_plant(() => {
+    press = "1. Swap the die.\n2. Close the air valve.\n3. Verify the air.\n"
+    saw = "1. Lock out the disconnect.\n2 Read the air gauge.\n"
+      + "3. Verify no air.\n4. Replace the blade.\n"
+    write_machines([
+      machine_with("Press", "a.txt", press),
+      machine_with("Saw", "b.txt", saw, "{air}, {power}"),
+    ])
+
+    expect run_command("plant.json docs") == printed(1, `
+      Press (a.txt): 0 of 1 source flagged, IN DOUBT
+
+        Source  Isolation  Zero check  First work  Result
+        air     step 2     step 3      none        ok
+
+        Doubts
+          No step has a work verb, so nothing could be found to be too late.
+
+        Mentions
+          air: step 2 "air", step 3 "air"
+
+        Steps cited
+          2. Close the air valve.
+          3. Verify the air.
+
+      Saw (b.txt): 1 of 2 sources flagged, IN DOUBT
+
+        Source  Isolation  Zero check  First work  Result
+        air     step 1     step 3      step 4      ok
+        power   step 1     none        step 4      FLAGGED: check missing
+
+        Doubts
+          Step 3 follows step 1, so a label may be missing.
+
+        Mentions
+          air: step 1 "air", step 3 "air"
+          power: step 1 "disconnect"
+
+        Steps cited
+          1. Lock out the disconnect. 2 Read the air gauge.
+          3. Verify no air.
+          4. Replace the blade.
+
+      Total: 2 of 2 machines audited, 1 of 3 sources flagged, 2 machines in doubt
       `)
   })
 }

@@ -49,7 +49,7 @@ pub fn draw(seed: u64) -> DrawnPlant {
 
 // A careful procedure only names its own sources, and leaves the work for its last step.
 fn draw_machine(edit rng: Rng, name: Text, is_careful: Bool) -> Machine {
-  var sources = copy Energy.all[..], steps = List<Step>(), number = rng.below(2)
+  var sources = copy Energy.all[..], steps = List<Step>(), number = [0, 1, 1, 2, 10][rng.below(5)]
   rng.shuffle(edit sources)
   sources.truncate(rng.between(1, 4))
 
@@ -59,7 +59,7 @@ fn draw_machine(edit rng: Rng, name: Text, is_careful: Bool) -> Machine {
   for at in 0..count {
     works = if is_careful { at == count - 1 } else { rng.chance(0.15) }
     steps.push(draw_step(edit rng, number, if is_careful { sources } else { nameable }, works))
-    number += rng.between(1, 4)
+    number += if rng.chance(0.15) { rng.between(2, 4) } else { 1 }
   }
 
   Machine { name, sources, title_has_work: rng.chance(0.2), steps, is_one_line: rng.chance(0.2) }
@@ -205,7 +205,16 @@ fn Machine.doubts(self) -> List<Text> {
     lines.push("No step has a work verb, so nothing could be found to be too late.")
   }
 
-  lines + @stray_work(are_doubts: true)
+  lines.append(@stray_work(are_doubts: true))
+  numbers = @steps.map(step => step.number)
+  for number in numbers {
+    previous = numbers.filter(other => other < number).max() else continue
+    if (numbers.has(0) or numbers.has(1)) and not numbers.has(number - 1) {
+      lines.push("Step {number} follows step {previous}, so a label may be missing.")
+    }
+  }
+
+  lines
 }
 
 fn Machine.warnings(self) -> List<Text> {

@@ -293,6 +293,7 @@ test "a hundred fixed plants get the model's report, and show every kind of resu
     "2 machines in doubt",
     "Doubts\n    The text at line",
     "Warnings\n    The text at line",
+    "a label may be missing",
     "both isolate and check",
     "before it's isolated",
   ] {

@@ -3,13 +3,22 @@
 pub module
 
 import steps { Aside }
-import ./audit { Audit }
+import ./audit { Audit, MarkedStep }
 
 pub type Doubt = no_work_step | work_outside_steps(line: Int)
 
 // What an auditor relies on when they file a report unread, besides its flags.
 pub spec fn is_beyond_doubt(checked: Audit) -> Bool {
-  (any step in checked.steps { step.does(:work) }) and has_no_stray_work(checked)
+  (any step in checked.steps { step.does(:work) })
+    and has_no_stray_work(checked)
+    and has_every_label(checked.steps)
+}
+
+// Steps that count from 0 or 1 leave out no number.
+spec fn has_every_label(steps: [MarkedStep]) -> Bool {
+  every at, step in steps {
+    if steps[0].number is 0 | 1 { step.number == steps[0].number + at }
+  }
 }
 
 // Once the steps have begun, no unnumbered work comes until every passing source has been checked.

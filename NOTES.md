@@ -20,13 +20,10 @@
    It's a doubt between the first label and the end of a passing source's check, and else a warning.
 6. **Should a doubtful layout be refused?** The spec gives none, so we go by how each line begins, and
    give no warning in these cases, each of which can pass a source wrongly:
-   - A mistyped label ("2 Read the air gauge"), or a heading with no blank line above it, joins the
-     step above, and shares its verbs.
+   - A mistyped label that leaves no gap in steps that count from 0 or 1, or a heading with no blank
+     line above it, joins the step above, and shares its verbs.
    - A wrapped line that begins "step 12 of the manual" or "25. Then" starts a new step. More often
      that puts the numbers out of order, and the machine isn't audited.
-
-   The alternative is to warn of, or refuse, a skipped number or a wrapped line with no indent. That
-   would also catch sound procedures, such as those numbered 10, 20, 30.
 7. **Should a match be looser than letter for letter?** "SCHWEISSEN" doesn't match "schweißen", nor the
    Turkish "DEĞİŞTİR" "değiştir", nor "re-" and "move" on two lines "remove". A work step that's
    missed in this way can let a late source pass with no warning, so list those forms too. Looser

@@ -76,6 +76,8 @@ A doubt never changes a flag, and isn't counted as a warning. A machine is in do
 - No step has a work verb. The plant file may lack the verbs that this procedure uses.
 - Text that's in no step has a work verb, and comes after the first step's label and before the last
   line of a passing source's check. Anywhere else, it's only a warning.
+- The steps count from 0 or 1, and skip a number. A mistyped label, as in "2 Read the air gauge",
+  joins the step above and takes its verbs.
 
 ## What's proved and what's tested
 The proofs take the plant file as it was read, each procedure as it was split into steps, and both

@@ -5,7 +5,7 @@ pub module
 import steps { Aside }
 import ./audit { Audit, MarkedStep }
 
-pub type Doubt = no_work_step | work_outside_steps(line: Int)
+pub type Doubt = no_work_step | work_outside_steps(line: Int) | skip(number: Int, previous: Int)
 
 // What an auditor relies on when they file a report unread, besides its flags.
 pub spec fn is_beyond_doubt(checked: Audit) -> Bool {
@@ -40,7 +40,7 @@ pub fn find(checked: Audit) -> List<Doubt> {
     [:no_work_step]
   }
 
-  no_work + stray_work(checked)
+  no_work + stray_work(checked) + skips(checked.steps)
 }
 
 fn stray_work(checked: Audit) -> List<Doubt> {
@@ -58,4 +58,19 @@ pub fn interrupts(aside: Aside, step: Int?) -> Bool {
     and aside.step_below is some(below)
     and step is some(number)
     and below <= number
+}
+
+// A mistyped label joins the step above, and so leaves a gap. Steps that begin at a higher number,
+// as in 10, 20, 30, may be meant to have gaps.
+fn skips(steps: [MarkedStep]) -> List<Doubt> {
+  claim result.is_empty() == has_every_label(steps)
+
+  var doubts = List<Doubt>()
+  if steps.first()?.number is not some(0 | 1) { return doubts }
+  for at in 1..steps.size {
+    (number, previous) = (steps[at].number, steps[at - 1].number)
+    if number != previous + 1 { doubts.push(:skip(number, previous)) }
+  }
+
+  doubts
 }

@@ -28,3 +28,9 @@ test "unnumbered work is measured against every source that passes, and no other
   expect doubts_in("{start}3. Verify ram\n4. Remove it") == [:work_outside_steps(4)]
   expect doubts_in("{start}3. Remove it\n4. Verify ram") == []
 }
+
+test "each skipped number is a doubt, if the steps count from 0 or 1" {
+  expect doubts_in("0. a\n2. b\n3. c\n7. Remove it") == [:skip(2, 0), :skip(7, 3)]
+  expect doubts_in("1. a\n{Int.max_value()}. Remove it") == [:skip(Int.max_value(), 1)]
+  expect doubts_in("{each(2, 10)}. a\n20. b\n25. Remove it") == []
+}

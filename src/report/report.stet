@@ -123,6 +123,7 @@ fn explain_doubt(doubt: Doubt) -> Text {
   match doubt {
     :no_work_step => "No step has a work verb, so nothing could be found to be too late."
     :work_outside_steps(line) => explain_stray_work(line)
+    :skip(number, previous) => "Step {number} follows step {previous}, so a label may be missing."
   }
 }
 

@@ -261,6 +261,78 @@ test "a machine can be both flagged and in doubt, and the flag sets the exit cod
   })
 }
 
+const with_undo: Text = usual_verbs + `, "undo": ["do not", "unlock", "never close"]`
+
+test "a step that negates or undoes an isolation before the work is a doubt" with scenarios {
+  with_plant(() => {
+    procedure = `
+      1. Unlock the air cabinet.
+      2. Do not close the air valve.
+      3. Lock out the disconnect.
+      4. Verify no voltage and no air.
+      5. Unlock the air valve and the disconnect.
+      6. Replace the die.
+      7. Unlock the disconnect.
+      `
+    expect audit_press(procedure, "{power}, {air}", with_undo) == printed(4, `
+      Press (a.txt): 0 of 2 sources flagged, IN DOUBT
+
+        Source  Isolation  Zero check  First work  Result
+        power   step 3     step 4      step 6      ok
+        air     step 2     step 4      step 6      ok
+
+        Doubts
+          Step 2 may undo the isolation of air.
+          Step 5 may undo the isolation of power.
+          Step 5 may undo the isolation of air.
+
+        Mentions
+          power: step 3 "disconnect", step 4 "voltage", step 5 "disconnect", step 7 "disconnect"
+          air: step 1 "air", step 2 "air", step 4 "air", step 5 "air"
+
+        Steps cited
+          2. Do not close the air valve.
+          3. Lock out the disconnect.
+          4. Verify no voltage and no air.
+          5. Unlock the air valve and the disconnect.
+          6. Replace the die.
+
+      Total: 1 of 1 machine audited, 0 of 2 sources flagged, 1 machine in doubt
+      `)
+  })
+}
+
+test "an undoing verb hides an isolating verb that's inside it" with scenarios {
+  with_plant(() => {
+    procedure = "1. Never close the air valve.\n2. Verify the air.\n3. Replace the die.\n"
+    expect audit_press(procedure, verbs: with_undo) == printed(1, `
+      Press (a.txt): 1 of 1 source flagged
+
+        Source  Isolation  Zero check  First work  Result
+        air     none       step 2      step 3      FLAGGED: isolation missing
+
+        Mentions
+          air: step 1 "air", step 2 "air"
+
+        Steps cited
+          2. Verify the air.
+          3. Replace the die.
+
+      Total: 1 of 1 machine audited, 1 of 1 source flagged
+      `)
+  })
+}
+
+test "an empty list of undoing verbs is refused" with scenarios {
+  with_plant(() => {
+    procedure = "1. Close the air valve.\n2. Verify the air.\n3. Replace the die.\n"
+    expect audit_press(procedure, verbs: usual_verbs + `, "undo": []`) == CommandResult {
+      exit_code: 2,
+      stderr: "lockout-audit: plant.json: line 1: \"verbs.undo\": needs at least one entry\n",
+    }
+  })
+}
+
 fn expect_model_report(seed: u64) {
   drawn = drawn_plants.draw(seed)
   for (name, text) in drawn.files() { write_file("{name}", text) }

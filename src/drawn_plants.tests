@@ -12,6 +12,7 @@ table Energy | phrases: List<Text> {
 const isolating: List<Text> = ["lock out", "bleed", "remove power from"]
 const verifying: List<Text> = ["verify", "try", "test for"]
 const working: List<Text> = ["remove", "replace", "reach into"]
+const undoing: List<Text> = ["do not", "unlock", "remove the lock from"]
 
 data Step {
   number: Int,
@@ -19,6 +20,7 @@ data Step {
   isolates: Bool,
   verifies: Bool,
   works: Bool,
+  undoes: Bool,
   named: List<(Energy, Text)>,  // which may include sources that only other machines have
   notes: List<Bool>,            // whether each paragraph below its label's line has a work verb
   has_sub_item: Bool,           // which follows the notes, and ends the step's text
@@ -33,7 +35,7 @@ data Machine {
   is_one_line: Bool,  // Its lines end in form feeds, which line numbers don't count.
 }
 
-pub type DrawnPlant { machines: List<Machine> }
+pub type DrawnPlant { machines: List<Machine>, lists_undoing: Bool }
 
 pub fn draw(seed: u64) -> DrawnPlant {
   var rng = random.new(seed), machines = List<Machine>()
@@ -44,7 +46,8 @@ pub fn draw(seed: u64) -> DrawnPlant {
     machines.push(draw_machine(edit rng, "m{at}", is_careful))
   }
 
-  DrawnPlant { machines }
+  has_undoing = machines.any(machine => machine.steps.any(step => step.undoes))
+  DrawnPlant { machines, lists_undoing: has_undoing or rng.chance(0.5) }
 }
 
 // A careful procedure only names its own sources, and leaves the work for its last step.
@@ -66,9 +69,14 @@ fn draw_machine(edit rng: Rng, name: Text, is_careful: Bool) -> Machine {
 }
 
 fn draw_step(edit rng: Rng, number: Int, nameable: [Energy], works: Bool) -> Step {
-  (isolates, verifies) = (rng.chance(0.5), rng.chance(0.5))
+  (isolates, verifies, undoes) = (rng.chance(0.5), rng.chance(0.5), rng.chance(0.1))
   var parts: List<Text> = ["Now"], named = List<(Energy, Text)>()
-  for (does, verbs) in [(isolates, isolating), (verifies, verifying), (works, working)] {
+  for (does, verbs) in [
+    (isolates, isolating),
+    (verifies, verifying),
+    (works, working),
+    (undoes, undoing),
+  ] {
     if does { parts.push(draw_wording(edit rng, verbs)) }
   }
 
@@ -83,7 +91,17 @@ fn draw_step(edit rng: Rng, number: Int, nameable: [Energy], works: Bool) -> Ste
   while rng.chance(0.2) { notes.push(rng.chance(0.5)) }
 
   text = parts.join(", ")
-  Step { number, text, isolates, verifies, works, named, notes, has_sub_item: rng.chance(0.3) }
+  Step {
+    number,
+    text,
+    isolates,
+    verifies,
+    works,
+    undoes,
+    named,
+    notes,
+    has_sub_item: rng.chance(0.3),
+  }
 }
 
 fn draw_wording(edit rng: Rng, choices: [Text]) -> Text {
@@ -94,6 +112,7 @@ fn draw_wording(edit rng: Rng, choices: [Text]) -> Text {
 // Returns the name and the text of the plant file, and of each procedure.
 pub fn DrawnPlant.files(self) -> List<(Text, Text)> {
   verbs = "\{\"isolate\": {quoted(isolating)}, \"verify\": {quoted(verifying)}, "
+    + (if @lists_undoing { "\"undo\": {quoted(undoing)}, " } else { "" })
     + "\"work\": {quoted(working)}}"
   machines = @machines.map(machine => machine.listing()).join(", ")
   var files: List<(Text, Text)> = [
@@ -174,7 +193,7 @@ fn Machine.flagged(self) -> Int {
   @sources.count(energy => not @row(energy).faults().is_empty())
 }
 
-fn Machine.cited(self) -> List<Step> {
+fn Machine.relied_on(self) -> List<Step> {
   rows = @sources.map(energy => @row(energy))
   @steps.filter(step => rows.any(row => [row.isolation, row.check, row.work].has(step.number)))
 }
@@ -199,6 +218,22 @@ fn Machine.stray_work(self, are_doubts: Bool) -> List<Text> {
   sentences
 }
 
+// Returns the passing sources whose isolation this step may undo.
+fn Machine.undone_by(self, step: Step) -> List<Energy> {
+  @passing().filter(energy => {
+    step.undoes
+      and step.names(energy)
+      and @steps.any(
+        other => other.number <= step.number and other.isolates and other.names(energy)
+      )
+      and not @steps.any(other => other.number < step.number and other.works)
+  })
+}
+
+fn Machine.cited(self) -> List<Step> {
+  @steps.filter(step => @relied_on().has(step) or not @undone_by(step).is_empty())
+}
+
 fn Machine.doubts(self) -> List<Text> {
   var lines = List<Text>()
   if @steps.all(step => not step.works) {
@@ -214,12 +249,18 @@ fn Machine.doubts(self) -> List<Text> {
     }
   }
 
+  for step in @steps {
+    for energy in @undone_by(step) {
+      lines.push("Step {step.number} may undo the isolation of {energy.name}.")
+    }
+  }
+
   lines
 }
 
 fn Machine.warnings(self) -> List<Text> {
   var lines = @stray_work(are_doubts: false)
-  for step in @cited() {
+  for step in @relied_on() {
     if step.isolates and step.verifies and @sources.count(energy => step.names(energy)) >= 2 {
       lines.push(
         "Step {step.number} is taken to both isolate and check every source that it names."

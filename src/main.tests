@@ -366,6 +366,7 @@ test "a hundred fixed plants get the model's report, and show every kind of resu
     "Doubts\n    The text at line",
     "Warnings\n    The text at line",
     "a label may be missing",
+    "may undo the isolation",
     "both isolate and check",
     "before it's isolated",
   ] {

@@ -10,8 +10,8 @@
    apply to every source that it names. "Lock out the air and verify the ram" isolates and checks
    both, and "Do not lock out the air" isolates the air. The report quotes each step that it relies
    on, and warns of a step that both isolates and verifies and names several sources. Order inside a
-   step isn't seen, so "Verify the air, then lock out the air" passes. Nor is a later step that turns
-   the air back on. Should the plant file also list words that negate or restore?
+   step isn't seen, so "Verify the air, then lock out the air" passes. Words that negate or
+   restore are only seen if they're listed under `undo`, and then they raise a doubt.
 3. **What if a procedure has no work step?** Then nothing can be late, and only an absent step flags
    a source. The machine is in doubt, since the list of work verbs may be incomplete.
 4. **What if the numbering repeats or goes backward?** "At or after" would be ambiguous, so that
@@ -63,6 +63,8 @@
 - A verb doesn't count inside a mention ("the bleed valve") or inside a longer verb ("remove power").
   A source's phrase does count inside a verb.
 - A verb that's in two lists counts for both, and one step can both isolate and check a source.
+- `undo` may be left out, but can't be empty or null. Its verbs hide shorter ones as any verb does,
+  so "do not close" isn't an isolation, and "do not remove" isn't work.
 - Indents are compared as they look: tab stops are 8 columns apart, and an invisible character, such
   as a byte-order mark, takes no room.
 - `Step 3` has to be followed by a space, a dash, `.`, `)`, `:` or the line's end. A number that goes

@@ -47,7 +47,8 @@ Total: 1 of 1 machine audited, 2 of 4 sources flagged
 ## The plant file
 It's JSON, as in [example/plant.json](example/plant.json).
 
-- `verbs` has the lists `isolate`, `verify` and `work`, for all machines.
+- `verbs` has the lists `isolate`, `verify` and `work`, for all machines. It may also have `undo`,
+  for words that negate or reverse an isolation, such as "do not", "leave" and "unlock".
 - Each of the `machines` has a `name`, its `sources`, and a `procedure`, which names a file in the folder.
 - Each source has a `name` for the report, and the `phrases` to look for. The name isn't looked for.
 
@@ -78,6 +79,8 @@ A doubt never changes a flag, and isn't counted as a warning. A machine is in do
   line of a passing source's check. Anywhere else, it's only a warning.
 - The steps count from 0 or 1, and skip a number. A mistyped label, as in "2 Read the air gauge",
   joins the step above and takes its verbs.
+- A step has an `undo` verb and mentions a passing source, anywhere from that source's isolation
+  through the first work step, or to the end if there's none. That step is cited too.
 
 ## What's proved and what's tested
 The proofs take the plant file as it was read, each procedure as it was split into steps, and both

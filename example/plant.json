@@ -2,7 +2,8 @@
   "verbs": {
     "isolate": ["lock out", "isolate", "bleed", "block"],
     "verify": ["verify", "confirm"],
-    "work": ["remove", "replace", "reach into"]
+    "work": ["remove", "replace", "reach into"],
+    "undo": ["do not", "leave", "unlock"]
   },
   "machines": [
     {

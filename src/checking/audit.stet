@@ -120,7 +120,7 @@ pub fn run(procedure: Procedure, verbs: Verbs, sources: [Source]) -> Audit
   }
 
   // Each mention's text is a phrase of the very source that it's credited to, and a step only
-  // isolates, checks or works if its text has a verb from that list.
+  // isolates, checks, works or undoes if its text has a verb from that list.
   claim if succeeds {
     every step in result.steps {
       every mention in step.marks.mentions {

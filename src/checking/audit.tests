@@ -109,6 +109,7 @@ table Role | action: Action? | source: Int? {
   isolate  | :isolate        | none
   verify   | :verify         | none
   work     | :work           | none
+  undo     | :undo           | none
   first    | none            | 0
   second   | none            | 1
   third    | none            | 2
@@ -117,7 +118,14 @@ table Role | action: Action? | source: Int? {
 type Phrase = List<Written> where 1 <= it.size <= 3
 data Entry { role: Role, phrase: Phrase }
 data Span { start: Int, end: Int }
-data ModelStep { mentions: List<(Int, Span)>, isolates: Bool, verifies: Bool, works: Bool }
+
+data ModelStep {
+  mentions: List<(Int, Span)>,
+  isolates: Bool,
+  verifies: Bool,
+  works: Bool,
+  undoes: Bool,
+}
 
 fn entry(role: Role, words: [Word]) -> Entry {
   Entry { role, phrase: words.map(word => Written { word }) }
@@ -169,6 +177,7 @@ fn model_step(entries: [Entry], words: [Word]) -> ModelStep {
     isolates: actions.has(:isolate),
     verifies: actions.has(:verify),
     works: actions.has(:work),
+    undoes: actions.has(:undo),
   }
 }
 
@@ -216,6 +225,7 @@ fn expect_same_as_model(entries: [Entry], procedure: [List<Written>]) {
     isolate: phrases_for(entries, :isolate),
     verify: phrases_for(entries, :verify),
     work: phrases_for(entries, :work),
+    undo: phrases_for(entries, :undo),
   }
 
   sources = [Role.first, :second, :third].map(role => Source {
@@ -229,6 +239,7 @@ fn expect_same_as_model(entries: [Entry], procedure: [List<Written>]) {
   expect checked.findings == [0, 1, 2].map(source => model_finding(model, source))
   expect checked.steps.map(step => (step.does(:isolate), step.does(:verify), step.does(:work)))
     == model.map(step => (step.isolates, step.verifies, step.works))
+  expect checked.steps.map(step => step.does(:undo)) == model.map(step => step.undoes)
   for at, step in checked.steps {
     words = procedure[at].map(written => written.word.text)
     expect step.marks.mentions.map(m => (Int(m.source), step.text[m.start..m.end].lower_ascii()))

@@ -3,15 +3,20 @@
 pub module
 
 import steps { Aside }
-import ./audit { Audit, MarkedStep }
+import ./audit { Audit, Finding, MarkedStep }
 
-pub type Doubt = no_work_step | work_outside_steps(line: Int) | skip(number: Int, previous: Int)
+pub type Doubt =
+  | no_work_step
+  | work_outside_steps(line: Int)
+  | skip(number: Int, previous: Int)
+  | undone(source: Size, number: Int)
 
 // What an auditor relies on when they file a report unread, besides its flags.
 pub spec fn is_beyond_doubt(checked: Audit) -> Bool {
   (any step in checked.steps { step.does(:work) })
     and has_no_stray_work(checked)
     and has_every_label(checked.steps)
+    and undoes_nothing(checked)
 }
 
 // Steps that count from 0 or 1 leave out no number.
@@ -30,6 +35,14 @@ spec fn has_no_stray_work(checked: Audit) -> Bool {
   }
 }
 
+spec fn undoes_nothing(checked: Audit) -> Bool {
+  every step in checked.steps {
+    every source, finding in checked.findings {
+      not (step.does_to(:undo, source) and needs_isolation_at(finding, step.number))
+    }
+  }
+}
+
 // Returns the doubts in the order of the report.
 pub fn find(checked: Audit) -> List<Doubt> {
   claim result.is_empty() == is_beyond_doubt(checked)
@@ -40,7 +53,7 @@ pub fn find(checked: Audit) -> List<Doubt> {
     [:no_work_step]
   }
 
-  no_work + stray_work(checked) + skips(checked.steps)
+  no_work + stray_work(checked) + skips(checked.steps) + undoings(checked)
 }
 
 fn stray_work(checked: Audit) -> List<Doubt> {
@@ -73,4 +86,30 @@ fn skips(steps: [MarkedStep]) -> List<Doubt> {
   }
 
   doubts
+}
+
+fn undoings(checked: Audit) -> List<Doubt> {
+  claim result.is_empty() == undoes_nothing(checked)
+
+  var doubts = List<Doubt>()
+  for step in checked.steps {
+    if not step.does(:undo) { continue }
+    var sources = step.marks.mentions.map(mention => mention.source)
+    sources.sort()
+    sources.dedup()
+    for source in sources {
+      if needs_isolation_at(checked.findings[source], step.number) {
+        doubts.push(:undone(source, step.number))
+      }
+    }
+  }
+
+  doubts
+}
+
+// A source's pass rests on every step from its isolation through the first work step.
+fn needs_isolation_at(finding: Finding, step: Int) -> Bool {
+  not finding.is_flagged()
+    and finding.isolation is some(isolation)
+    and isolation <= step <= (finding.first_work else step)
 }

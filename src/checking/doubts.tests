@@ -2,7 +2,7 @@ import plant { Source, Verbs }
 import steps
 
 fn doubts_in(text: Str) -> List<Doubt> {
-  verbs = Verbs { isolate: ["lock out"], verify: ["verify"], work: ["remove"] }
+  verbs = Verbs { isolate: ["lock out"], verify: ["verify"], work: ["remove"], undo: ["unlock"] }
   sources = [Source { name: "air", phrases: ["air"] }, Source { name: "ram", phrases: ["ram"] }]
   find(audit.run(steps.parse(text), verbs, sources))
 }
@@ -33,4 +33,22 @@ test "each skipped number is a doubt, if the steps count from 0 or 1" {
   expect doubts_in("0. a\n2. b\n3. c\n7. Remove it") == [:skip(2, 0), :skip(7, 3)]
   expect doubts_in("1. a\n{Int.max_value()}. Remove it") == [:skip(Int.max_value(), 1)]
   expect doubts_in("{each(2, 10)}. a\n20. b\n25. Remove it") == []
+}
+
+test "an undoing verb is a doubt from the isolation through the first work step" {
+  var parts: List<Text> = ["a", "Lock out air", "b", "Verify air", "c", "Remove it", "Remove it"]
+  at = each(0..7)
+  parts[at].add(", unlock air, unlock air")
+  text = List.filled_by(7, n => "{n}. {parts[n]}").join("\n")
+  expected: List<Doubt> = if at is 1..=5 { [:undone(0, at)] } else { [] }
+  expect doubts_in(text) == expected
+}
+
+test "with no work step, an undoing verb is a doubt to the end" {
+  expect doubts_in("1. Lock out, verify air, ram\n2. a\n3. Unlock ram, air")
+    == [:no_work_step, :undone(0, 3), :undone(1, 3)]
+}
+
+test "an undoing verb is no doubt for a source that's flagged, or that its step doesn't name" {
+  expect doubts_in("1. Lock out air, ram\n2. Verify air\n3. Unlock ram\n4. Remove it") == []
 }

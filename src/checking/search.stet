@@ -6,7 +6,7 @@ import unicode
 import wording
 import extra/multi_search
 
-pub type Action = isolate | verify | work
+pub type Action = isolate | verify | work | undo
 
 // `source` is a position in the machine's list, and the rest are byte offsets in the step's text.
 pub data Mention { source: Size, start: Size, end: Size } where start < end
@@ -44,6 +44,7 @@ pub spec fn listed_for(meaning: Meaning, verbs: Verbs, sources: [Source]) -> [pl
     :verb(:isolate) => verbs.isolate
     :verb(:verify) => verbs.verify
     :verb(:work) => verbs.work
+    :verb(:undo) => verbs.undoing()
   }
 }
 
@@ -72,6 +73,7 @@ pub fn Vocabulary.new(verbs: Verbs, sources: [Source]) -> Vocabulary fails TooMa
     result.has_all(verbs.isolate, :verb(:isolate))
       and result.has_all(verbs.verify, :verb(:verify))
       and result.has_all(verbs.work, :verb(:work))
+      and result.has_all(verbs.undoing(), :verb(:undo))
       and every index, source in sources { result.has_all(source.phrases, :source(index)) }
   }
 
@@ -87,6 +89,7 @@ pub fn Vocabulary.new(verbs: Verbs, sources: [Source]) -> Vocabulary fails TooMa
   var terms = terms_for(verbs.isolate, :verb(:isolate))
     + terms_for(verbs.verify, :verb(:verify))
     + terms_for(verbs.work, :verb(:work))
+    + terms_for(verbs.undoing(), :verb(:undo))
   for index, source in sources { terms.append(terms_for(source.phrases, :source(index))) }
 
   // The searcher only ignores the case of ASCII, so both sides are folded here. It has to report
@@ -97,7 +100,7 @@ pub fn Vocabulary.new(verbs: Verbs, sources: [Source]) -> Vocabulary fails TooMa
   Vocabulary { terms, searcher }
 }
 
-fn terms_for(phrases: plant.Phrases, meaning: Meaning) -> List<Term> {
+fn terms_for(phrases: [plant.Wording], meaning: Meaning) -> List<Term> {
   claim result.size == phrases.size
   claim every at, term in result {
     term.meaning == meaning and term.text == wording.normalize(phrases[at])

@@ -110,6 +110,7 @@ test "every entry of every list is searched for, however long the list" {
     isolate: numbered("isolate", count),
     verify: numbered("verify", count),
     work: numbered("work", count),
+    undo: numbered("undo", count),
   }
 
   words =

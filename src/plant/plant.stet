@@ -13,9 +13,15 @@ pub type Sources = List<Source> where not it.is_empty(), "needs at least one sou
 pub type Machines = List<Machine> where not it.is_empty(), "needs at least one machine"
 
 pub data Plant is Json { verbs: Verbs, machines: Machines }
-pub data Verbs is Json { isolate: Phrases, verify: Phrases, work: Phrases }
 pub data Machine is Json { name: Wording, procedure: Wording, sources: Sources }
 pub data Source is Json { name: Wording, phrases: Phrases }
+
+pub data Verbs { isolate: Phrases, verify: Phrases, work: Phrases, undo: Phrases? = none }
+pub Verbs is Json { null_is_none = false }
+
+pub fn Verbs.undoing(self) -> [Wording] {
+  if @undo is some(listed) { listed } else { [] }
+}
 
 pub data Invalid { message: Text }
 
@@ -69,7 +75,9 @@ fn check_sources(machine: Machine, verbs: Verbs) fails Invalid {
   claim if succeeds { has_no_shared_phrase(machine.sources) }
 
   var names = Set<Text>(), meanings = Map<Text, Text>()
-  for verb in verbs.isolate + verbs.verify + verbs.work { meanings[key(verb)] = "a verb" }
+  for verb in verbs.isolate + verbs.verify + verbs.work + verbs.undoing() {
+    meanings[key(verb)] = "a verb"
+  }
 
   for at, source in machine.sources {
     invariant every i in 0..at { names.has(key(machine.sources[i].name)) }

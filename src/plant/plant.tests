@@ -52,3 +52,10 @@ test "a misspelled or repeated field is refused" {
 }
 
 expect refusal(`"slide"]`, `"slide"`) == "must be JSON, but has a syntax error at line 6, column 42"
+
+test "the list of undoing verbs is optional, and otherwise follows the rules for the others" {
+  expect parse(sample).verbs.undoing().is_empty()
+  list = each(`["a"]`, `["verify"]`, `["Slide"]`, `[" "]`, "[]", "null", `"a"`)
+  expect refusal(`"work":`, "\"undo\": {list}, \"work\":").replace("undo", "work")
+    == refusal(`["remove"]`, list)
+}

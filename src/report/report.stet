@@ -24,7 +24,7 @@ pub fn section(machine: Machine, outcome: Outcome) -> Text {
     :audited(checked) => [
       ["{title}: {flagged_share(checked.findings)}{caveat}"],
       indented(findings_table(machine, checked)),
-      titled("Doubts", doubts.find(checked).map(doubt => explain_doubt(doubt))),
+      titled("Doubts", doubts.find(checked).map(doubt => explain_doubt(doubt, machine))),
       titled("Warnings", warnings.find(checked).map(warning => explain_warning(warning, machine))),
       titled("Mentions", mention_lines(machine, checked)),
       titled("Steps cited", cited_steps(checked)),
@@ -119,11 +119,13 @@ fn verdict(finding: Finding) -> Text {
   "FLAGGED: {reasons.join(", ")}"
 }
 
-fn explain_doubt(doubt: Doubt) -> Text {
+fn explain_doubt(doubt: Doubt, machine: Machine) -> Text {
   match doubt {
     :no_work_step => "No step has a work verb, so nothing could be found to be too late."
     :work_outside_steps(line) => explain_stray_work(line)
     :skip(number, previous) => "Step {number} follows step {previous}, so a label may be missing."
+    :undone(source, number) =>
+      "Step {number} may undo the isolation of {machine.sources[source].name}."
   }
 }
 
@@ -165,9 +167,13 @@ fn mention_lines(machine: Machine, checked: Audit) -> List<Text> {
   lines
 }
 
-// Matching words can't tell "lock out" from "do not lock out", so the auditor gets to read them.
+// Matching words can't tell what a step means, so the auditor gets to read those that matter.
 fn cited_steps(checked: Audit) -> List<Text> {
-  cited = checked.cited_numbers()
+  var cited = checked.cited_numbers()
+  for doubt in doubts.find(checked) {
+    if doubt is :undone(_, number) { cited.add(number) }
+  }
+
   checked.steps.filter(step => cited.has(step.number)).map(step => "{step.number}. {step.text}")
 }
 

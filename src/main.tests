@@ -333,6 +333,37 @@ test "an empty list of undoing verbs is refused" with scenarios {
   })
 }
 
+test "a check that comes before the isolation in the same step doesn't count" with scenarios {
+  with_plant(() => {
+    procedure = `
+      1. Lock out the disconnect.
+      2. Verify no voltage, then close the air valve.
+      3. Replace the die.
+      `
+    expect audit_press(procedure, "{power}, {air}") == printed(1, `
+      Press (a.txt): 1 of 2 sources flagged
+
+        Source  Isolation  Zero check  First work  Result
+        power   step 1     step 2      step 3      ok
+        air     step 2     none        step 3      FLAGGED: check missing
+
+        Warnings
+          Step 2 checks air before it's isolated, so doesn't count.
+
+        Mentions
+          power: step 1 "disconnect", step 2 "voltage"
+          air: step 2 "air"
+
+        Steps cited
+          1. Lock out the disconnect.
+          2. Verify no voltage, then close the air valve.
+          3. Replace the die.
+
+      Total: 1 of 1 machine audited, 1 of 2 sources flagged, 1 warning
+      `)
+  })
+}
+
 fn expect_model_report(seed: u64) {
   drawn = drawn_plants.draw(seed)
   for (name, text) in drawn.files() { write_file("{name}", text) }

@@ -21,6 +21,7 @@ data Step {
   verifies: Bool,
   works: Bool,
   undoes: Bool,
+  ends_isolating: Bool,         // It isolates, and no verifying verb follows an isolating one.
   named: List<(Energy, Text)>,  // which may include sources that only other machines have
   notes: List<Bool>,            // whether each paragraph below its label's line has a work verb
   has_sub_item: Bool,           // which follows the notes, and ends the step's text
@@ -70,15 +71,20 @@ fn draw_machine(edit rng: Rng, name: Text, is_careful: Bool) -> Machine {
 
 fn draw_step(edit rng: Rng, number: Int, nameable: [Energy], works: Bool) -> Step {
   (isolates, verifies, undoes) = (rng.chance(0.5), rng.chance(0.5), rng.chance(0.1))
-  var parts: List<Text> = ["Now"], named = List<(Energy, Text)>()
+  var lists = List<List<Text>>()
   for (does, verbs) in [
     (isolates, isolating),
     (verifies, verifying),
     (works, working),
     (undoes, undoing),
   ] {
-    if does { parts.push(draw_wording(edit rng, verbs)) }
+    if does { lists.grow_by(rng.between(1, 2), verbs) }
   }
+
+  rng.shuffle(edit lists)
+  ends_isolating = lists.find(isolating) is some(at) and not lists[at..].has(verifying)
+  var parts: List<Text> = ["Now"], named = List<(Energy, Text)>()
+  for verbs in lists { parts.push(draw_wording(edit rng, verbs)) }
 
   for _ in 0..rng.below(5) {
     energy = nameable[rng.below(nameable.size)]
@@ -98,6 +104,7 @@ fn draw_step(edit rng: Rng, number: Int, nameable: [Energy], works: Bool) -> Ste
     verifies,
     works,
     undoes,
+    ends_isolating,
     named,
     notes,
     has_sub_item: rng.chance(0.3),
@@ -165,6 +172,10 @@ fn Machine.procedure(self) -> Text {
 
 fn Step.names(self, energy: Energy) -> Bool { @named.any(named => named.0 == energy) }
 
+fn Step.is_early_for(self, isolation: Int?) -> Bool {
+  isolation is some(number) and (@number < number or (@number == number and @ends_isolating))
+}
+
 data Row { isolation: Int?, check: Int?, work: Int? }
 
 fn Machine.row(self, energy: Energy) -> Row {
@@ -172,7 +183,7 @@ fn Machine.row(self, energy: Energy) -> Row {
   isolation = about.first_where(step => step.isolates)?.number
   Row {
     isolation,
-    check: about.first_where(step => step.verifies and step.number >= (isolation else 0))?.number,
+    check: about.first_where(step => step.verifies and not step.is_early_for(isolation))?.number,
     work: @steps.first_where(step => step.works)?.number,
   }
 }
@@ -261,7 +272,9 @@ fn Machine.doubts(self) -> List<Text> {
 fn Machine.warnings(self) -> List<Text> {
   var lines = @stray_work(are_doubts: false)
   for step in @relied_on() {
-    if step.isolates and step.verifies and @sources.count(energy => step.names(energy)) >= 2 {
+    if step.isolates
+        and not step.ends_isolating
+        and @sources.count(energy => step.names(energy)) >= 2 {
       lines.push(
         "Step {step.number} is taken to both isolate and check every source that it names."
       )
@@ -270,8 +283,9 @@ fn Machine.warnings(self) -> List<Text> {
 
   for energy in @sources {
     row = @row(energy)
-    isolation = row.isolation else continue
-    early = @steps.filter(step => step.verifies and step.names(energy) and step.number < isolation)
+    early = @steps.filter(
+      step => step.verifies and step.names(energy) and step.is_early_for(row.isolation)
+    )
     if early.last() is some(step) and row.faults().any(fault => fault.starts_with("check")) {
       lines.push("Step {step.number} checks {energy.name} before it's isolated, so doesn't count.")
     }

@@ -125,6 +125,7 @@ data ModelStep {
   verifies: Bool,
   works: Bool,
   undoes: Bool,
+  verifies_after_isolating: Bool,
 }
 
 fn entry(role: Role, words: [Word]) -> Entry {
@@ -164,20 +165,20 @@ fn model_step(entries: [Entry], words: [Word]) -> ModelStep {
 
   mentions = model_mentions(entries, words)
   spans = verbs.map(verb => verb.1) + mentions.map(mention => mention.1)
-  actions = verbs
-    .filter(((_, inner)) => {
-      not spans.any(
-        outer => outer != inner and outer.start <= inner.start and inner.end <= outer.end
-      )
-    })
-    .map(verb => verb.0)
+  verbs.retain(((_, inner)) => {
+    not spans.any(outer => outer != inner and outer.start <= inner.start and inner.end <= outer.end)
+  })
 
+  actions = verbs.map(verb => verb.0)
   ModelStep {
     mentions,
     isolates: actions.has(:isolate),
     verifies: actions.has(:verify),
     works: actions.has(:work),
     undoes: actions.has(:undo),
+    verifies_after_isolating: verbs.any(((first, from)) => {
+      first is :isolate and verbs.any(((then, to)) => then is :verify and from.start <= to.start)
+    }),
   }
 }
 
@@ -187,10 +188,11 @@ fn model_finding(model: [ModelStep], source: Int) -> Finding {
     is_named = step.mentions.any(mention => mention.0 == source)
     if is_named and step.isolates and finding.isolation is none {
       finding.isolation = at + 1
-      finding.check = none
+      finding.check = if step.verifies_after_isolating { at + 1 } else { none }
+    } else if is_named and step.verifies and finding.check is none {
+      finding.check = at + 1
     }
 
-    if is_named and step.verifies and finding.check is none { finding.check = at + 1 }
     if step.works and finding.first_work is none { finding.first_work = at + 1 }
   }
 

@@ -9,8 +9,8 @@
 2. **Which source does a verb apply to?** The spec has verbs mark whole steps, so a step's verbs
    apply to every source that it names. "Lock out the air and verify the ram" isolates and checks
    both, and "Do not lock out the air" isolates the air. The report quotes each step that it relies
-   on, and warns of a step that both isolates and verifies and names several sources. Order inside a
-   step isn't seen, so "Verify the air, then lock out the air" passes. Words that negate or
+   on, and warns of a step that both isolates and verifies and names several sources.
+   Words that negate or
    restore are only seen if they're listed under `undo`, and then they raise a doubt.
 3. **What if a procedure has no work step?** Then nothing can be late, and only an absent step flags
    a source. The machine is in doubt, since the list of work verbs may be incomplete.
@@ -73,6 +73,8 @@
   a note or a heading, and even if it's a quantity such as "2.5 bar" under step 2.
 - A step's label on a line of its own takes the next paragraph as its text, even after a blank line.
 - The report warns of a check that came before the isolation, unless another check comes in time.
+  That includes one earlier in the isolation's own step. A step whose verifying verbs all come first
+  still checks a source that was isolated earlier, and gets no warning that it does both.
 - The whole plant file is refused for an unknown or repeated field, a blank name or phrase, an empty
   list, two machines with one name, or two sources of a machine with one name. It's also refused if a
   phrase belongs to two sources of one machine, or is also a verb.

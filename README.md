@@ -63,7 +63,8 @@ other text outside the steps aren't audited, but the report points out any with 
 
 - A source's **isolation** is the first step that has an isolating verb and mentions it.
 - Its **zero-energy check** is the first step that has a verifying verb and mentions it, leaving out
-  any step before its isolation.
+  any step before its isolation. The isolation step itself is left out too if all its verifying verbs
+  begin before its first isolating verb, as in "Verify the air, then close the air valve".
 - The **first work step** is the first that has a work verb.
 
 [NOTES.md](NOTES.md) has the finer rules. Its open questions list the wordings and layouts that can

@@ -44,6 +44,14 @@ test "a check before the isolation isn't the zero-energy check" {
   expect air_in("1. Verify air\n2. Lock out air\n3. Verify air\n4. Remove it") == (2, 3, 4, false)
 }
 
+test "a step only checks what it isolates if a verifying verb follows an isolating one" {
+  expect air_in("1. Verify air, lock out air\n2. Remove it") == (1, none, 2, true)
+  expect air_in("1. Verify air, lock out air\n2. Verify air\n3. Remove it") == (1, 2, 3, false)
+  expect air_in("1. Verify air, lock out air, verify\n2. Remove it") == (1, 1, 2, false)
+  expect air_in("1. Lock out air, verify, lock out\n2. Remove it") == (1, 1, 2, false)
+  expect air_in("1. Lock out air\n2. Verify air, lock out air\n3. Remove it") == (1, 2, 3, false)
+}
+
 test "without a work step, nothing is late" {
   expect air_in("1. Lock out air\n2. Verify air") == (1, 2, none, false)
   expect air_in("1. Lock out air") == (1, none, none, true)

@@ -11,8 +11,16 @@ pub type Action = isolate | verify | work | undo
 // `source` is a position in the machine's list, and the rest are byte offsets in the step's text.
 pub data Mention { source: Size, start: Size, end: Size } where start < end
 
+pub data Verb { action: Action, start: Size }
+
 // What was found in one step.
-pub data Marks { mentions: List<Mention>, actions: List<Action> }
+pub data Marks { mentions: List<Mention>, verbs: List<Verb> }
+
+pub fn Marks.has(self, action: Action) -> Bool {
+  claim result == any verb in @verbs { verb.action == action }
+
+  @verbs.any(verb => verb.action == action)
+}
 
 pub type Meaning = source(Size) | verb(Action)
 data Term { text: Text, meaning: Meaning }
@@ -31,10 +39,8 @@ pub spec fn spells_one_of(phrases: [plant.Wording], text: Str, start: Int, end: 
     and any phrase in phrases { unicode.equals_no_case(words, wording.normalize(phrase)) }
 }
 
-pub spec fn has_one_of(phrases: [plant.Wording], text: Str) -> Bool {
-  any start: Size {
-    any end: Size { spells_one_of(phrases, text, start, end) }
-  }
+pub spec fn has_one_at(phrases: [plant.Wording], text: Str, start: Int) -> Bool {
+  any end: Size { spells_one_of(phrases, text, start, end) }
 }
 
 // What the plant file lists for a source, or for a kind of step.
@@ -133,21 +139,19 @@ pub fn Vocabulary.mark(self, text: Str) -> Marks {
     @spells(:source(mention.source), text, mention.start, mention.end)
   }
 
-  claim every action in result.actions {
-    any start: Size {
-      any end: Size { @spells(:verb(action), text, start, end) }
-    }
+  claim every verb in result.verbs {
+    any end: Size { @spells(:verb(verb.action), text, verb.start, end) }
   }
 
   // Whatever the search finds is marked, unless something that overlaps it takes its place.
   claim covers_phrases(result.mentions, @find_hits(text))
-  claim every action: Action {
-    result.actions.has(action) == has_verb(action, @find_hits(text), result.mentions)
+  claim every verb: Verb {
+    result.verbs.has(verb) == has_verb(verb, @find_hits(text), result.mentions)
   }
 
   hits = @find_hits(text)
   mentions = choose_mentions(hits)
-  Marks { actions: choose_actions(hits, mentions), mentions }
+  Marks { verbs: choose_verbs(hits, mentions), mentions }
 }
 
 // From left to right, and the longest first where several start together.
@@ -260,9 +264,11 @@ spec fn Hit.is_hidden(self, hits: [Hit], mentions: [Mention]) -> Bool {
   }
 }
 
-spec fn has_verb(action: Action, hits: [Hit], mentions: [Mention]) -> Bool {
+spec fn has_verb(verb: Verb, hits: [Hit], mentions: [Mention]) -> Bool {
   any hit in hits {
-    hit.meaning == :verb(action) and not hit.is_hidden(hits, mentions)
+    hit.meaning == :verb(verb.action)
+      and hit.start == verb.start
+      and not hit.is_hidden(hits, mentions)
   }
 }
 
@@ -273,16 +279,16 @@ spec fn Hit.can_hide(self, mentions: [Mention]) -> Bool {
 
 // A verb doesn't count inside a mention, as in "the bleed valve", or inside a longer verb, as in
 // "remove power". A verb that's in two lists counts for both.
-fn choose_actions(hits: [Hit], mentions: [Mention]) -> List<Action> {
+fn choose_verbs(hits: [Hit], mentions: [Mention]) -> List<Verb> {
   proved require are_in_order(hits)
   proved require every mention in mentions {
     any hit in hits { hit.start == mention.start and hit.end == mention.end }
   }
 
-  claim every action: Action { result.has(action) == has_verb(action, hits, mentions) }
+  claim every verb: Verb { result.has(verb) == has_verb(verb, hits, mentions) }
 
   mention_spans = Set.of(mentions.map(mention => (mention.start, mention.end)))
-  var actions = List<Action>(), furthest = (0, 0)
+  var verbs = List<Verb>(), furthest = (0, 0)
   for at, hit in hits {
     // Of the hits so far that can hide a verb, `furthest` is the first of those that end last.
     invariant furthest == (0, 0) or any i in 0..at {
@@ -295,9 +301,11 @@ fn choose_actions(hits: [Hit], mentions: [Mention]) -> List<Action> {
       }
     }
 
-    invariant every action: Action {
-      actions.has(action) == any i in 0..at {
-        hits[i].meaning == :verb(action) and not hits[i].is_hidden(hits, mentions)
+    invariant every verb: Verb {
+      verbs.has(verb) == any i in 0..at {
+        hits[i].meaning == :verb(verb.action)
+          and hits[i].start == verb.start
+          and not hits[i].is_hidden(hits, mentions)
       }
     }
 
@@ -307,8 +315,10 @@ fn choose_actions(hits: [Hit], mentions: [Mention]) -> List<Action> {
     if can_hide_verbs and hit.end > furthest.1 { furthest = span }
     prove if hit.meaning is :verb(_) and span == furthest { not hit.is_hidden(hits, mentions) }
     prove if hit.meaning is :verb(_) and span != furthest { hit.is_hidden(hits, mentions) }
-    if hit.meaning is :verb(action) and span == furthest { actions.push_unique(action) }
+    if hit.meaning is :verb(action) and span == furthest {
+      verbs.push(Verb { action, start: hit.start })
+    }
   }
 
-  actions
+  verbs
 }

@@ -17,7 +17,7 @@ fn mentions_in(text: Str) -> List<Text> {
   vocabulary().mark(text).mentions.map(found => "{found.source} {text[found.start..found.end]}")
 }
 
-fn actions_in(text: Str) -> List<Action> { vocabulary().mark(text).actions }
+fn actions_in(text: Str) -> List<Action> { vocabulary().mark(text).verbs.map(verb => verb.action) }
 
 test "every mention is found, in any case" {
   expect mentions_in("SHOP air, the Ram's air (#2 pump)")
@@ -117,7 +117,10 @@ test "every entry of every list is searched for, however long the list" {
     Vocabulary(verbs, ["air", "ram"].map(name => Source { name, phrases: numbered(name, count) }))
 
   for n in 0..count {
-    for action in Action.all { expect words.mark("{action.name} {n}").actions == [action] }
+    for action in Action.all {
+      expect words.mark("{action.name} {n}").verbs == [Verb { action, start: 0 }]
+    }
+
     expect words.mark("ram {n}, air {n}").mentions.map(found => found.source) == [1, 0]
   }
 }

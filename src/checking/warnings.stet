@@ -33,12 +33,14 @@ pub fn find(checked: Audit) -> List<Warning> {
 // A step such as "Lock out the air and verify the ram" is credited with more than it says.
 fn is_mixed(step: MarkedStep) -> Bool {
   sources = Set.of(step.marks.mentions.map(mention => mention.source))
-  step.does(:isolate) and step.does(:verify) and sources.size > 1
+  step.verifies_after_isolating() and sources.size > 1
 }
 
 // Returns a check that was passed over, if that may be why the source has none in time.
 fn early_check(steps: [MarkedStep], source: Int, finding: Finding) -> Int? {
   if finding.timing(finding.check) is :in_time { return none }
   isolation = try finding.isolation
-  steps.last_where(step => step.number < isolation and step.does_to(:verify, source))?.number
+  steps.last_where(step => {
+    step.number <= isolation and step.number != finding.check and step.does_to(:verify, source)
+  })?.number
 }

@@ -32,3 +32,10 @@ test "a check before the isolation is pointed out unless another comes in time" 
   expect warnings_in("1. Verify ram\n2. Lock out ram\n3. Remove it") == [:early_check(1, 1)]
   expect warnings_in("1. Verify ram\n2. Lock out ram\n3. Verify ram\n4. Remove it") == []
 }
+
+test "a step that verifies and then isolates is an early check, and isn't taken to do both" {
+  expect warnings_in("1. Verify ram\n2. Verify air, ram, lock out\n3. Remove it")
+    == [:early_check(0, 2), :early_check(1, 2)]
+  expect warnings_in("1. Verify air, ram, lock out\n2. Verify air, ram\n3. Remove it") == []
+  expect warnings_in("1. Remove it\n2. Lock out and verify ram") == []
+}

@@ -364,6 +364,38 @@ test "a check that comes before the isolation in the same step doesn't count" wi
   })
 }
 
+test "a tag isn't found in a longer one" with scenarios {
+  with_plant(() => {
+    sources = `{"name": "steam", "phrases": ["V-1"]}, {"name": "water", "phrases": ["valve 1"]}`
+    procedure = `
+      1. Close V-1-B, P2-V-1 and valve 1.2.
+      2. Close the air-line and valve 1.
+      3. Verify V-1, valve 1 and the air.
+      4. Replace the die.
+      `
+    expect audit_press(procedure, "{sources}, {air}") == printed(1, `
+      Press (a.txt): 1 of 3 sources flagged
+
+        Source  Isolation  Zero check  First work  Result
+        steam   none       step 3      step 4      FLAGGED: isolation missing
+        water   step 2     step 3      step 4      ok
+        air     step 2     step 3      step 4      ok
+
+        Mentions
+          steam: step 3 "V-1"
+          water: step 2 "valve 1", step 3 "valve 1"
+          air: step 2 "air", step 3 "air"
+
+        Steps cited
+          2. Close the air-line and valve 1.
+          3. Verify V-1, valve 1 and the air.
+          4. Replace the die.
+
+      Total: 1 of 1 machine audited, 1 of 3 sources flagged
+      `)
+  })
+}
+
 fn expect_model_report(seed: u64) {
   drawn = drawn_plants.draw(seed)
   for (name, text) in drawn.files() { write_file("{name}", text) }

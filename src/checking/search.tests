@@ -74,6 +74,56 @@ test "a lowered digit matches wherever an ordinary one does, and nowhere else" {
   expect counts[0] == counts[1]
 }
 
+// What may come beside a phrase, as it's written when it follows one.
+table Neighbor | text: Str | is_word: Bool | is_joint: Bool {
+  letter       | "B"       | true          | false
+  wide_letter  | "Ж"       | true          | false
+  digit        | "2"       | true          | false
+  period       | "."       | false         | true
+  hyphen       | "-"       | false         | true
+  slash        | "/"       | false         | false
+  comma        | ","       | false         | false
+  space        | " "       | false         | false
+  footnote     | "²"       | false         | false
+}
+
+// These are listed from the phrase outward.
+type Neighbors = List<Neighbor> where it.size <= 3
+
+fn expect_found_unless_joined(phrase: Str, has_digit: Bool, before: [Neighbor], after: [Neighbor]) {
+  text = before.reversed().map(next => next.text).join("")
+    + phrase
+    + after.map(next => next.text).join("")
+  is_in_word = [before, after].any(side => side is [next, ..] and next.is_word)
+  is_joined =
+    [before, after].any(side => side is [next, then, ..] and next.is_joint and then.is_word)
+
+  others = Verbs { isolate: ["x"], verify: ["y"], work: ["z"] }
+  as_source = Vocabulary(others, [Source { name: "0", phrases: [phrase] }]).mark(text)
+  as_verb = Vocabulary(Verbs { ..others, work: [phrase] }, []).mark(text)
+  expect as_source.mentions.is_empty() == (is_in_word or (has_digit and is_joined))
+  expect as_verb.has(:work) == not is_in_word
+}
+
+test "only a source's phrase with a digit is lost by a joint" (
+  before: Neighbors,
+  after: Neighbors,
+) {
+  for tag in ["V-1", "valve 0", "9 bar air", "K5a"] {
+    expect_found_unless_joined(tag, true, before, after)
+  }
+
+  for phrase in ["air", "V-A", "H₂", "valve ٧"] {
+    expect_found_unless_joined(phrase, false, before, after)
+  }
+}
+
+test "a tag is found beside every two characters but a joint and a letter or digit" {
+  side = [each(Neighbor.all), each(Neighbor.all)]
+  expect_found_unless_joined("V-1", true, side, [])
+  expect_found_unless_joined("V-1", true, [], side)
+}
+
 test "overlapping phrases count once, for the leftmost and then the longest" {
   expect mentions_in("the air spring") == ["1 air spring"]
   expect mentions_in("shop air spring") == ["0 shop air"]

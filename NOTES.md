@@ -28,10 +28,8 @@
    Turkish "DEĞİŞTİR" "değiştir", nor "re-" and "move" on two lines "remove". A work step that's
    missed in this way can let a late source pass with no warning, so list those forms too. Looser
    matching would take different words for one, such as "Maße" and "Masse", or "re-cover" and "recover".
-8. **Should a phrase match part of a longer name?** "valve 1" is found in "valve 1.2", and "V-1" in
-   "V-1-B", unless the longer name is another source's phrase. And if "remove power" is an isolating
-   verb, "Remove power cable cover" isn't work. The alternative for tags is that punctuation inside a
-   word doesn't end it, and then "air" wouldn't be found in "air-line".
+8. **Should a phrase match part of a longer name?** Only a phrase with a digit is kept out of a
+   longer name. If "remove power" is an isolating verb, "Remove power cable cover" isn't work.
 
 ## Rules that must always hold
 1. A source is flagged exactly when its isolation step or its zero-energy check is absent, or is
@@ -59,6 +57,8 @@
   counts as a letter. Punctuation ends a word, so "air" is found in "air-cooled". So does a raised
   digit, so "remove" is found before a footnote's "²", but "CO" isn't found in "CO₂". Text that's
   written without spaces between its words isn't supported.
+- A tag is judged in the tidied text, so an en dash joins it too, and so does the hyphen in
+  "V-1- then". Where it's joined, a shorter phrase or a verb inside it counts.
 - Where source phrases overlap, the one that starts first counts, and then the longest.
 - A verb doesn't count inside a mention ("the bleed valve") or inside a longer verb ("remove power").
   A source's phrase does count inside a verb.

@@ -53,7 +53,9 @@ It's JSON, as in [example/plant.json](example/plant.json).
 - Each source has a `name` for the report, and the `phrases` to look for. The name isn't looked for.
 
 Verbs and phrases match whole words, in any case. List each form that people use, such as "remove"
-and "removing".
+and "removing". A source's phrase that has a digit is a tag, and isn't found where a period or a
+hyphen joins it to a letter or a digit. So "valve 1" is found in "valve 1." but not in "valve 1.2",
+and "V-1" isn't found in "V-1-B" or "P2-V-1".
 
 ## Procedures
 A procedure is UTF-8 text. A step begins at a line that starts with `3.`, `3)`, `3:` or `Step 3`, and

@@ -184,12 +184,27 @@ fn Vocabulary.find_hits(self, text: Str) -> List<Hit> {
         panic("the search only finds a term's own text")
       }
 
-      hits.push(Hit { meaning: term.meaning, start, end })
+      if not (term.is_tag() and is_joined(text, start, end)) {
+        hits.push(Hit { meaning: term.meaning, start, end })
+      }
     }
   })
 
   hits.sort_by(hit => (hit.start, -hit.end))
   hits
+}
+
+// A tag such as "V-1" names something else when it's part of "V-1-B" or "V-1.2". Other phrases
+// don't, as "air" in "air-line" shows.
+fn Term.is_tag(self) -> Bool {
+  @meaning is :source(_) and @text.bytes.any(byte => byte.is_digit())
+}
+
+// Whether a period or a hyphen joins this part of the text to a letter or a digit.
+fn is_joined(text: Str, start: Int, end: Int) -> Bool {
+  [".", "-"].any(mark => {
+    wording.ends_mid_word(text[..start], mark) or wording.starts_mid_word(text[end..], mark)
+  })
 }
 
 // Folding can change a character's size. So for each offset in `text`, `edges` has the offset in

@@ -124,6 +124,20 @@ test "a tag is found beside every two characters but a joint and a letter or dig
   expect_found_unless_joined("V-1", true, [], side)
 }
 
+test "a tag is joined by any kind of hyphen, and by one that ends a line" {
+  text = each("#2 pump\u{2011}B", "#2 pump\u{2013}B", "#2 pump-\n B", "A- #2 pump")
+  expect mentions_in(wording.normalize(text)).is_empty()
+}
+
+test "a tag that's joined hides neither a shorter phrase nor a verb" {
+  verbs = Verbs { isolate: ["bleed"], verify: ["b"], work: ["c"] }
+  words = Vocabulary(verbs, [Source { name: "0", phrases: ["bleed line 1", "line"] }])
+  expect words.mark("bleed line 1.2") == Marks {
+    mentions: [Mention { source: 0, start: 6, end: 10 }],
+    verbs: [Verb { action: :isolate, start: 0 }],
+  }
+}
+
 test "overlapping phrases count once, for the leftmost and then the longest" {
   expect mentions_in("the air spring") == ["1 air spring"]
   expect mentions_in("shop air spring") == ["0 shop air"]
@@ -182,6 +196,10 @@ test "any phrase is found in any text" (before: Text, phrase: Text, after: Text)
   words = Vocabulary(verbs, [Source { name: "0", phrases: [phrase] }])
   text = wording.normalize("{before} {phrase} {after}")
   mentions = words.mark(text).mentions
-  expect not mentions.is_empty()
+
+  // Tidying drops the space after a word's hyphen, which then joins that word to a tag.
+  is_joined_tag =
+    wording.ends_mid_word(wording.normalize(before), "-") and wanted.chars.any(c => c is '0'..='9')
+  expect is_joined_tag or not mentions.is_empty()
   expect mentions.all(found => unicode.equals_no_case(text[found.start..found.end], wanted))
 }

@@ -41,11 +41,17 @@ fn join_words(words: [Str]) -> Text {
   text
 }
 
-// Whether the text ends with this kind of hyphen, straight after a letter or a digit.
-pub fn ends_mid_word(text: Str, hyphen: Str) -> Bool {
-  stem = text.strip_suffix(hyphen) else return false
+// Whether the text ends with this mark, straight after a letter or a digit.
+pub fn ends_mid_word(text: Str, mark: Str) -> Bool {
+  stem = text.strip_suffix(mark) else return false
   (_, last_word) = unicode.split_suffix_where(stem, c => is_word_char(c))
   not last_word.is_empty()
+}
+
+// Whether the text starts with this mark, straight before a letter or a digit.
+pub fn starts_mid_word(text: Str, mark: Str) -> Bool {
+  rest = text.strip_prefix(mark) else return false
+  rest.bytes.decode_char(0) is some((c, _)) and is_word_char(c)
 }
 
 // A lowered digit is part of a formula, as in "CO₂", but a raised one may mark a footnote.

@@ -42,13 +42,15 @@ fn main() -> u8 {
 spec fn is_safe(machine: Machine, outcome: Outcome) -> Bool {
   outcome is :audited(checked)
     and doubts.is_beyond_doubt(checked)
-    and every source in 0..machine.sources.size { audit.is_made_safe(checked.steps, source) }
+    and every source in 0..machine.sources.size {
+      audit.is_made_safe(checked.steps, source) and audit.stays_isolated(checked.steps, source)
+    }
 }
 
 // Prints the report, and returns the exit code.
 fn audit_plant(listed: Plant, folder: Path) -> u8 {
   // Success means that every listed machine was audited, that none is in doubt, that every one of
-  // its sources is made safe before the work, and that printing didn't fail.
+  // its sources is made safe and stays so until the work, and that printing didn't fail.
   claim if result == 0 {
     every machine in listed.machines {
       any audit_machine(audited, verbs, from) returned outcome {
@@ -63,7 +65,16 @@ fn audit_plant(listed: Plant, folder: Path) -> u8 {
   claim if result == 0 { io.write_stdout returned _ }
 
   var outcomes = List<Outcome>(), text = ""
-  for machine in listed.machines {
+  for at, machine in listed.machines {
+    invariant outcomes.size == at and every i in 0..at {
+      any audit_machine(audited, verbs, from) returned outcome {
+        audited == listed.machines[i]
+          and verbs == listed.verbs
+          and from == folder
+          and outcome == outcomes[i]
+      }
+    }
+
     outcome = audit_machine(machine, listed.verbs, folder)
     text.add(report.section(machine, outcome))
     outcomes.push(outcome)
@@ -82,6 +93,12 @@ fn audit_machine(machine: Machine, verbs: Verbs, folder: Path) -> Outcome {
   claim if result is :audited(checked) {
     checked.findings.size == machine.sources.size and every source, finding in checked.findings {
       finding.is_flagged() == not audit.is_made_safe(checked.steps, source)
+    }
+  }
+
+  claim if result is :audited(checked) and doubts.is_beyond_doubt(checked) {
+    every source, finding in checked.findings {
+      finding.is_flagged() or audit.stays_isolated(checked.steps, source)
     }
   }
 

@@ -90,6 +90,20 @@ pub spec fn is_made_safe(steps: [MarkedStep], source: Int) -> Bool {
   }
 }
 
+// What else a worker relies on: once a step has isolated the source, nothing undoes that until the
+// work has begun in some earlier step.
+pub spec fn stays_isolated(steps: [MarkedStep], source: Int) -> Bool {
+  every undoing in steps {
+    every isolating in steps {
+      if undoing.does_to(:undo, source)
+          and isolating.does_to(:isolate, source)
+          and isolating.number <= undoing.number {
+        any working in steps { working.does(:work) and working.number < undoing.number }
+      }
+    }
+  }
+}
+
 // Each of the finding's numbers is the lowest of its kind, and is none only if there's no such
 // step.
 spec fn cites_first_steps(finding: Finding, steps: [MarkedStep], source: Int) -> Bool {

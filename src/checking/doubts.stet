@@ -16,7 +16,7 @@ pub spec fn is_beyond_doubt(checked: Audit) -> Bool {
   (any step in checked.steps { step.does(:work) })
     and has_no_stray_work(checked)
     and has_every_label(checked.steps)
-    and undoes_nothing(checked)
+    and every step in checked.steps { undoes_nothing(step, checked.findings) }
 }
 
 // Steps that count from 0 or 1 leave out no number.
@@ -30,15 +30,19 @@ spec fn has_every_label(steps: [MarkedStep]) -> Bool {
 spec fn has_no_stray_work(checked: Audit) -> Bool {
   every aside in checked.work_asides {
     every finding in checked.findings {
-      finding.is_flagged() or not interrupts(aside, finding.check)
+      if not finding.is_flagged() and finding.check is some(check) {
+        aside.step_above is none or not (aside.step_below is some(below) and below <= check)
+      }
     }
   }
 }
 
-spec fn undoes_nothing(checked: Audit) -> Bool {
-  every step in checked.steps {
-    every source, finding in checked.findings {
-      not (step.does_to(:undo, source) and needs_isolation_at(finding, step.number))
+// A step only undoes a passing source before its isolation, or after the first work step.
+spec fn undoes_nothing(step: MarkedStep, findings: [Finding]) -> Bool {
+  every source, finding in findings {
+    if step.does_to(:undo, source) and not finding.is_flagged() {
+      (finding.isolation is some(isolation) and step.number < isolation)
+        or (finding.first_work is some(work) and step.number > work)
     }
   }
 }
@@ -47,13 +51,12 @@ spec fn undoes_nothing(checked: Audit) -> Bool {
 pub fn find(checked: Audit) -> List<Doubt> {
   claim result.is_empty() == is_beyond_doubt(checked)
 
-  no_work: List<Doubt> = if checked.steps.any(step => step.does(:work)) {
-    []
-  } else {
-    [:no_work_step]
-  }
-
-  no_work + stray_work(checked) + skips(checked.steps) + undoings(checked)
+  var doubts = List<Doubt>()
+  if not checked.steps.any(step => step.does(:work)) { doubts.push(:no_work_step) }
+  doubts.append(stray_work(checked))
+  doubts.append(skips(checked.steps))
+  for step in checked.steps { doubts.append(undoings(step, checked.findings)) }
+  doubts
 }
 
 fn stray_work(checked: Audit) -> List<Doubt> {
@@ -88,23 +91,16 @@ fn skips(steps: [MarkedStep]) -> List<Doubt> {
   doubts
 }
 
-fn undoings(checked: Audit) -> List<Doubt> {
-  claim result.is_empty() == undoes_nothing(checked)
+fn undoings(step: MarkedStep, findings: [Finding]) -> List<Doubt> {
+  claim result.is_empty() == undoes_nothing(step, findings)
 
-  var doubts = List<Doubt>()
-  for step in checked.steps {
-    if not step.does(:undo) { continue }
-    var sources = step.marks.mentions.map(mention => mention.source)
-    sources.sort()
-    sources.dedup()
-    for source in sources {
-      if needs_isolation_at(checked.findings[source], step.number) {
-        doubts.push(:undone(source, step.number))
-      }
-    }
-  }
-
-  doubts
+  if not step.does(:undo) { return [] }
+  var sources = step.marks.mentions
+    .map(mention => mention.source)
+    .filter(source => needs_isolation_at(findings[source], step.number))
+  sources.sort()
+  sources.dedup()
+  sources.map(source => Doubt.undone(source, step.number))
 }
 
 // A source's pass rests on every step from its isolation through the first work step.

@@ -19,7 +19,8 @@ awk 'function machine(name, file, sources, i) {
   print "]}"
 }
 BEGIN {
-  print "{\"verbs\": {\"isolate\": [\"lock out\"], \"verify\": [\"verify\"], \"work\": [\"remove\"]},"
+  print "{\"verbs\": {\"isolate\": [\"lock out\"], \"verify\": [\"verify\"], \"work\": [\"remove\"],"
+  print "\"undo\": [\"unlock\"]},"
   print "\"machines\": ["
   for (m = 1; m <= 2000; m++) { machine("m" m, "short.txt", 1); print "," }
   machine("long", "long.txt", 500)
@@ -31,3 +32,21 @@ code=0
 [ "$code" = 1 ]
 [ "$(tail -n 1 report)" = 'Total: 2,001 of 2,001 machines audited, 1 of 2,500 sources flagged' ]
 grep -q 's500  *step 99500  *step 100000  *step 100000  *FLAGGED: check too late' report
+
+# The long procedure again, now with every source passing. Each of 99,000 steps skips a number, may
+# undo an isolation, names a tag that's no source, and is followed by work that's in no step.
+awk 'BEGIN {
+  for (i = 1; i <= 500; i++) print ++n ". Lock out line " i "."
+  for (i = 1; i <= 99000; i++) print (n += 2) ". Unlock line " (i % 500 + 1) " and line 1.2\n\nRemove it."
+  for (i = 1; i <= 500; i++) print ++n ". Verify line " i "."
+  print ++n ". Remove the guard."
+}' > docs/long.txt
+
+code=0
+"$PROGRAM" plant.json docs > report || code=$?
+[ "$code" = 4 ]
+[ "$(tail -n 1 report)" = \
+  'Total: 2,001 of 2,001 machines audited, 0 of 2,500 sources flagged, 1 machine in doubt' ]
+for doubt in 'is in no step' 'a label may be missing' 'may undo the isolation'; do
+  [ "$(grep -c "$doubt" report)" = 99000 ]
+done

@@ -8,22 +8,9 @@ import ./search { Action, Marks, Vocabulary }
 pub data MarkedStep { number: Int, text: Text, marks: Marks }
 
 pub fn MarkedStep.does(self, action: Action) -> Bool {
-  claim result == any verb in @marks.verbs { verb.action == action }
+  claim result == any found in @marks.actions { found == action }
 
-  @marks.has(action)
-}
-
-// A verb that's in both lists begins at the same place for both, and so counts.
-pub fn MarkedStep.verifies_after_isolating(self) -> Bool {
-  claim result == any first in @marks.verbs {
-    any then in @marks.verbs {
-      first.action is :isolate and then.action is :verify and first.start <= then.start
-    }
-  }
-
-  first = @marks.verbs.filter(verb => verb.action is :isolate).min_by(verb => verb.start)
-    else return false
-  @marks.verbs.any(verb => verb.action is :verify and verb.start >= first.start)
+  @marks.actions.has(action)
 }
 
 pub fn MarkedStep.does_to(self, action: Action, source: Int) -> Bool {
@@ -84,7 +71,7 @@ pub spec fn is_made_safe(steps: [MarkedStep], source: Int) -> Bool {
     steps[check].does_to(:verify, source)
       and (any isolation in 0..=check {
         steps[isolation].does_to(:isolate, source)
-          and (isolation < check or steps[check].verifies_after_isolating())
+          and (isolation < check or steps[check].marks.verifies_after_isolating)
       })
       and every earlier in 0..=check { not steps[earlier].does(:work) }
   }
@@ -112,7 +99,7 @@ spec fn cites_first_steps(finding: Finding, steps: [MarkedStep], source: Int) ->
     and is_lowest(finding.check, steps, step => {
       step.does_to(:verify, source)
         and step.number >= (finding.isolation else step.number)
-        and (step.number != finding.isolation or step.verifies_after_isolating())
+        and (step.number != finding.isolation or step.marks.verifies_after_isolating)
     })
 }
 
@@ -169,12 +156,8 @@ pub fn run(procedure: Procedure, verbs: Verbs, sources: [Source]) -> Audit
 
   claim if succeeds {
     every step in result.steps {
-      every verb in step.marks.verbs {
-        search.has_one_at(
-          search.listed_for(:verb(verb.action), verbs, sources),
-          step.text,
-          verb.start,
-        )
+      every action in step.marks.actions {
+        search.has_one_of(search.listed_for(:verb(action), verbs, sources), step.text)
       }
     }
   }
@@ -187,7 +170,7 @@ pub fn run(procedure: Procedure, verbs: Verbs, sources: [Source]) -> Audit
         and used_sources == sources
         and every step in result.steps { step.marks == words.mark(step.text) }
         and every aside in procedure.asides {
-          if words.mark(aside.text).has(:work) { result.work_asides.has(aside) }
+          if words.mark(aside.text).actions.has(:work) { result.work_asides.has(aside) }
         }
     }
   }
@@ -201,7 +184,7 @@ pub fn run(procedure: Procedure, verbs: Verbs, sources: [Source]) -> Audit
 
   for source in 0..sources.size { findings.push(assess(marked, source)) }
 
-  work_asides = procedure.asides.filter(aside => vocabulary.mark(aside.text).has(:work))
+  work_asides = procedure.asides.filter(aside => vocabulary.mark(aside.text).actions.has(:work))
   Audit { steps: marked, findings, work_asides }
 }
 
@@ -214,7 +197,7 @@ fn assess(steps: [MarkedStep], source: Int) -> Finding {
   first_work = steps.find_where(step => step.does(:work))
 
   // A check that's made while the source is still connected doesn't prove that it's at zero.
-  from = isolation.map(at => if steps[at].verifies_after_isolating() { at } else { at + 1 })
+  from = isolation.map(at => if steps[at].marks.verifies_after_isolating { at } else { at + 1 })
   check = steps[(from else 0)..].first_where(step => step.does_to(:verify, source))
   Finding {
     isolation: isolation.map(at => steps[at].number),

@@ -11,15 +11,11 @@ pub type Action = isolate | verify | work | undo
 // `source` is a position in the machine's list, and the rest are byte offsets in the step's text.
 pub data Mention { source: Size, start: Size, end: Size } where start < end
 
-pub data Verb { action: Action, start: Size }
-
 // What was found in one step.
-pub data Marks { mentions: List<Mention>, verbs: List<Verb> }
-
-pub fn Marks.has(self, action: Action) -> Bool {
-  claim result == any verb in @verbs { verb.action == action }
-
-  @verbs.any(verb => verb.action == action)
+pub data Marks {
+  mentions: List<Mention>,
+  actions: List<Action>,
+  verifies_after_isolating: Bool,  // Some verifying verb begins at or after an isolating one.
 }
 
 pub type Meaning = source(Size) | verb(Action)
@@ -39,8 +35,10 @@ pub spec fn spells_one_of(phrases: [plant.Wording], text: Str, start: Int, end: 
     and any phrase in phrases { unicode.equals_no_case(words, wording.normalize(phrase)) }
 }
 
-pub spec fn has_one_at(phrases: [plant.Wording], text: Str, start: Int) -> Bool {
-  any end: Size { spells_one_of(phrases, text, start, end) }
+pub spec fn has_one_of(phrases: [plant.Wording], text: Str) -> Bool {
+  any start: Size {
+    any end: Size { spells_one_of(phrases, text, start, end) }
+  }
 }
 
 // What the plant file lists for a source, or for a kind of step.
@@ -139,19 +137,31 @@ pub fn Vocabulary.mark(self, text: Str) -> Marks {
     @spells(:source(mention.source), text, mention.start, mention.end)
   }
 
-  claim every verb in result.verbs {
-    any end: Size { @spells(:verb(verb.action), text, verb.start, end) }
+  claim every action in result.actions {
+    any start: Size {
+      any end: Size { @spells(:verb(action), text, start, end) }
+    }
   }
 
   // Whatever the search finds is marked, unless something that overlaps it takes its place.
   claim covers_phrases(result.mentions, @find_hits(text))
-  claim every verb: Verb {
-    result.verbs.has(verb) == has_verb(verb, @find_hits(text), result.mentions)
+  claim every action: Action {
+    result.actions.has(action) == has_verb(action, @find_hits(text), result.mentions)
   }
+
+  claim result.verifies_after_isolating == has_verbs_in_order(@find_hits(text), result.mentions)
 
   hits = @find_hits(text)
   mentions = choose_mentions(hits)
-  Marks { verbs: choose_verbs(hits, mentions), mentions }
+  verbs = choose_verbs(hits, mentions)
+  var actions = List<Action>()
+  for at, verb in verbs {
+    invariant every i in 0..at { actions.has(verbs[i].action) }
+
+    actions.push_unique(verb.action)
+  }
+
+  Marks { mentions, actions, verifies_after_isolating: verifies_after_isolating(verbs) }
 }
 
 // From left to right, and the longest first where several start together.
@@ -279,11 +289,21 @@ spec fn Hit.is_hidden(self, hits: [Hit], mentions: [Mention]) -> Bool {
   }
 }
 
-spec fn has_verb(verb: Verb, hits: [Hit], mentions: [Mention]) -> Bool {
-  any hit in hits {
-    hit.meaning == :verb(verb.action)
-      and hit.start == verb.start
-      and not hit.is_hidden(hits, mentions)
+spec fn Hit.counts_as(self, action: Action, hits: [Hit], mentions: [Mention]) -> Bool {
+  @meaning == :verb(action) and not @is_hidden(hits, mentions)
+}
+
+spec fn has_verb(action: Action, hits: [Hit], mentions: [Mention]) -> Bool {
+  any hit in hits { hit.counts_as(action, hits, mentions) }
+}
+
+spec fn has_verbs_in_order(hits: [Hit], mentions: [Mention]) -> Bool {
+  any first in hits {
+    any then in hits {
+      first.counts_as(:isolate, hits, mentions)
+        and then.counts_as(:verify, hits, mentions)
+        and first.start <= then.start
+    }
   }
 }
 
@@ -291,6 +311,8 @@ spec fn Hit.can_hide(self, mentions: [Mention]) -> Bool {
   @meaning is :verb(_)
     or any mention in mentions { mention.start == @start and mention.end == @end }
 }
+
+data Verb { action: Action, start: Size }
 
 // A verb doesn't count inside a mention, as in "the bleed valve", or inside a longer verb, as in
 // "remove power". A verb that's in two lists counts for both.
@@ -300,7 +322,17 @@ fn choose_verbs(hits: [Hit], mentions: [Mention]) -> List<Verb> {
     any hit in hits { hit.start == mention.start and hit.end == mention.end }
   }
 
-  claim every verb: Verb { result.has(verb) == has_verb(verb, hits, mentions) }
+  claim every verb in result {
+    any hit in hits {
+      hit.start == verb.start and hit.counts_as(verb.action, hits, mentions)
+    }
+  }
+
+  claim every hit in hits {
+    if hit.meaning is :verb(action) and not hit.is_hidden(hits, mentions) {
+      any verb in result { verb.action == action and verb.start == hit.start }
+    }
+  }
 
   mention_spans = Set.of(mentions.map(mention => (mention.start, mention.end)))
   var verbs = List<Verb>(), furthest = (0, 0)
@@ -316,11 +348,15 @@ fn choose_verbs(hits: [Hit], mentions: [Mention]) -> List<Verb> {
       }
     }
 
-    invariant every verb: Verb {
-      verbs.has(verb) == any i in 0..at {
-        hits[i].meaning == :verb(verb.action)
-          and hits[i].start == verb.start
-          and not hits[i].is_hidden(hits, mentions)
+    invariant every verb in verbs {
+      any found in hits {
+        found.start == verb.start and found.counts_as(verb.action, hits, mentions)
+      }
+    }
+
+    invariant every i in 0..at {
+      if hits[i].meaning is :verb(action) and not hits[i].is_hidden(hits, mentions) {
+        any verb in verbs { verb.action == action and verb.start == hits[i].start }
       }
     }
 
@@ -336,4 +372,16 @@ fn choose_verbs(hits: [Hit], mentions: [Mention]) -> List<Verb> {
   }
 
   verbs
+}
+
+// A verb that's in both lists begins at the same place for both, and so counts.
+fn verifies_after_isolating(verbs: [Verb]) -> Bool {
+  claim result == any first in verbs {
+    any then in verbs {
+      first.action is :isolate and then.action is :verify and first.start <= then.start
+    }
+  }
+
+  first = verbs.filter(verb => verb.action is :isolate).min_by(verb => verb.start) else return false
+  verbs.any(verb => verb.action is :verify and verb.start >= first.start)
 }

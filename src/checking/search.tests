@@ -17,7 +17,7 @@ fn mentions_in(text: Str) -> List<Text> {
   vocabulary().mark(text).mentions.map(found => "{found.source} {text[found.start..found.end]}")
 }
 
-fn actions_in(text: Str) -> List<Action> { vocabulary().mark(text).verbs.map(verb => verb.action) }
+fn actions_in(text: Str) -> List<Action> { vocabulary().mark(text).actions }
 
 test "every mention is found, in any case" {
   expect mentions_in("SHOP air, the Ram's air (#2 pump)")
@@ -102,7 +102,7 @@ fn expect_found_unless_joined(phrase: Str, has_digit: Bool, before: [Neighbor], 
   as_source = Vocabulary(others, [Source { name: "0", phrases: [phrase] }]).mark(text)
   as_verb = Vocabulary(Verbs { ..others, work: [phrase] }, []).mark(text)
   expect as_source.mentions.is_empty() == (is_in_word or (has_digit and is_joined))
-  expect as_verb.has(:work) == not is_in_word
+  expect as_verb.actions.has(:work) == not is_in_word
 }
 
 test "only a source's phrase with a digit is lost by a joint" (
@@ -134,7 +134,8 @@ test "a tag that's joined hides neither a shorter phrase nor a verb" {
   words = Vocabulary(verbs, [Source { name: "0", phrases: ["bleed line 1", "line"] }])
   expect words.mark("bleed line 1.2") == Marks {
     mentions: [Mention { source: 0, start: 6, end: 10 }],
-    verbs: [Verb { action: :isolate, start: 0 }],
+    actions: [:isolate],
+    verifies_after_isolating: false,
   }
 }
 
@@ -162,6 +163,7 @@ test "a phrase inside a verb is still a mention" {
 test "a verb in two lists counts for both" {
   actions = actions_in("Discharge the tank")
   expect actions.size == 2 and actions.has(:isolate) and actions.has(:verify)
+  expect vocabulary().mark("Discharge the tank").verifies_after_isolating
 }
 
 fn numbered(word: Str, count: Size) -> plant.Phrases {
@@ -181,10 +183,7 @@ test "every entry of every list is searched for, however long the list" {
     Vocabulary(verbs, ["air", "ram"].map(name => Source { name, phrases: numbered(name, count) }))
 
   for n in 0..count {
-    for action in Action.all {
-      expect words.mark("{action.name} {n}").verbs == [Verb { action, start: 0 }]
-    }
-
+    for action in Action.all { expect words.mark("{action.name} {n}").actions == [action] }
     expect words.mark("ram {n}, air {n}").mentions.map(found => found.source) == [1, 0]
   }
 }

@@ -1,35 +1,8 @@
 # Notes
 
 ## Open questions about the spec
-1. **Does a check that comes before the isolation count?** The spec flags a check only if it's absent
-   or late, but "1. Check the air gauge. 2. Lock out the air. 3. Remove the guard." proves nothing
-   about zero energy. We take the safer reading: the zero-energy check is the first verifying step
-   that names the source *in or after* its isolation step. So that example is flagged, and the
-   report says why.
-2. **Which source does a verb apply to?** The spec has verbs mark whole steps, so a step's verbs
-   apply to every source that it names. "Lock out the air and verify the ram" isolates and checks
-   both, and "Do not lock out the air" isolates the air. The report quotes each step that it relies
-   on, and warns of a step that both isolates and verifies and names several sources.
-   Words that negate or
-   restore are only seen if they're listed under `undo`, and then they raise a doubt.
-3. **What if a procedure has no work step?** Then nothing can be late, and only an absent step flags
-   a source. The machine is in doubt, since the list of work verbs may be incomplete.
-4. **What if the numbering repeats or goes backward?** "At or after" would be ambiguous, so that
-   machine is reported as not audited. That includes a list inside a step that starts again at "1.".
-5. **What about work that's in no numbered step?** It has no number to compare, so it's never a flag.
-   It's a doubt between the first label and the end of a passing source's check, and else a warning.
-6. **Should a doubtful layout be refused?** The spec gives none, so we go by how each line begins, and
-   give no warning in these cases, each of which can pass a source wrongly:
-   - A mistyped label that leaves no gap in steps that count from 0 or 1, or a heading with no blank
-     line above it, joins the step above, and shares its verbs.
-   - A wrapped line that begins "step 12 of the manual" or "25. Then" starts a new step. More often
-     that puts the numbers out of order, and the machine isn't audited.
-7. **Should a match be looser than letter for letter?** "SCHWEISSEN" doesn't match "schweißen", nor the
-   Turkish "DEĞİŞTİR" "değiştir", nor "re-" and "move" on two lines "remove". A work step that's
-   missed in this way can let a late source pass with no warning, so list those forms too. Looser
-   matching would take different words for one, such as "Maße" and "Masse", or "re-cover" and "recover".
-8. **Should a phrase match part of a longer name?** Only a phrase with a digit is kept out of a
-   longer name. If "remove power" is an isolating verb, "Remove power cable cover" isn't work.
+1. **Should a step that's only cited for a doubt get the warning that it both isolates and checks?**
+   It doesn't, since no result in the table relies on it. So a doubt never adds a warning.
 
 ## Rules that must always hold
 1. A source is flagged exactly when its isolation step or its zero-energy check is absent, or is
@@ -46,17 +19,27 @@
 7. A doubt never changes a flag.
 
 ## Other rules
+- A check that comes before the isolation doesn't count, since it proves nothing about zero energy.
+- A step's verbs apply to every source that it names. The report warns of a step in its table that
+  both isolates and checks, and names several sources.
+- With no work step, nothing can be late, and only an absent step flags a source. Work that's in no
+  step has no number to compare, so it never flags one. No warning changes the exit code.
+- A machine whose step numbers repeat or go backward isn't audited. That includes a list inside a
+  step that starts again at "1.".
+- Doubts are listed in README.md's order of kinds, each by place in the procedure and then by the
+  order of the sources. A step that names a source twice is one doubt.
 - A step's text and a phrase are both tidied before they're compared: any run of whitespace or line
   breaks is one space, accents are composed, and invisible characters are dropped. Curly quotes,
   ligatures such as "ﬁ", en dashes and other kinds of hyphen become what a keyboard types. The report
   quotes the tidied text.
 - A word may wrap at a hyphen, or at a soft hyphen. So tidying drops any space after a hyphen that
   follows a letter or a digit, and "pre- and post-start" is quoted as "pre-and post-start".
-- Case is ignored a letter at a time, in any alphabet. Question 7 has the exceptions.
+- Matching is letter for letter, ignoring case in any alphabet. So "Maße" isn't "Masse", and
+  "re-cover" isn't "recover".
 - A match can't begin or end between two letters or digits, and a combining accent or vowel sign
-  counts as a letter. Punctuation ends a word, so "air" is found in "air-cooled". So does a raised
-  digit, so "remove" is found before a footnote's "²", but "CO" isn't found in "CO₂". Text that's
-  written without spaces between its words isn't supported.
+  counts as a letter. Except beside a tag, punctuation ends a word, so "air" is found in
+  "air-cooled". So does a raised digit, so "remove" is found before a footnote's "²", but "CO" isn't
+  found in "CO₂". Text that's written without spaces between its words isn't supported.
 - A tag is judged in the tidied text, so an en dash joins it too, and so does the hyphen in
   "V-1- then". Where it's joined, a shorter phrase or a verb inside it counts.
 - Where source phrases overlap, the one that starts first counts, and then the longest.

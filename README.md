@@ -69,8 +69,7 @@ other text outside the steps aren't audited, but the report points out any with 
   begin before its first isolating verb, as in "Verify the air, then close the air valve".
 - The **first work step** is the first that has a work verb.
 
-[NOTES.md](NOTES.md) has the finer rules. Its open questions list the wordings and layouts that can
-pass a source wrongly.
+[NOTES.md](NOTES.md) has the finer rules.
 
 ## Doubts
 Where words can't settle whether a procedure is safe, its machine is in doubt, and someone has to
@@ -85,6 +84,27 @@ A doubt never changes a flag, and isn't counted as a warning. A machine is in do
 - A step has an `undo` verb and mentions a passing source, anywhere from that source's isolation
   through the first work step, or to the end if there's none. That step is cited too.
 
+## Limits
+An unsafe procedure can still exit with 0 in these ways. Most of them get no warning.
+
+- **Work before the first step** is taken for a title, and only gets a warning.
+- **A step's verbs apply to every source that it names.** "Lock out the air and verify the ram"
+  isolates and checks both.
+- **A heading with no blank line above it** joins the step above, and shares its verbs.
+- **A mistyped label** does the same if it leaves no gap, as on the last step, or if the first step
+  isn't numbered 0 or 1.
+- **A wrapped line** that begins "step 4 of the manual" or "25. Then" starts a new step. More often
+  that skips a number or puts them out of order, and so is noticed.
+- **Unlocking after the work has begun** isn't seen, though more work may follow. Nor is any negating
+  or unlocking whose words aren't under `undo`, that's in no step, or that doesn't name the source.
+- **A work verb that isn't listed** is missed, if some other step has one that is.
+- **Matching is letter for letter.** "SCHWEISSEN" doesn't match "schweißen", nor the Turkish
+  "DEĞİŞTİR" "değiştir", nor "re-" and "move" on two lines "remove". List those forms too.
+- **A phrase can match part of a longer name.** "valve A" has no digit, so it's found in "valve A-2",
+  and "V-1" is found in "V-1/B" and "V-1 B", unless the longer name is another source's phrase.
+- **A longer verb hides a shorter one.** If "remove power" is an isolating verb, "Remove power cable
+  cover" isn't work.
+
 ## What's proved and what's tested
 The proofs take the plant file as it was read, each procedure as it was split into steps, and both
 steps and phrases as they were tidied. They say what's in a result, and not that a plant is accepted
@@ -93,7 +113,9 @@ or a machine is audited.
 **Proved about the words:**
 - Every listed verb and phrase is given to the search, under its own list or source.
 - Each match that the search finds counts, unless an overlapping one takes its place by the rules in
-  NOTES.md. That it finds every match is only tested.
+  NOTES.md. That it finds every match, and no tag inside a longer one, is only tested.
+- A step is taken to verify after it isolates exactly when some verifying verb that counts begins at
+  or after an isolating one.
 - Each mention lies inside one step's text, no two steps have the same number, and no two mentions
   overlap. So the same words never count for two sources.
 - No two sources of a machine share a phrase, in a plant file that's accepted.
@@ -101,34 +123,40 @@ or a machine is audited.
 **Checked on every call:** each match's text equals the words that were searched for, ignoring case.
 The program stops if it doesn't. From that check, it's proved that:
 - A mention's text equals a phrase of the source that it's credited to, ignoring case.
-- A step only isolates, checks or works if its text has a verb from that list.
+- A step only isolates, checks, works or undoes if its text has a verb from that list.
 
 **Proved about the results,** given the mentions and verbs that were found:
 - Every source of an audited machine gets a result, with the three steps that are defined above.
 - A source is flagged exactly when its isolation or its check is absent, or is numbered at or after
   the first work step.
 - A source passes exactly when some step checks it, that step or an earlier one isolates it, and no
-  step up to and including that check is a work step.
+  step up to and including that check is a work step. If one step does both, it has to verify after
+  it isolates. Doubts play no part in this.
+- A machine is in doubt exactly when one of the four cases above holds. Which steps lie above and
+  below a piece of unnumbered text is only tested, and so are the lines that list the doubts.
 - The table is built with a row for each source, under its own name, which says "ok" exactly when
   the source isn't flagged. Its step numbers, its layout and its printing are only tested.
 - Once the plant file is accepted, the exit code is 0 only if every machine in it was audited from
-  its own file, every source of each passes, and printing didn't fail. What's printed is only tested.
+  its own file, every source of each passes, none is in doubt, and printing didn't fail. Then no step
+  with an `undo` verb names a source from its isolation through the first work step. What's printed
+  is only tested.
 - The exit code that's chosen for the machines' results is 2 if any wasn't audited, or else 1 if any
-  source is flagged, or else 0.
+  source is flagged, or else 4 if any machine is in doubt, or else 0.
 
 **Only tested:**
 
 | What | How |
 |-|-|
 | That every verb and phrase is found, and only as whole words | Against a slow model, on drawn verbs, phrases and steps. Examples cover long lists, other alphabets and combining marks. |
+| That a tag isn't found in a longer one | On drawn characters to each side of it, and examples. |
 | Where steps begin and end, that each line is in exactly one step or aside, and line numbers | Against a slow model, on drawn procedures. |
-| The printed report, its warnings and totals, and the exit codes 1 and 2 for a whole plant | All the output, against a slow model's, on drawn plants. |
+| The printed report, its doubts, warnings and totals, and the exit codes 1, 2 and 4 for a whole plant | All the output, against a slow model's, on drawn plants. |
 | Tidying of spaces, accents, quotes, ligatures, hyphens and invisible characters | Examples, drawn text, and steps that wrap at drawn places. |
 | Reading the plant file, and its other refusals | Examples. |
 | That a procedure's name can't lead out of the folder | The built program, on real links. |
-| Exit code 3, and size | The built program, on a full device, and on 2,001 machines and a procedure of 100,000 steps, which takes about a second. |
+| Exit code 3, and size | The built program, on a full device, and on 2,001 machines and a procedure of 100,000 steps, with and without 297,000 doubts. Each takes about a second. |
 
 ## The code
 src/main.stet reads the files and prints. The other folders are layers, which can't reach any file:
 `wording` tidies text, `plant` reads the plant file, `steps` splits a procedure, `checking` finds the
-mentions and decides the flags, and `report` words the result.
+mentions and decides the flags and doubts, and `report` words the result.

@@ -163,15 +163,14 @@ pub fn run(procedure: Procedure, verbs: Verbs, sources: [Source]) -> Audit
   }
 
   // A step's marks are all that the search for these verbs and sources finds in its text, and
-  // every aside in which it finds a work verb is kept.
+  // just the asides in which it finds a work verb are kept.
   claim if succeeds {
     any Vocabulary.new(used_verbs, used_sources) returned words {
       used_verbs == verbs
         and used_sources == sources
         and every step in result.steps { step.marks == words.mark(step.text) }
-        and every aside in procedure.asides {
-          if words.mark(aside.text).actions.has(:work) { result.work_asides.has(aside) }
-        }
+        and result.work_asides
+          == procedure.asides.filter(aside => words.mark(aside.text).actions.has(:work))
     }
   }
 

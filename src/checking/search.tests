@@ -129,6 +129,13 @@ test "a tag is joined by any kind of hyphen, and by one that ends a line" {
   expect mentions_in(wording.normalize(text)).is_empty()
 }
 
+test "a tag that ends in a hyphen is only joined by a second mark" {
+  verbs = Verbs { isolate: ["x"], verify: ["y"], work: ["z"] }
+  words = Vocabulary(verbs, [Source { name: "0", phrases: ["9-"] }])
+  expect words.mark(wording.normalize("9- a")).mentions.size == 1
+  expect words.mark(wording.normalize("9- -a")).mentions.is_empty()
+}
+
 test "a tag that's joined hides neither a shorter phrase nor a verb" {
   verbs = Verbs { isolate: ["bleed"], verify: ["b"], work: ["c"] }
   words = Vocabulary(verbs, [Source { name: "0", phrases: ["bleed line 1", "line"] }])
@@ -196,9 +203,11 @@ test "any phrase is found in any text" (before: Text, phrase: Text, after: Text)
   text = wording.normalize("{before} {phrase} {after}")
   mentions = words.mark(text).mentions
 
-  // Tidying drops the space after a word's hyphen, which then joins that word to a tag.
-  is_joined_tag =
-    wording.ends_mid_word(wording.normalize(before), "-") and wanted.chars.any(c => c is '0'..='9')
+  // Tidying drops the space after a word's hyphen, which can join a tag to the word on either side.
+  joins_before = wording.ends_mid_word(wording.normalize(before), "-")
+  joins_after = wording.ends_mid_word(wanted, "-")
+    and [".", "-"].any(mark => wording.starts_mid_word(wording.normalize(after), mark))
+  is_joined_tag = (joins_before or joins_after) and wanted.chars.any(c => c is '0'..='9')
   expect is_joined_tag or not mentions.is_empty()
   expect mentions.all(found => unicode.equals_no_case(text[found.start..found.end], wanted))
 }

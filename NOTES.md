@@ -1,8 +1,10 @@
 # Notes
 
 ## Open questions about the spec
-1. **Should a step that's only cited for a doubt get the warning that it both isolates and checks?**
-   It doesn't, since no result in the table relies on it. So a doubt never adds a warning.
+1. **Is the dash in "Step 4 - Return to service" part of the label?** It isn't, since the report has
+   always cited such a dash as text. So that line doesn't equal the heading "return to service".
+2. **Should an undoing verb under the first work step count as part of it?** It doesn't,
+   since 3.1 comes after 3. So "3.1 Unlock the air" under "3. Replace the die" raises no doubt.
 
 ## Rules that must always hold
 1. A source is flagged exactly when its isolation step or its zero-energy check is absent, or is
@@ -17,15 +19,20 @@
 6. Exit code 0 means that every machine was audited, no source is flagged, and no machine is in
    doubt.
 7. A doubt never changes a flag.
+8. Nothing at or below a return-to-service heading makes a source pass.
+9. A step only takes verbs or sources from steps over it.
+10. A procedure with no dotted label, bracketed label, nested list or return-to-service heading is
+    audited as a plain list of steps, in which no step takes anything.
 
 ## Other rules
 - A check that comes before the isolation doesn't count, since it proves nothing about zero energy.
-- A step's verbs apply to every source that it names. The report warns of a step in its table that
-  both isolates and checks, and names several sources.
+- A step's verbs apply to every source that it names or takes. The report warns of a step in its
+  table that both isolates and checks, and has several sources. A step that's only cited, for a doubt
+  or for being over another, doesn't get that warning.
 - With no work step, nothing can be late, and only an absent step flags a source. Work that's in no
   step has no number to compare, so it never flags one. No warning changes the exit code.
-- A machine whose step numbers repeat or go backward isn't audited. That includes a list inside a
-  step that starts again at "1.".
+- A machine whose step numbers repeat or go backward isn't audited. That includes a list that
+  starts again at "1." without being indented, unless it's the first below a return-to-service heading.
 - Doubts are listed in README.md's order of kinds, each by place in the procedure and then by the
   order of the sources. A step that names a source twice is one doubt.
 - A step's text and a phrase are both tidied before they're compared: any run of whitespace or line
@@ -46,14 +53,28 @@
 - A verb doesn't count inside a mention ("the bleed valve") or inside a longer verb ("remove power").
   A source's phrase does count inside a verb.
 - A verb that's in two lists counts for both, and one step can both isolate and check a source.
-- `undo` may be left out, but can't be empty or null. Its verbs hide shorter ones as any verb does,
-  so "do not close" isn't an isolation, and "do not remove" isn't work.
+- `undo` and `restore` may be left out, but can't be empty or null. An `undo` verb hides shorter ones
+  as any verb does, so "do not close" isn't an isolation, and "do not remove" isn't work.
 - Indents are compared as they look: tab stops are 8 columns apart, and an invisible character, such
   as a byte-order mark, takes no room.
-- `Step 3` has to be followed by a space, a dash, `.`, `)`, `:` or the line's end. A number that goes
-  on, as in `2.5`, `10:30` or `Step 3-5`, is no label.
-- A line that begins with the latest step's number, a period and a digit is its sub-item, even after
-  a note or a heading, and even if it's a quantity such as "2.5 bar" under step 2.
+- `Step 3` and a dotted number have to be followed by a space, a dash, `.`, `)`, `:` or the line's
+  end. A number that goes on, as in `10:30`, `Step 3-5` or `2.5-3.0`, is no label.
+- `(3)` and `(2.1)` are labels, as `3)` and `2.1)` are. `(2.5 bar)` and `(Step 3)` aren't.
+- A dotted number begins its own step. Every final `.0` is dropped, so `2.0.0` is step 2, but the
+  label still counts as dotted. Numbers are compared level by level.
+- Unless it comes next, a dotted number is ordinary text if its first digit is 0, as in "0.4" and
+  "05.03.2026", or if the rest of its own line begins with a lowercase letter of any alphabet.
+- A step that doesn't come next is a skip, unless it's the first. That's a doubt if it's a sub-step,
+  or if the first step's first level is 0 or 1.
+- An undotted 1 that's indented past the latest label opens a list under that step, which lasts while
+  labels are undotted and indented past that step's.
+- A sub-step with a verb and no mention takes the sources of the nearest step over it that has a
+  mention. One with a mention and no verb takes the verbs of the nearest that has a verb, unless that
+  has a mention too. Each takes the `undo` verbs of all the steps over it. Only a step's own words
+  decide this, and an `undo` verb is a verb. Every step over a cited step is cited.
+- The first line below the first step's label that equals a `restore` heading ends the audited text.
+  The line's own label is ignored, so it can't be out of order. The lines below are numbered afresh.
+- A `restore` heading that ends in a colon only equals a line that does too.
 - A step's label on a line of its own takes the next paragraph as its text, even after a blank line.
 - The report warns of a check that came before the isolation, unless another check comes in time.
   That includes one earlier in the isolation's own step. A step whose verifying verbs all come first

@@ -58,8 +58,8 @@ hyphen joins it to a letter or a digit. So "valve 1" is found in "valve 1." but 
 and "V-1" isn't found in "V-1-B" or "P2-V-1".
 
 ## Procedures
-A procedure is UTF-8 text. A step begins at a line that starts with `3.`, `3)`, `3:` or `Step 3`, and
-the numbers have to go up. It takes in the lines that follow. After a blank line, only its own
+A procedure is UTF-8 text. A step begins at a line that starts with `3.`, `3)`, `(3)`, `3:` or
+`Step 3`, and the numbers have to go up. It takes in the lines that follow. After a blank line, only its own
 sub-items, such as `3.1`, and text that's indented further than its label continue it. Titles and
 other text outside the steps aren't audited, but the report points out any with a work verb.
 

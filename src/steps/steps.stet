@@ -154,12 +154,14 @@ fn split_number(line: Str) -> Numbered? {
   if digits.is_empty() { none } else { Numbered { has_word, digits, rest } }
 }
 
-// If the line begins with a label such as "3.", "3)", "3:" or "Step 3", returns its digits and the
-// rest of the line. A wrapped line that begins "2.5 bar" or "90 psi" has no label.
+// If the line begins with a label such as "3.", "3)", "(3)", "3:" or "Step 3", returns its digits
+// and the rest of the line. A wrapped line that begins "2.5 bar" or "90 psi" has no label.
 fn split_label(line: Str) -> (Str, Str)? {
-  Numbered { has_word, digits, rest } = try split_number(line)
+  is_bracketed = line.starts_with("(")
+  Numbered { has_word, digits, rest } = try split_number(line.trim_prefix("("))
   (mark, size) = rest.bytes.decode_char(0) else (' ', 0)  // The line's end counts as a space.
   after = rest[size..]
+  if is_bracketed and (has_word or mark != ')') { return none }
   if mark is '.' | ':' | '-' and after.get(0) is some('0'..='9') { return none }
   ends_label = mark is '.' | ')' | ':' or (has_word and mark is ' ' | '-' | '—')
   if ends_label { (digits, after) } else { none }

@@ -1,8 +1,8 @@
 fn listed(text: Str) -> List<Text> { parse(text).steps.map(step => "{step.number}|{step.text}") }
 
 test "each kind of label starts a step" {
-  expect listed("1. a\n2) b\n3: c\nStep 4: d\nSTEP 5 e\n  6.f\nstep 7\ng")
-    == ["1|a", "2|b", "3|c", "4|d", "5|e", "6|f", "7|g"]
+  expect listed("1. a\n2) b\n3: c\nStep 4: d\nSTEP 5 e\n  6.f\nstep 7\ng\n(8) h")
+    == ["1|a", "2|b", "3|c", "4|d", "5|e", "6|f", "7|g", "8|h"]
 }
 
 test "steps keep their written numbers" {
@@ -105,6 +105,7 @@ table Margin | text: Str    | column: Int {
 table Label | before: Str | after: Str {
   period    | ""          | "."
   bracket   | ""          | ")"
+  brackets  | "("         | ")"
   colon     | ""          | ":"
   word      | "Step "     | ""
   both      | "STEP "     | ":"
@@ -122,6 +123,8 @@ table Opening | text: Str {
   ordinal     | "Step 2nd "
   range       | "80-90 psi "
   step_range  | "Step 3-5 "
+  remark      | "(3: see below) "
+  reference   | "(Step 3) "
 }
 
 // `lines` is how far an editor's line number goes up at each one.

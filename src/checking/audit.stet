@@ -3,9 +3,10 @@ pub module
 
 import plant { Source, Verbs }
 import steps { Aside, Procedure }
+import steps/numbers { Number }
 import ./search { Action, Marks, Vocabulary }
 
-pub data MarkedStep { number: Int, text: Text, marks: Marks }
+pub data MarkedStep { number: Number, text: Text, marks: Marks }
 
 pub fn MarkedStep.does(self, action: Action) -> Bool {
   claim result == any found in @marks.actions { found == action }
@@ -21,11 +22,11 @@ pub fn MarkedStep.does_to(self, action: Action, source: Int) -> Bool {
 }
 
 // The numbers of the steps that matter to one source.
-pub data Finding { isolation: Int?, check: Int?, first_work: Int? }
+pub data Finding { isolation: Number?, check: Number?, first_work: Number? }
 
 pub type Timing = in_time | absent | late
 
-pub fn Finding.timing(self, step: Int?) -> Timing {
+pub fn Finding.timing(self, step: Number?) -> Timing {
   number = step else return :absent
   if @first_work is some(work) and number >= work { :late } else { :in_time }
 }
@@ -48,13 +49,13 @@ pub data Audit {
 }
 
 // Returns the number of the last step that's the check of a source that passes.
-pub fn Audit.last_passing_check(self) -> Int? {
+pub fn Audit.last_passing_check(self) -> Number? {
   @findings.filter_map(finding => if finding.is_flagged() { none } else { finding.check }).max()
 }
 
 // Returns the numbers of the steps that some finding relies on.
-pub fn Audit.cited_numbers(self) -> Set<Int> {
-  var cited = Set<Int>()
+pub fn Audit.cited_numbers(self) -> Set<Number> {
+  var cited = Set<Number>()
   for finding in @findings {
     for step in [finding.isolation, finding.check, finding.first_work] {
       if step is some(number) { cited.add(number) }
@@ -103,7 +104,7 @@ spec fn cites_first_steps(finding: Finding, steps: [MarkedStep], source: Int) ->
     })
 }
 
-spec fn is_lowest(number: Int?, steps: [MarkedStep], fits: fn(MarkedStep) -> Bool) -> Bool {
+spec fn is_lowest(number: Number?, steps: [MarkedStep], fits: fn(MarkedStep) -> Bool) -> Bool {
   lowest = number else return every step in steps { not fits(step) }
   (any step in steps { step.number == lowest and fits(step) }) and every step in steps {
     if fits(step) { lowest <= step.number }

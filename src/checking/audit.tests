@@ -14,7 +14,13 @@ fn audit_of(text: Str) -> Audit {
 // Returns the air's isolation step, its check, the first work step, and whether it's flagged.
 fn air_in(text: Str) -> (Int?, Int?, Int?, Bool) {
   finding = audit_of(text).findings[0]
-  (finding.isolation, finding.check, finding.first_work, finding.is_flagged())
+  (flat(finding.isolation), flat(finding.check), flat(finding.first_work), finding.is_flagged())
+}
+
+fn flat(step: Number?) -> Int? {
+  number = try step
+  [level] = number.levels else panic("this procedure has no sub-steps")
+  level
 }
 
 test "a source that's isolated and checked before the work passes" {
@@ -193,15 +199,16 @@ fn model_step(entries: [Entry], words: [Word]) -> ModelStep {
 fn model_finding(model: [ModelStep], source: Int) -> Finding {
   var finding = Finding { isolation: none, check: none, first_work: none }
   for at, step in model {
+    number = Number([at + 1])
     is_named = step.mentions.any(mention => mention.0 == source)
     if is_named and step.isolates and finding.isolation is none {
-      finding.isolation = at + 1
-      finding.check = if step.verifies_after_isolating { at + 1 } else { none }
+      finding.isolation = number
+      finding.check = if step.verifies_after_isolating { number } else { none }
     } else if is_named and step.verifies and finding.check is none {
-      finding.check = at + 1
+      finding.check = number
     }
 
-    if step.works and finding.first_work is none { finding.first_work = at + 1 }
+    if step.works and finding.first_work is none { finding.first_work = number }
   }
 
   finding

@@ -3,13 +3,14 @@
 pub module
 
 import steps { Aside }
+import steps/numbers { Number }
 import ./audit { Audit, Finding, MarkedStep }
 
 pub type Doubt =
   | no_work_step
   | work_outside_steps(line: Int)
-  | skip(number: Int, previous: Int)
-  | undone(source: Size, number: Int)
+  | skip(number: Number, previous: Number)
+  | undone(source: Size, number: Number)
 
 // What an auditor relies on when they file a report unread, besides its flags.
 pub spec fn is_beyond_doubt(checked: Audit) -> Bool {
@@ -19,10 +20,12 @@ pub spec fn is_beyond_doubt(checked: Audit) -> Bool {
     and every step in checked.steps { undoes_nothing(step, checked.findings) }
 }
 
-// Steps that count from 0 or 1 leave out no number.
+// No number is left out before a sub-step, or anywhere if the steps count from 0 or 1.
 spec fn has_every_label(steps: [MarkedStep]) -> Bool {
-  every at, step in steps {
-    if steps[0].number is 0 | 1 { step.number == steps[0].number + at }
+  every at in 1..steps.size {
+    if steps[at].number.levels.size > 1 or steps[0].number.levels[0] is 0 | 1 {
+      steps[at].number.is_next_after(steps[at - 1].number.levels)
+    }
   }
 }
 
@@ -69,7 +72,7 @@ fn stray_work(checked: Audit) -> List<Doubt> {
 }
 
 // Whether the aside comes after the first step's label, and before the last line of this step.
-pub fn interrupts(aside: Aside, step: Int?) -> Bool {
+pub fn interrupts(aside: Aside, step: Number?) -> Bool {
   aside.step_above is not none
     and aside.step_below is some(below)
     and step is some(number)
@@ -77,15 +80,17 @@ pub fn interrupts(aside: Aside, step: Int?) -> Bool {
 }
 
 // A mistyped label joins the step above, and so leaves a gap. Steps that begin at a higher number,
-// as in 10, 20, 30, may be meant to have gaps.
+// as in 10, 20, 30, may be meant to have gaps, but their sub-steps aren't.
 fn skips(steps: [MarkedStep]) -> List<Doubt> {
   claim result.is_empty() == has_every_label(steps)
 
   var doubts = List<Doubt>()
-  if steps.first()?.number is not some(0 | 1) { return doubts }
   for at in 1..steps.size {
     (number, previous) = (steps[at].number, steps[at - 1].number)
-    if number != previous + 1 { doubts.push(:skip(number, previous)) }
+    is_counted = number.is_sub_step() or steps[0].number.levels[0] is 0 | 1
+    if is_counted and not number.comes_next(previous.levels) {
+      doubts.push(:skip(number, previous))
+    }
   }
 
   doubts
@@ -104,7 +109,7 @@ fn undoings(step: MarkedStep, findings: [Finding]) -> List<Doubt> {
 }
 
 // A source's pass rests on every step from its isolation through the first work step.
-fn needs_isolation_at(finding: Finding, step: Int) -> Bool {
+fn needs_isolation_at(finding: Finding, step: Number) -> Bool {
   not finding.is_flagged()
     and finding.isolation is some(isolation)
     and isolation <= step <= (finding.first_work else step)

@@ -30,8 +30,10 @@ test "unnumbered work is measured against every source that passes, and no other
 }
 
 test "each skipped number is a doubt, if the steps count from 0 or 1" {
-  expect doubts_in("0. a\n2. b\n3. c\n7. Remove it") == [:skip(2, 0), :skip(7, 3)]
-  expect doubts_in("1. a\n{Int.max_value()}. Remove it") == [:skip(Int.max_value(), 1)]
+  expect doubts_in("0. a\n2. b\n3. c\n7. Remove it")
+    == [:skip(Number([2]), Number([0])), :skip(Number([7]), Number([3]))]
+  expect doubts_in("1. a\n{Int.max_value()}. Remove it")
+    == [:skip(Number([Int.max_value()]), Number([1]))]
   expect doubts_in("{each(2, 10)}. a\n20. b\n25. Remove it") == []
 }
 
@@ -40,13 +42,13 @@ test "an undoing verb is a doubt from the isolation through the first work step"
   at = each(0..7)
   parts[at].add(", unlock air, unlock air")
   text = List.filled_by(7, n => "{n}. {parts[n]}").join("\n")
-  expected: List<Doubt> = if at is 1..=5 { [:undone(0, at)] } else { [] }
+  expected: List<Doubt> = if at is 1..=5 { [:undone(0, Number([at]))] } else { [] }
   expect doubts_in(text) == expected
 }
 
 test "with no work step, an undoing verb is a doubt to the end" {
   expect doubts_in("1. Lock out, verify air, ram\n2. a\n3. Unlock ram, air")
-    == [:no_work_step, :undone(0, 3), :undone(1, 3)]
+    == [:no_work_step, :undone(0, Number([3])), :undone(1, Number([3]))]
 }
 
 test "an undoing verb is no doubt for a source that's flagged, or that its step doesn't name" {

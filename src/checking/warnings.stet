@@ -1,13 +1,14 @@
 // Finds what an auditor should read before trusting a result. A warning never changes a flag.
 pub module
 
+import steps/numbers { Number }
 import ./audit { Audit, Finding, MarkedStep }
 import ./doubts
 
 pub type Warning =
   | work_outside_steps(line: Int)
-  | mixed_step(number: Int)
-  | early_check(source: Size, number: Int)
+  | mixed_step(number: Number)
+  | early_check(source: Size, number: Number)
 
 pub fn find(checked: Audit) -> List<Warning> {
   var warnings = List<Warning>()
@@ -37,7 +38,7 @@ fn is_mixed(step: MarkedStep) -> Bool {
 }
 
 // Returns a check that was passed over, if that may be why the source has none in time.
-fn early_check(steps: [MarkedStep], source: Int, finding: Finding) -> Int? {
+fn early_check(steps: [MarkedStep], source: Int, finding: Finding) -> Number? {
   if finding.timing(finding.check) is :in_time { return none }
   isolation = try finding.isolation
   steps.last_where(step => {

@@ -7,6 +7,7 @@ import unicode
 import checking/audit { Audit, Finding }
 import checking/doubts { Doubt }
 import checking/warnings { Warning }
+import steps/numbers { Number }
 
 pub type Outcome = audited(Audit) | not_audited(reason: Text)
 
@@ -98,7 +99,7 @@ fn findings_rows(machine: Machine, checked: Audit) -> List<List<Text>> {
   rows
 }
 
-fn step_cell(step: Int?) -> Text {
+fn step_cell(step: Number?) -> Text {
   if step is some(number) { "step {number}" } else { "none" }
 }
 

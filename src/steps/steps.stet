@@ -3,14 +3,15 @@ pub module
 
 import unicode
 import wording
+import ./numbers { Number }
 
 // `text` is what follows the number, normalized, so that a phrase can wrap over lines.
-pub data Step { number: Int, text: Text }
+pub data Step { number: Number, text: Text }
 
 // A paragraph that's in no step, such as a title or a heading, and the line that it starts on.
 // The steps are those of the nearest lines that are in one. They're the same step if a sub-item
 // follows. Line numbers can't tell what comes first, since not every break is counted.
-pub data Aside { line: Int, text: Text, step_above: Int?, step_below: Int? }
+pub data Aside { line: Int, text: Text, step_above: Number?, step_below: Number? }
 
 pub type Procedure { pub readonly steps: List<Step>, pub readonly asides: List<Aside> }
   // A number names exactly one step, and a lower number always means an earlier step.
@@ -21,7 +22,7 @@ pub type Procedure { pub readonly steps: List<Step>, pub readonly asides: List<A
 pub type Error =
   | no_steps
   | number_too_large(line: Int)
-  | out_of_order(line: Int, number: Int, previous: Int)
+  | out_of_order(line: Int, number: Number, previous: Number)
 
 pub fn Error.message(self) -> Text {
   match self {
@@ -53,7 +54,7 @@ pub fn parse(text: Str) -> Procedure fails Error {
 }
 
 // The lines of one step, or of one aside if there's no number.
-data Block { number: Int?, line: Int, indent: Int, text: Text, step_below: Int? = none }
+data Block { number: Number?, line: Int, indent: Int, text: Text, step_below: Number? = none }
 
 // After a blank line, only text that's indented past a step's label is still part of it. Otherwise
 // the heading "Compressed air" would join the step above, which would then seem to isolate the air.
@@ -65,7 +66,7 @@ fn Block.continues_with(self, indent: Int, follows_blank: Bool) -> Bool {
 // A line such as "3.1" or "Step 3.1" belongs to step 3, whatever has come between them.
 fn Block.has_sub_item(self, line: Str) -> Bool {
   numbered = split_number(line) else return false
-  numbered.digits.to_int() == @number
+  numbered.digits.to_int() == @number?.levels.first()
     and numbered.rest.starts_with(".")
     and numbered.rest.get(1) is some('0'..='9')
 }
@@ -79,7 +80,7 @@ fn split_blocks(text: Str) -> List<Block> {
     indent = indent_of(written)
 
     if split_label(content) is some((digits, rest)) {
-      number = digits.to_int() else fail Error.number_too_large(line)
+      number = Number([digits.to_int() else fail Error.number_too_large(line)])
       step = blocks.size
       current = step
       blocks.push(Block { number, line, indent, text: rest })

@@ -1,5 +1,13 @@
 fn listed(text: Str) -> List<Text> { parse(text).steps.map(step => "{step.number}|{step.text}") }
 
+fn disorder_in(text: Str) -> Text {
+  _ = parse(text) catch :out_of_order(line, number, previous) {
+    return "line {line}: {number} after {previous}"
+  }
+
+  "in order"
+}
+
 test "each kind of label starts a step" {
   expect listed("1. a\n2) b\n3: c\nStep 4: d\nSTEP 5 e\n  6.f\nstep 7\ng\n(8) h")
     == ["1|a", "2|b", "3|c", "4|d", "5|e", "6|f", "7|g", "8|h"]
@@ -16,11 +24,12 @@ test "wrapped lines and sub-items belong to their step" {
 
 test "after a blank line, only indented text continues a step" {
   procedure = parse("Press 4\nRev. B\n\n  Draft\n1. a\n\n   b\n\nCompressed air\n2. c\n")
-  expect procedure.steps == [Step { number: 1, text: "a b" }, Step { number: 2, text: "c" }]
+  expect procedure.steps
+    == [Step { number: Number([1]), text: "a b" }, Step { number: Number([2]), text: "c" }]
   expect procedure.asides == [
-    Aside { line: 1, text: "Press 4 Rev. B", step_above: none, step_below: 1 },
-    Aside { line: 4, text: "Draft", step_above: none, step_below: 1 },
-    Aside { line: 9, text: "Compressed air", step_above: 1, step_below: 2 },
+    Aside { line: 1, text: "Press 4 Rev. B", step_above: none, step_below: Number([1]) },
+    Aside { line: 4, text: "Draft", step_above: none, step_below: Number([1]) },
+    Aside { line: 9, text: "Compressed air", step_above: Number([1]), step_below: Number([2]) },
   ]
 }
 
@@ -45,14 +54,14 @@ test "any line ending works, and so does a byte-order mark" {
 }
 
 test "numbers that repeat or go backward are refused" {
-  expect parse("1. a\n1. b") fails :out_of_order(2, 1, 1)
-  expect parse("1. a\r\n3. b\r\n\r\n2. c") fails :out_of_order(4, 2, 3)
+  expect disorder_in("1. a\n1. b") == "line 2: 1 after 1"
+  expect disorder_in("1. a\r\n3. b\r\n\r\n2. c") == "line 4: 2 after 3"
 }
 
 test "a page break doesn't shift the line numbers" {
-  expect parse("1. a\n\u{c}2. b\n\u{c}2. c") fails :out_of_order(3, 2, 2)
+  expect disorder_in("1. a\n\u{c}2. b\n\u{c}2. c") == "line 3: 2 after 2"
   expect parse("1. a\n\n\u{c}Page 2").asides
-    == [Aside { line: 3, text: "Page 2", step_above: 1, step_below: none }]
+    == [Aside { line: 3, text: "Page 2", step_above: Number([1]), step_below: none }]
 }
 
 expect parse(each("", "\n\n", "Lock out the air.", "1.1 a\n1.2 b")) fails :no_steps
@@ -206,15 +215,16 @@ fn expect_same_as_model(lines: [Line], ending: Ending) {
     }
 
     if line.has_label() {
-      steps.push(Step { number: first, text: parts.join(" ") })
+      steps.push(Step { number: Number([first]), text: parts.join(" ") })
     } else {
       asides.push(Aside {
         line: 1 + first * ending.lines,
         text: parts.join(" "),
-        step_above: step_above(lines, first),
+        step_above: step_above(lines, first).map(at => Number([at])),
         step_below: owners[first..]
           .filter_map(owner => owner)
-          .first_where(at => lines[at].has_label()),
+          .first_where(at => lines[at].has_label())
+          .map(at => Number([at])),
       })
     }
   }
@@ -274,5 +284,6 @@ test "any label begins a step, even if its text follows with no space" {
   // These marks can also come inside a number, as in "2.90", "2:90" and "2-90".
   is_one_number = text == "90 psi" and label.after is "." | ":" | "-" | "–"
   procedure = parse("1. a\n{label.before}2{label.after}{text}")
-  expect procedure.steps.get(1) == if is_one_number { none } else { Step { number: 2, text } }
+  expect procedure.steps.get(1)
+    == if is_one_number { none } else { Step { number: Number([2]), text } }
 }

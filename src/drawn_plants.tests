@@ -14,8 +14,19 @@ const verifying: List<Text> = ["verify", "try", "test for"]
 const working: List<Text> = ["remove", "replace", "reach into"]
 const undoing: List<Text> = ["do not", "unlock", "remove the lock from"]
 
+type Number = List<Int>
+
+fn dotted(number: Number) -> Text { number.map(level => "{level}").join(".") }
+
+// Lists the numbers that come next, as far as any that's drawn goes.
+fn next_after(latest: Number) -> List<Number> {
+  var next = [latest + [1]] + List.filled_by(latest.size, at => latest[..at] + [latest[at] + 1])
+  for at in 0..3 * next.size { next.push(next[at] + [1]) }
+  next
+}
+
 data Step {
-  number: Int,
+  number: Number,
   text: Text,
   isolates: Bool,
   verifies: Bool,
@@ -24,7 +35,6 @@ data Step {
   ends_isolating: Bool,         // It isolates, and no verifying verb follows an isolating one.
   named: List<(Energy, Text)>,  // which may include sources that only other machines have
   notes: List<Bool>,            // whether each paragraph below its label's line has a work verb
-  has_sub_item: Bool,           // which follows the notes, and ends the step's text
 }
 
 // A machine that has no steps can't be audited.
@@ -53,7 +63,11 @@ pub fn draw(seed: u64) -> DrawnPlant {
 
 // A careful procedure only names its own sources, and leaves the work for its last step.
 fn draw_machine(edit rng: Rng, name: Text, is_careful: Bool) -> Machine {
-  var sources = copy Energy.all[..], steps = List<Step>(), number = [0, 1, 1, 2, 10][rng.below(5)]
+  var sources = copy Energy.all[..], steps = List<Step>()
+  var number: Number = [[0, 1, 1, 2, 10][rng.below(5)]]
+  depth = if number == [0] { 1 } else { rng.between(1, 3) }  // "0.2" would be no label.
+  if depth > 1 and rng.chance(0.2) { number.push(rng.between(1, 2)) }
+
   rng.shuffle(edit sources)
   sources.truncate(rng.between(1, 4))
 
@@ -63,13 +77,21 @@ fn draw_machine(edit rng: Rng, name: Text, is_careful: Bool) -> Machine {
   for at in 0..count {
     works = if is_careful { at == count - 1 } else { rng.chance(0.15) }
     steps.push(draw_step(edit rng, number, if is_careful { sources } else { nameable }, works))
-    number += if rng.chance(0.15) { rng.between(2, 4) } else { 1 }
+    number = draw_number(edit rng, number, depth)
   }
 
   Machine { name, sources, title_has_work: rng.chance(0.2), steps, is_one_line: rng.chance(0.2) }
 }
 
-fn draw_step(edit rng: Rng, number: Int, nameable: [Energy], works: Bool) -> Step {
+fn draw_number(edit rng: Rng, latest: Number, depth: Int) -> Number {
+  if latest.size < depth and rng.chance(0.5) { return latest + [1] }
+  choices = next_after(latest).filter(next => next.size <= depth)
+  var number = choices[rng.below(choices.size)]
+  if rng.chance(0.15) { number[number.size - 1] += rng.between(1, 3) }
+  number
+}
+
+fn draw_step(edit rng: Rng, number: Number, nameable: [Energy], works: Bool) -> Step {
   (isolates, verifies, undoes) = (rng.chance(0.5), rng.chance(0.5), rng.chance(0.1))
   var lists = List<List<Text>>()
   for (does, verbs) in [
@@ -97,18 +119,7 @@ fn draw_step(edit rng: Rng, number: Int, nameable: [Energy], works: Bool) -> Ste
   while rng.chance(0.2) { notes.push(rng.chance(0.5)) }
 
   text = parts.join(", ")
-  Step {
-    number,
-    text,
-    isolates,
-    verifies,
-    works,
-    undoes,
-    ends_isolating,
-    named,
-    notes,
-    has_sub_item: rng.chance(0.3),
-  }
+  Step { number, text, isolates, verifies, works, undoes, ends_isolating, named, notes }
 }
 
 fn draw_wording(edit rng: Rng, choices: [Text]) -> Text {
@@ -140,27 +151,18 @@ fn Machine.listing(self) -> Text {
 }
 
 // `step` is none for a line that's in no step.
-data Line { text: Text, step: Int? = none, is_stray_work: Bool = false }
+data Line { text: Text, step: Number? = none, is_stray_work: Bool = false }
 
 fn paragraph_outside_steps(has_work: Bool) -> List<Line> {
   text = if has_work { "Replace the air filter" } else { "Lock out and verify the air" }
   [Line { text: "" }, Line { text, is_stray_work: has_work }, Line { text: "" }]
 }
 
-fn Step.sub_item(self) -> Text { "{@number}.1 Wait" }
-
-fn Step.whole_text(self) -> Text {
-  if @has_sub_item { "{@text} {@sub_item()}" } else { @text }
-}
-
 fn Machine.lines(self) -> List<Line> {
   var lines = paragraph_outside_steps(@title_has_work)
   for step in @steps {
-    lines.push(Line { text: "{step.number}. {step.text}", step: step.number })
+    lines.push(Line { text: "{dotted(step.number)}. {step.text}", step: step.number })
     for has_work in step.notes { lines.append(paragraph_outside_steps(has_work)) }
-    if step.has_sub_item {
-      lines.push(Line { text: step.sub_item(), step: step.number })
-    }
   }
 
   lines
@@ -172,11 +174,11 @@ fn Machine.procedure(self) -> Text {
 
 fn Step.names(self, energy: Energy) -> Bool { @named.any(named => named.0 == energy) }
 
-fn Step.is_early_for(self, isolation: Int?) -> Bool {
+fn Step.is_early_for(self, isolation: Number?) -> Bool {
   isolation is some(number) and (@number < number or (@number == number and @ends_isolating))
 }
 
-data Row { isolation: Int?, check: Int?, work: Int? }
+data Row { isolation: Number?, check: Number?, work: Number? }
 
 fn Machine.row(self, energy: Energy) -> Row {
   about = @steps.filter(step => step.names(energy))
@@ -255,14 +257,17 @@ fn Machine.doubts(self) -> List<Text> {
   numbers = @steps.map(step => step.number)
   for number in numbers {
     previous = numbers.filter(other => other < number).max() else continue
-    if (numbers.has(0) or numbers.has(1)) and not numbers.has(number - 1) {
-      lines.push("Step {number} follows step {previous}, so a label may be missing.")
+    is_counted = number.size > 1 or numbers.any(other => other[0] <= 1)
+    if is_counted and not next_after(previous).has(number) {
+      lines.push(
+        "Step {dotted(number)} follows step {dotted(previous)}, so a label may be missing."
+      )
     }
   }
 
   for step in @steps {
     for energy in @undone_by(step) {
-      lines.push("Step {step.number} may undo the isolation of {energy.name}.")
+      lines.push("Step {dotted(step.number)} may undo the isolation of {energy.name}.")
     }
   }
 
@@ -276,7 +281,7 @@ fn Machine.warnings(self) -> List<Text> {
         and not step.ends_isolating
         and @sources.count(energy => step.names(energy)) >= 2 {
       lines.push(
-        "Step {step.number} is taken to both isolate and check every source that it names."
+        "Step {dotted(step.number)} is taken to both isolate and check every source that it names."
       )
     }
   }
@@ -287,7 +292,9 @@ fn Machine.warnings(self) -> List<Text> {
       step => step.verifies and step.names(energy) and step.is_early_for(row.isolation)
     )
     if early.last() is some(step) and row.faults().any(fault => fault.starts_with("check")) {
-      lines.push("Step {step.number} checks {energy.name} before it's isolated, so doesn't count.")
+      lines.push(
+        "Step {dotted(step.number)} checks {energy.name} before it's isolated, so doesn't count."
+      )
     }
   }
 
@@ -296,20 +303,29 @@ fn Machine.warnings(self) -> List<Text> {
 
 fn Machine.mentions(self, energy: Energy) -> Text {
   mentions = @steps.flat_map(step => {
-    step.named.filter(named => named.0 == energy).map(named => "step {step.number} \"{named.1}\"")
+    step.named
+      .filter(named => named.0 == energy)
+      .map(named => "step {dotted(step.number)} \"{named.1}\"")
   })
 
   if mentions.is_empty() { "not mentioned in any step" } else { mentions.join(", ") }
 }
 
+fn cell(step: Number?) -> Text { step.map(number => "step {dotted(number)}") else "none" }
+
 fn Machine.table(self) -> Text {
   width = @sources.map(energy => energy.name.size).max() else 0
-  var text = "  {"Source".pad_end(width)}  Isolation  Zero check  First work  Result\n"
+  rows = @sources.map(energy => @row(energy))
+  first = max(9, rows.map(row => cell(row.isolation).size).max() else 0)
+  second = max(10, rows.map(row => cell(row.check).size).max() else 0)
+  third = max(10, cell(rows[0].work).size)
+  var text = "  {"Source".pad_end(width)}  {"Isolation".pad_end(first)}  "
+    + "{"Zero check".pad_end(second)}  {"First work".pad_end(third)}  Result\n"
   for energy in @sources {
     row = @row(energy)
     text.add("  {energy.name.pad_end(width)}  ")
-    for (step, room) in [(row.isolation, 11), (row.check, 12), (row.work, 12)] {
-      text.add((step.map(number => "step {number}") else "none").pad_end(room))
+    for (step, room) in [(row.isolation, first), (row.check, second), (row.work, third)] {
+      text.add(cell(step).pad_end(room + 2))
     }
 
     text.add(if row.faults().is_empty() { "ok\n" } else { "FLAGGED: {row.faults().join(", ")}\n" })
@@ -327,7 +343,7 @@ fn Machine.section(self) -> Text {
     + paragraph("Doubts", @doubts())
     + paragraph("Warnings", @warnings())
     + paragraph("Mentions", @sources.map(energy => "{energy.name}: {@mentions(energy)}"))
-    + paragraph("Steps cited", @cited().map(step => "{step.number}. {step.whole_text()}"))
+    + paragraph("Steps cited", @cited().map(step => "{dotted(step.number)}. {step.text}"))
 }
 
 fn paragraph(title: Str, lines: [Text]) -> Text {

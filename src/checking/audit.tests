@@ -98,9 +98,12 @@ test "a step whose label runs into its text doesn't take the verbs of the step a
   expect air_in("1. Lock out the door\n{step}\n3. Verify air\n4. Remove it") == (none, 3, 4, true)
 }
 
-test "work in a sub-item counts, even after a blank line" {
-  expect air_in("1. Get access\n\n1.1 Remove the guard\n\n2. Lock out air\n\n3. Verify air")
-    == (2, 3, 1, true)
+test "work in a sub-step counts, even after a blank line" {
+  text = "1. Get access\n\n1.1 Remove the guard\n\n2. Lock out air\n\n3. Verify air"
+  finding = audit_of(text).findings[0]
+  expect finding
+    == Finding { isolation: Number([2]), check: Number([3]), first_work: Number([1, 1]) }
+  expect finding.is_flagged()
 }
 
 // The rest of this file is a slow model of the audit. It works on lists of words, and calls none of

@@ -14,8 +14,8 @@ test "a plain procedure has no doubts" {
 expect doubts_in("1. Lock out air\n2. Take the guard off") == [:no_work_step]
 
 test "unnumbered work is a doubt from the first label to the last line of a passing check" {
-  parts = ["Press", "1. Lock out air", "2. Verify air", "2.1 Wait", "3. Remove it"]
-  at = each(0..=5)
+  parts = ["Press", "1. Lock out air", "2. Wait", "2.1 Verify air", "2.2 Wait", "3. Remove it"]
+  at = each(0..=6)
   ending = each("\n\n", "\u{c}\u{c}")
   text = (parts[..at] + ["Remove the guard"] + parts[at..]).join(ending)
   line = if ending == "\n\n" { 2 * at + 1 } else { 1 }
@@ -35,6 +35,13 @@ test "each skipped number is a doubt, if the steps count from 0 or 1" {
   expect doubts_in("1. a\n{Int.max_value()}. Remove it")
     == [:skip(Number([Int.max_value()]), Number([1]))]
   expect doubts_in("{each(2, 10)}. a\n20. b\n25. Remove it") == []
+}
+
+test "a skip to a sub-step is always a doubt, and one from a sub-step goes by the first level" {
+  expect doubts_in("10. a\n10.2 B\n20. c\n30.1 Remove it")
+    == [:skip(Number([10, 2]), Number([10])), :skip(Number([30, 1]), Number([20]))]
+  expect doubts_in("1.4 A\n3. Remove it") == [:skip(Number([3]), Number([1, 4]))]
+  expect doubts_in("2.3 A\n2.3.1 B\n2.4 C\n3.1 D\n5. Remove it") == []
 }
 
 test "an undoing verb is a doubt from the isolation through the first work step" {

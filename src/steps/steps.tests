@@ -17,9 +17,36 @@ test "steps keep their written numbers" {
   expect listed("0. a\n010. b\n200. c") == ["0|a", "10|b", "200|c"]
 }
 
-test "wrapped lines and sub-items belong to their step" {
-  expect listed("1. Bleed the compressed\nair to\n2.5 bar or\n30 psi.\n1.1 Wait.\n2. Go")
-    == ["1|Bleed the compressed air to 2.5 bar or 30 psi. 1.1 Wait.", "2|Go"]
+test "wrapped lines, lettered items and bullets belong to their step" {
+  expect listed("1. Bleed the compressed\nair to\n2.5 bar or\n30 psi.\na) Wait.\n- Look.\n2. Go")
+    == ["1|Bleed the compressed air to 2.5 bar or 30 psi. a) Wait. - Look.", "2|Go"]
+}
+
+test "a dotted number begins its own step, whatever may follow the word Step's number" {
+  (before, after) = (each("", "Step "), each(" ", ". ", ".", ") ", ": ", "-", "–", "—", "\n"))
+  expect listed("2. a\n{before}2.5.3{after}Go") == ["2|a", "2.5.3|Go"]
+}
+
+expect listed("1. a\n(1.1) b") == ["1|a", "1.1|b"]
+
+expect listed("1.0 a\n1.1.0 b\n2.0.0 c\n2.0.1 D\n2.10 E")
+  == ["1|a", "1.1|b", "2|c", "2.0.1|D", "2.10|E"]
+
+test "a dotted number that goes on is no label" {
+  line = each("1.1a", "1.1%", "1.1, Then", "1.1-1.2 Bar", "1.1:30", "(1.1 Bar)", ".1 Bar")
+  expect listed("1. a\n{line}") == ["1|a {line}"]
+}
+
+test "a dotted number that isn't next is text if it begins with 0 or has lowercase text" {
+  line =
+    each("0.4 MPa", "05.03.2026", "2.5 bar", "3.0 µm", "2.5. then", "3.14159265358979323846 rad")
+  expect listed("{line}\n1. a\n{line}") == ["1|a {line}"]
+}
+
+test "a dotted number that comes next is a label, whatever its text" {
+  expect listed("1.1 a\n1.1.1 b\n1.2 c\n2.1 d\n3.0 e")
+    == ["1.1|a", "1.1.1|b", "1.2|c", "2.1|d", "3|e"]
+  expect listed("0. a\n0.1 b\n0.2 C\n0.4 D") == ["0|a", "0.1|b", "0.2|C 0.4 D"]
 }
 
 test "after a blank line, only indented text continues a step" {
@@ -56,6 +83,9 @@ test "any line ending works, and so does a byte-order mark" {
 test "numbers that repeat or go backward are refused" {
   expect disorder_in("1. a\n1. b") == "line 2: 1 after 1"
   expect disorder_in("1. a\r\n3. b\r\n\r\n2. c") == "line 4: 2 after 3"
+  expect disorder_in("2.9 A\n2.10 B\n2.9 C") == "line 3: 2.9 after 2.10"
+  expect disorder_in("2.1 A\n2. B") == "line 2: 2 after 2.1"
+  expect disorder_in("2. A\n2.0 B") == "line 2: 2 after 2"
 }
 
 test "a page break doesn't shift the line numbers" {
@@ -64,8 +94,8 @@ test "a page break doesn't shift the line numbers" {
     == [Aside { line: 3, text: "Page 2", step_above: Number([1]), step_below: none }]
 }
 
-expect parse(each("", "\n\n", "Lock out the air.", "1.1 a\n1.2 b")) fails :no_steps
-expect parse("1. a\n99999999999999999999. b") fails :number_too_large(2)
+expect parse(each("", "\n\n", "Lock out the air.", "2.1 a\n2.2 b")) fails :no_steps
+expect parse("1. a\n{each("", "1.")}99999999999999999999. B") fails :number_too_large(2)
 
 test "any text is split or refused, without a panic" (before: Text, after: Text) {
   procedure = parse("{before}\nStep 1{after}") catch _ { return }
@@ -127,6 +157,8 @@ table Label | before: Str | after: Str {
 table Opening | text: Str {
   plain       | ""
   quantity    | "90 psi "
+  decimal     | "2.5 bar "
+  fraction    | "0.4 MPa "
   time        | "10:30 "
   verb        | "Step back "
   ordinal     | "Step 2nd "
@@ -146,18 +178,21 @@ table Ending | text: Str  | lines: Int {
   soft_break | "\u{b}"    | 0
 }
 
-// A sub-item's number begins with that of the step above it, and a stray one's doesn't.
 type Kind =
   | blank
   | prose(Opening)
   | labeled(Label)
   | label_alone(Label)
-  | sub_item(has_word: Bool)
-  | stray_sub_item
+  | dotted(Label?)  // A dotted number needs nothing around it.
 
 data Line { margin: Margin, kind: Kind }
 
-fn Line.has_label(self) -> Bool { @kind is :labeled(_) | :label_alone(_) }
+fn Line.has_label(self) -> Bool { @kind is :labeled(_) | :label_alone(_) | :dotted(_) }
+
+// A step's number goes by its line's position, and is never 1.
+fn number_at(lines: [Line], at: Int) -> Number {
+  if lines[at].kind is :dotted(_) { Number([at + 2, 1]) } else { Number([at + 2]) }
+}
 
 fn step_above(lines: [Line], at: Int) -> Int? {
   lines[..at].find_last_where(line => line.has_label())
@@ -165,23 +200,21 @@ fn step_above(lines: [Line], at: Int) -> Int? {
 
 // The text of the line at this position, without any margin or label.
 fn words_at(lines: [Line], at: Int) -> Text? {
-  number = step_above(lines, at) else 0
   match lines[at].kind {
-    :sub_item(has_word) => "{if has_word { "Step " } else { "" }}{number}.1 <{at}>"
-    :stray_sub_item => "{number + 1}.1 <{at}>"
     :prose(opening) => "{opening.text}<{at}>"
-    :labeled(_) => "<{at}>"
+    :labeled(_) | :dotted(_) => "<{at}>"
     :blank | :label_alone(_) => none
   }
 }
 
-// A step's number is its line's position.
 fn written(lines: [Line], ending: Ending) -> Text {
   var text = ""
   for at, line in lines {
     text.add(line.margin.text)
-    if line.kind is :labeled(label) | :label_alone(label) {
-      text.add("{label.before}{at}{label.after} ")
+    if line.kind is :labeled(label) | :label_alone(label) | :dotted(some(label)) {
+      text.add("{label.before}{number_at(lines, at)}{label.after} ")
+    } else if line.has_label() {
+      text.add("{number_at(lines, at)} ")
     }
 
     if words_at(lines, at) is some(words) { text.add(words) }
@@ -196,7 +229,6 @@ fn written(lines: [Line], ending: Ending) -> Text {
 fn owner_of(lines: [Line], at: Int) -> Int? {
   if lines[at].kind is :blank { return none }
   if lines[at].has_label() { return at }
-  if lines[at].kind is :sub_item(_) and step_above(lines, at) is some(step) { return step }
   above = lines[..at].find_last_where(line => line.kind is not :blank) else return at
   owner = try owner_of(lines, above)
 
@@ -215,16 +247,16 @@ fn expect_same_as_model(lines: [Line], ending: Ending) {
     }
 
     if line.has_label() {
-      steps.push(Step { number: Number([first]), text: parts.join(" ") })
+      steps.push(Step { number: number_at(lines, first), text: parts.join(" ") })
     } else {
       asides.push(Aside {
         line: 1 + first * ending.lines,
         text: parts.join(" "),
-        step_above: step_above(lines, first).map(at => Number([at])),
+        step_above: step_above(lines, first).map(at => number_at(lines, at)),
         step_below: owners[first..]
           .filter_map(owner => owner)
           .first_where(at => lines[at].has_label())
-          .map(at => Number([at])),
+          .map(at => number_at(lines, at)),
       })
     }
   }
@@ -261,7 +293,7 @@ test "every four lines after a step are split as the model says" {
         Line { margin: :flush, kind: :prose(:plain) },
         Line { margin: :two, kind: :prose(:plain) },
         Line { margin: :four, kind: :prose(:plain) },
-        Line { margin: :flush, kind: :sub_item(false) },
+        Line { margin: :flush, kind: :dotted(none) },
         Line { margin: :flush, kind: :labeled(:period) },
         Line { margin: :two, kind: :label_alone(:word) },
       )

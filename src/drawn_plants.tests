@@ -244,7 +244,8 @@ fn Machine.undone_by(self, step: Step) -> List<Energy> {
 }
 
 fn Machine.cited(self) -> List<Step> {
-  @steps.filter(step => @relied_on().has(step) or not @undone_by(step).is_empty())
+  needed = @steps.filter(step => @relied_on().has(step) or not @undone_by(step).is_empty())
+  @steps.filter(step => needed.any(other => other.number.starts_with(step.number)))
 }
 
 fn Machine.doubts(self) -> List<Text> {

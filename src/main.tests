@@ -396,6 +396,105 @@ test "a tag isn't found in a longer one" with scenarios {
   })
 }
 
+const outline_verbs: Text = usual_verbs + `, "undo": ["unlock", "do not"]`
+const electrical = `{"name": "electrical", "phrases": ["disconnect", "voltage"]}`
+
+test "a decimal outline is audited, and its wrapped quantities are text" with scenarios {
+  with_plant(() => {
+    press = `
+      1.0 Purpose
+      Die change.
+      2.0 Lockout
+      2.1 Lock out the disconnect.
+      Step 2.2: Close the air valve, and wait until it falls from
+      2.5 bar and then from
+      0.4 MPa to zero.
+      2.3. Verify no voltage.
+      2.4 verify no air.
+      3.1 Replace the die.
+      `
+    machines = [machine_with("Press", "a.txt", press, "{electrical}, {air}")]
+    write_machines(machines, outline_verbs)
+    expect run_command("plant.json docs") == printed(0, `
+      Press (a.txt): 0 of 2 sources flagged
+
+        Source      Isolation  Zero check  First work  Result
+        electrical  step 2.1   step 2.3    step 3.1    ok
+        air         step 2.2   step 2.4    step 3.1    ok
+
+        Mentions
+          electrical: step 2.1 "disconnect", step 2.3 "voltage"
+          air: step 2.2 "air", step 2.4 "air"
+
+        Steps cited
+          2. Lockout
+          2.1. Lock out the disconnect.
+          2.2. Close the air valve, and wait until it falls from 2.5 bar and then from 0.4 MPa to zero.
+          2.3. Verify no voltage.
+          2.4. verify no air.
+          3.1. Replace the die.
+
+      Total: 1 of 1 machine audited, 0 of 2 sources flagged
+      `)
+  })
+}
+
+test "one sub-step's check doesn't pass the next one's source, and 4.10 follows 4.9"
+    with scenarios {
+  with_plant(() => {
+    press = `
+      1. Make safe
+         1.1 Lock out the disconnect.
+         1.2 Verify no voltage.
+         1.3 Close the air valve.
+      2. Replace the die.
+      `
+    saw = `
+      4.8 Close the air valve.
+      4.9 Replace the blade.
+      4.10 Verify no air.
+      `
+    machines = [
+      machine_with("Press", "a.txt", press, "{electrical}, {air}"),
+      machine_with("Saw", "b.txt", saw),
+    ]
+    write_machines(machines, outline_verbs)
+    expect run_command("plant.json docs") == printed(1, `
+      Press (a.txt): 1 of 2 sources flagged
+
+        Source      Isolation  Zero check  First work  Result
+        electrical  step 1.1   step 1.2    step 2      ok
+        air         step 1.3   none        step 2      FLAGGED: check missing
+
+        Mentions
+          electrical: step 1.1 "disconnect", step 1.2 "voltage"
+          air: step 1.3 "air"
+
+        Steps cited
+          1. Make safe
+          1.1. Lock out the disconnect.
+          1.2. Verify no voltage.
+          1.3. Close the air valve.
+          2. Replace the die.
+
+      Saw (b.txt): 1 of 1 source flagged
+
+        Source  Isolation  Zero check  First work  Result
+        air     step 4.8   step 4.10   step 4.9    FLAGGED: check too late
+
+        Mentions
+          air: step 4.8 "air", step 4.10 "air"
+
+        Steps cited
+          4.8. Close the air valve.
+          4.9. Replace the blade.
+          4.10. Verify no air.
+
+      Total: 2 of 2 machines audited, 2 of 3 sources flagged
+      `)
+  })
+}
+
 fn expect_model_report(seed: u64) {
   drawn = drawn_plants.draw(seed)
   for (name, text) in drawn.files() { write_file("{name}", text) }

@@ -6,7 +6,7 @@ import steps { Aside, Procedure }
 import steps/numbers { Number }
 import ./search { Action, Marks, Vocabulary }
 
-pub data MarkedStep { number: Number, text: Text, marks: Marks }
+pub data MarkedStep { number: Number, text: Text, over: List<Size>, marks: Marks }
 
 pub fn MarkedStep.does(self, action: Action) -> Bool {
   claim result == any found in @marks.actions { found == action }
@@ -179,7 +179,7 @@ pub fn run(procedure: Procedure, verbs: Verbs, sources: [Source]) -> Audit
   var marked = List<MarkedStep>(), findings = List<Finding>()
   for step in procedure.steps {
     marks = vocabulary.mark(step.text)
-    marked.push(MarkedStep { number: step.number, text: step.text, marks })
+    marked.push(MarkedStep { number: step.number, text: step.text, over: step.over, marks })
   }
 
   for source in 0..sources.size { findings.push(assess(marked, source)) }

@@ -175,6 +175,13 @@ fn cited_steps(checked: Audit) -> List<Text> {
     if doubt is :undone(_, number) { cited.add(number) }
   }
 
+  // A sub-step may make no sense without the steps over it, which have to be read too.
+  for step in reverse checked.steps {
+    if cited.has(step.number) and step.over.last() is some(at) {
+      cited.add(checked.steps[at].number)
+    }
+  }
+
   checked.steps.filter(step => cited.has(step.number)).map(step => "{step.number}. {step.text}")
 }
 

@@ -56,6 +56,16 @@ test "a source that's only named outside the steps is said to be in no step" {
   expect text.contains("raised ram: not mentioned in any step\n")
 }
 
+test "every step over a cited step is cited, but only a step in the table is said to do both" {
+  text =
+    "1. Lock out and verify air\n2. Lock out air, verify ram\n2.1 Then\n2.1.1 Remove it\n2.2 End"
+  printed = section(press(), outcome_of("0. Lock out and verify ram\n{text}"))
+  expect printed.ends_with(
+    "    2. Lock out air, verify ram\n    2.1. Then\n    2.1.1. Remove it\n\n"
+  )
+  expect not printed.contains("Warnings")
+}
+
 test "each warning is explained, after any doubts" {
   outcome = outcome_of("Remove\n1. Verify ram.\n2. Lock out ram.")
   expect section(press(), outcome).contains(

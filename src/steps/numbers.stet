@@ -14,6 +14,11 @@ pub fn Number.new(take levels: Levels) -> Number { Number { levels } }
 
 pub fn Number.is_sub_step(self) -> Bool { @levels.size > 1 }
 
+// Steps 3 and 3.1 are over 3.1.2.
+pub fn Number.is_over(self, other: Number) -> Bool {
+  @levels.size < other.levels.size and other.levels.starts_with(@levels)
+}
+
 // It adds 1 to one of these levels, or adds a level, and any new or deeper levels are 1.
 pub spec fn Number.is_next_after(self, latest: [Int]) -> Bool {
   any at in 0..@levels.size {

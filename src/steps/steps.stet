@@ -7,7 +7,8 @@ import ./labels
 import ./numbers { Number }
 
 // `text` is what follows the number, normalized, so that a phrase can wrap over lines.
-pub data Step { number: Number, text: Text }
+// `over` has the positions of the steps that are over this one, with the nearest last.
+pub data Step { number: Number, text: Text, over: List<Size> = [] }
 
 // A paragraph that's in no step, such as a title or a heading, and the line that it starts on.
 // It has the steps on each side, since line numbers can't tell what comes first where a break isn't
@@ -44,7 +45,7 @@ pub fn parse(text: Str) -> Procedure fails Error {
         fail Error.out_of_order(block.line, number, previous.number)
       }
 
-      steps.push(Step { number, text: words })
+      steps.push(Step { number, text: words, over: positions_over(number, steps) })
       for edit aside in asides[placed..] { aside.step_below = number }
       placed = asides.size
     } else {
@@ -55,6 +56,15 @@ pub fn parse(text: Str) -> Procedure fails Error {
 
   if steps.is_empty() { fail Error.no_steps }
   Procedure { steps, asides }
+}
+
+// A step that's over the next one is the latest step, or is over that too.
+fn positions_over(next: Number, steps: [Step]) -> List<Size> {
+  latest = steps.last() else return []
+  var over = latest.over + [steps.size - 1]
+  while over.last() is some(at) and not steps[at].number.is_over(next) { _ = over.pop() }
+
+  over
 }
 
 // The lines of one step, or of one aside if there's no number.

@@ -27,6 +27,11 @@ test "a dotted number begins its own step, whatever may follow the word Step's n
   expect listed("2. a\n{before}2.5.3{after}Go") == ["2|a", "2.5.3|Go"]
 }
 
+test "the steps over a step are those whose numbers its own begins with" {
+  text = "1. A\n1.1 B\n1.1.2 C\n1.10 D\n2.1 E\n2.1.1.1 F\n3. G\n3.1.1 H\n31.1 I"
+  expect parse(text).steps.map(step => step.over) == [[], [0], [0, 1], [0], [], [4], [], [6], []]
+}
+
 expect listed("1. a\n(1.1) b") == ["1|a", "1.1|b"]
 
 expect listed("1.0 a\n1.1.0 b\n2.0.0 c\n2.0.1 D\n2.10 E")

@@ -1,4 +1,4 @@
-// Reads the label that begins a step.
+// Reads the label that begins a step, and works out the step's number.
 import unicode
 import ./numbers { Number }
 
@@ -8,7 +8,7 @@ pub data Label { digits: Str, text: Str }
 
 // Returns what looks like a label at the start of a tidied line, such as "3.", "3)", "(3)", "3:",
 // "Step 3" or "2.1". A wrapped line that begins "90 psi" or "10:30" has none.
-pub fn split(line: Str) -> Label? {
+fn split(line: Str) -> Label? {
   word = "step "
   has_word = line.first_bytes(word.size).equals_no_case_ascii(word)
   (digits, rest) =
@@ -33,7 +33,7 @@ fn split_digits(text: Str) -> (Str, Str)? {
 fn Label.is_dotted(self) -> Bool { @digits.has('.') }
 
 // Returns none if a level is too large.
-pub fn Label.number(self) -> Number? {
+fn Label.number(self) -> Number? {
   var levels = List<Int>()
   for level in @digits.split('.') { levels.push(try level.to_int()) }
 
@@ -43,9 +43,43 @@ pub fn Label.number(self) -> Number? {
 }
 
 // Whether this is ordinary text after all, as in a line that wraps before "2.5 bar" or "0.4 MPa".
-pub fn Label.is_quantity(self, latest: [Int]) -> Bool {
+fn Label.is_quantity(self, latest: [Int]) -> Bool {
   is_lowercase = @text.bytes.decode_char(0) is some((first, _)) and unicode.is_lower(first)
   @is_dotted()
     and (@digits.starts_with("0") or is_lowercase)
     and not (@number() is some(number) and number.comes_next(latest))
+}
+
+// A step's number, and the column of its label.
+data Place { number: Number, indent: Int }
+
+// What the labels so far mean for the next one.
+pub type Numbering {
+  latest: Place? = none,
+  lists: List<Place> = [],  // the steps that have a list open under them, with the innermost last
+}
+
+pub fn Numbering.new() -> Numbering { Numbering {} }
+
+// Returns the label of a tidied line, if it has one.
+pub fn Numbering.label_of(self, line: Str) -> Label? {
+  label = try split(line)
+  latest: [Int] = if @latest is some(place) { place.number.levels } else { [] }
+  if label.is_quantity(latest) { none } else { label }
+}
+
+// Returns the whole number of the step that this label begins, or none if it's too large.
+pub fn Numbering.begin_step(edit self, label: Label, indent: Int) -> Number? {
+  var number = try label.number()
+  if label.is_dotted() {
+    @lists.clear()
+  } else if number.levels == [1] and @latest is some(latest) and indent > latest.indent {
+    @lists.push(latest)
+  }
+
+  while @lists.last() is some(list) and indent <= list.indent { _ = @lists.pop() }
+
+  if @lists.last() is some(list) { number = Number(list.number.levels + number.levels) }
+  @latest = Place { number, indent }
+  number
 }

@@ -3,7 +3,7 @@ pub module
 
 import unicode
 import wording
-import ./labels
+import ./labels { Numbering }
 import ./numbers { Number }
 
 // `text` is what follows the number, normalized, so that a phrase can wrap over lines.
@@ -79,14 +79,13 @@ fn Block.continues_with(self, indent: Int, follows_blank: Bool) -> Bool {
 
 fn split_blocks(text: Str) -> List<Block> {
   var blocks = List<Block>(), follows_blank = false, follows_soft_hyphen = false
-  var latest = List<Int>()  // the levels of the latest step's number
+  var numbering = Numbering()
   for (line, written) in numbered_lines(text) {
     content = wording.normalize(written)
     indent = indent_of(written)
 
-    if labels.split(content) is some(label) and not label.is_quantity(latest) {
-      number = label.number() else fail Error.number_too_large(line)
-      latest = number.levels
+    if numbering.label_of(content) is some(label) {
+      number = numbering.begin_step(label, indent) else fail Error.number_too_large(line)
       blocks.push(Block { number, line, indent, text: label.text })
     } else if not content.is_empty() {
       if edit blocks.last() is some(block) and block.continues_with(indent, follows_blank) {

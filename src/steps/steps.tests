@@ -54,6 +54,28 @@ test "a dotted number that comes next is a label, whatever its text" {
   expect listed("0. a\n0.1 b\n0.2 C\n0.4 D") == ["0|a", "0.1|b", "0.2|C 0.4 D"]
 }
 
+fn numbers_in(text: Str) -> Text { parse(text).steps.map(step => "{step.number}").join(" ") }
+
+test "an indented 1 opens a list under the latest step, and lists nest" {
+  first = each("1.", "1)", "(1)", "01:", "Step 1")
+  expect numbers_in("3. A\n  {first} B\n\t1) C\n\t2) D\n  2) E\n\t1) F\n4. G")
+    == "3 3.1 3.1.1 3.1.2 3.2 3.2.1 4"
+  expect numbers_in("2.4 A\n {first} B\n2.5 C") == "2.4 2.4.1 2.5"
+}
+
+test "a list lasts while its labels are undotted, and indented further than its step's" {
+  expect numbers_in(" 1. A\n    1) B\n  2) C\n      3) D\n 2. E\n    3) F") == "1 1.1 1.2 1.3 2 3"
+  expect numbers_in("1. A\n  1) B\n  {each("1.2", "2.0")} C\n  3) D").ends_with(" 3")
+  expect numbers_in("1. A\n  1) B\n  2.5 bar\n\nNote\n\n  2) C") == "1 1.1 1.2"
+}
+
+test "no other label opens a list" {
+  expect disorder_in("3. A\n  2) B") == "line 2: 2 after 3"
+  expect disorder_in("3. A\n  1.0 B") == "line 2: 1 after 3"
+  expect disorder_in("  3. A\n  1) B") == "line 2: 1 after 3"
+  expect disorder_in("3. A\n  1) B\n  1) C") == "line 3: 3.1 after 3.1"
+}
+
 test "after a blank line, only indented text continues a step" {
   procedure = parse("Press 4\nRev. B\n\n  Draft\n1. a\n\n   b\n\nCompressed air\n2. c\n")
   expect procedure.steps
@@ -131,6 +153,82 @@ test "a step reads the same wherever its lines break" (parts: List<Part>, ending
   }
 
   expect listed(wrapped) == listed(one_line)
+}
+
+// A slow model of how an outline is numbered. Each line begins with a number, which may be text.
+type Level = Int where 0 <= it <= 3
+type Indent = Int where 0 <= it <= 3
+type Deeper = List<Level> where it.size <= 2
+data Item { indent: Indent, first: Level, deeper: Deeper, is_lowercase: Bool }
+
+// A line that's a label, and the number of its step.
+data Labeled { item: Item, levels: List<Int> }
+
+fn Item.written(self) -> Text {
+  number = "{@first}" + @deeper.map(level => ".{level}").join("")
+  "{" ".repeat(@indent)}{number}) {if @is_lowercase { "bar" } else { "Go" }}\n"
+}
+
+fn model_comes_next(levels: [Int], latest: [Int]) -> Bool {
+  bases = [latest + [1]] + List.filled_by(latest.size, at => latest[..at] + [latest[at] + 1])
+  bases.any(base => levels.strip_prefix(base) is some(rest) and rest.all(level => level == 1))
+}
+
+// Returns none if the line is ordinary text.
+fn model_label(above: [Labeled], item: Item) -> Labeled? {
+  levels = [Int(item.first)] + item.deeper.map(level => Int(level))
+  if not item.deeper.is_empty() {
+    kept = levels[..=(levels.find_last_where(level => level > 0) else 0)]
+    is_next = model_comes_next(kept, above.last()?.levels else [])
+    if not is_next and (item.first == 0 or item.is_lowercase) { return none }
+    return Labeled { item, levels: kept }
+  }
+
+  items = above.map(labeled => labeled.item) + [item]
+  for step in reverse 0..above.size {
+    (indent, below) = (items[step].indent, items[step + 1..])
+    if below[0].first == 1 and below.all(next => next.deeper.is_empty() and next.indent > indent) {
+      return Labeled { item, levels: above[step].levels + levels }
+    }
+  }
+
+  Labeled { item, levels }
+}
+
+// A line that's out of order is checked and then left out, so that the outline can go on.
+fn expect_numbered_as_model(items: [Item]) {
+  var labels = List<Labeled>(), text = ""
+  for item in items {
+    if model_label(labels, item) is some(label) {
+      if labels.last() is some(latest) and label.levels <= latest.levels {
+        expect disorder_in(text + item.written())
+          == "line {text.count("\n") + 1}: {Number(label.levels)} after {Number(latest.levels)}"
+        continue
+      }
+
+      labels.push(label)
+    }
+
+    text.add(item.written())
+  }
+
+  if labels.is_empty() {
+    expect parse(text) fails :no_steps
+  } else {
+    expect parse(text).steps.map(step => step.number) == labels.map(label => Number(label.levels))
+  }
+}
+
+test "any outline is numbered as the model says" (items: [Item]) { expect_numbered_as_model(items) }
+
+test "every four labels after a step are numbered as the model says" {
+  var items: List<Item> = [Item { indent: 0, first: 1, deeper: [], is_lowercase: false }]
+  for _ in 0..4 {
+    plain = Item { indent: each(0, 1, 2), first: 1, deeper: [], is_lowercase: true }
+    items.push(each(plain, Item { ..plain, first: 2 }, Item { ..plain, deeper: [2] }))
+  }
+
+  expect_numbered_as_model(items)
 }
 
 // The rest of this file draws procedures line by line. Each line's text has a word of its own, so

@@ -34,6 +34,7 @@ data Step {
   undoes: Bool,
   ends_isolating: Bool,         // It isolates, and no verifying verb follows an isolating one.
   named: List<(Energy, Text)>,  // which may include sources that only other machines have
+  taken: List<Energy> = [],     // the sources that it takes from a step over it
   notes: List<Bool>,            // whether each paragraph below its label's line has a work verb
 }
 
@@ -80,7 +81,34 @@ fn draw_machine(edit rng: Rng, name: Text, is_careful: Bool) -> Machine {
     number = draw_number(edit rng, number, depth)
   }
 
-  Machine { name, sources, title_has_work: rng.chance(0.2), steps, is_one_line: rng.chance(0.2) }
+  Machine {
+    name,
+    sources,
+    title_has_work: rng.chance(0.2),
+    steps: steps.map(step => step.with_what_it_takes(steps, sources)),
+    is_one_line: rng.chance(0.2),
+  }
+}
+
+fn Step.has_verb(self) -> Bool { @isolates or @verifies or @works or @undoes }
+fn Step.has_mention(self, sources: [Energy]) -> Bool { sources.any(energy => @names(energy)) }
+
+// The steps are given as they were drawn, so they only have their own words.
+fn Step.with_what_it_takes(self, steps: [Step], sources: [Energy]) -> Step {
+  over = steps.filter(other => other.number != @number and @number.starts_with(other.number))
+  var step = self
+  match (@has_verb(), @has_mention(sources)) {
+    (true, false) => if over.last_where(other => other.has_mention(sources)) is some(nearest) {
+      step.taken = nearest.named.map(named => named.0)
+    }
+    (false, true) => if over.last_where(other => other.has_verb()) is some(nearest)
+        and not nearest.has_mention(sources) {
+      step = Step { ..nearest, number: @number, text: @text, named: @named, notes: @notes }
+    }
+    else => {}
+  }
+
+  Step { ..step, undoes: step.undoes or over.any(other => other.undoes) }
 }
 
 fn draw_number(edit rng: Rng, latest: Number, depth: Int) -> Number {
@@ -172,7 +200,9 @@ fn Machine.procedure(self) -> Text {
   @lines().map(line => line.text).join(if @is_one_line { "\u{c}" } else { "\n" })
 }
 
-fn Step.names(self, energy: Energy) -> Bool { @named.any(named => named.0 == energy) }
+fn Step.names(self, energy: Energy) -> Bool {
+  @named.any(named => named.0 == energy) or @taken.has(energy)
+}
 
 fn Step.is_early_for(self, isolation: Number?) -> Bool {
   isolation is some(number) and (@number < number or (@number == number and @ends_isolating))

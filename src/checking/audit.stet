@@ -5,20 +5,21 @@ import plant { Source, Verbs }
 import steps { Aside, Procedure }
 import steps/numbers { Number }
 import ./search { Action, Marks, Vocabulary }
+import ./taking { Sense }
 
-pub data MarkedStep { number: Number, text: Text, over: List<Size>, marks: Marks }
+// `marks` is what the step's own words say, and `sense` adds what it takes from the steps over it.
+pub data MarkedStep { number: Number, text: Text, over: List<Size>, marks: Marks, sense: Sense }
 
 pub fn MarkedStep.does(self, action: Action) -> Bool {
-  claim result == any found in @marks.actions { found == action }
+  claim result == any found in @sense.actions { found == action }
 
-  @marks.actions.has(action)
+  @sense.actions.has(action)
 }
 
 pub fn MarkedStep.does_to(self, action: Action, source: Int) -> Bool {
-  // Only a mention of this very source counts for it.
-  claim result == (@does(action) and any mention in @marks.mentions { mention.source == source })
+  claim result == (@does(action) and @sense.sources.value.has(source))
 
-  @does(action) and @marks.mentions.any(mention => mention.source == source)
+  @does(action) and @sense.sources.value.has(source)
 }
 
 // The numbers of the steps that matter to one source.
@@ -72,7 +73,7 @@ pub spec fn is_made_safe(steps: [MarkedStep], source: Int) -> Bool {
     steps[check].does_to(:verify, source)
       and (any isolation in 0..=check {
         steps[isolation].does_to(:isolate, source)
-          and (isolation < check or steps[check].marks.verifies_after_isolating)
+          and (isolation < check or steps[check].sense.verifies_after_isolating)
       })
       and every earlier in 0..=check { not steps[earlier].does(:work) }
   }
@@ -100,7 +101,7 @@ spec fn cites_first_steps(finding: Finding, steps: [MarkedStep], source: Int) ->
     and is_lowest(finding.check, steps, step => {
       step.does_to(:verify, source)
         and step.number >= (finding.isolation else step.number)
-        and (step.number != finding.isolation or step.marks.verifies_after_isolating)
+        and (step.number != finding.isolation or step.sense.verifies_after_isolating)
     })
 }
 
@@ -179,7 +180,8 @@ pub fn run(procedure: Procedure, verbs: Verbs, sources: [Source]) -> Audit
   var marked = List<MarkedStep>(), findings = List<Finding>()
   for step in procedure.steps {
     marks = vocabulary.mark(step.text)
-    marked.push(MarkedStep { number: step.number, text: step.text, over: step.over, marks })
+    sense = taking.sense_of(marks, step.over, marked)
+    marked.push(MarkedStep { number: step.number, text: step.text, over: step.over, marks, sense })
   }
 
   for source in 0..sources.size { findings.push(assess(marked, source)) }
@@ -197,7 +199,7 @@ fn assess(steps: [MarkedStep], source: Int) -> Finding {
   first_work = steps.find_where(step => step.does(:work))
 
   // A check that's made while the source is still connected doesn't prove that it's at zero.
-  from = isolation.map(at => if steps[at].marks.verifies_after_isolating { at } else { at + 1 })
+  from = isolation.map(at => if steps[at].sense.verifies_after_isolating { at } else { at + 1 })
   check = steps[(from else 0)..].first_where(step => step.does_to(:verify, source))
   Finding {
     isolation: isolation.map(at => steps[at].number),

@@ -100,11 +100,9 @@ fn undoings(step: MarkedStep, findings: [Finding]) -> List<Doubt> {
   claim result.is_empty() == undoes_nothing(step, findings)
 
   if not step.does(:undo) { return [] }
-  var sources = step.marks.mentions
-    .map(mention => mention.source)
+  var sources = step.sense.sources.value.keys()
     .filter(source => needs_isolation_at(findings[source], step.number))
   sources.sort()
-  sources.dedup()
   sources.map(source => Doubt.undone(source, step.number))
 }
 

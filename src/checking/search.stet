@@ -18,6 +18,9 @@ pub data Marks {
   verifies_after_isolating: Bool,  // Some verifying verb begins at or after an isolating one.
 }
 
+pub fn Marks.has_mention(self) -> Bool { not @mentions.is_empty() }
+pub fn Marks.has_verb(self) -> Bool { not @actions.is_empty() }
+
 pub type Meaning = source(Size) | verb(Action)
 data Term { text: Text, meaning: Meaning }
 

@@ -33,8 +33,7 @@ pub fn find(checked: Audit) -> List<Warning> {
 
 // A step such as "Lock out the air and verify the ram" is credited with more than it says.
 fn is_mixed(step: MarkedStep) -> Bool {
-  sources = Set.of(step.marks.mentions.map(mention => mention.source))
-  step.marks.verifies_after_isolating and sources.size > 1
+  step.sense.verifies_after_isolating and step.sense.sources.value.size > 1
 }
 
 // Returns a check that was passed over, if that may be why the source has none in time.

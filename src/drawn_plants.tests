@@ -44,10 +44,11 @@ data Machine {
   sources: List<Energy>,
   title_has_work: Bool,
   steps: List<Step>,
-  is_one_line: Bool,  // Its lines end in form feeds, which line numbers don't count.
+  is_one_line: Bool,       // Its lines end in form feeds, which line numbers don't count.
+  restoring: List<Step>?,  // the steps below a return-to-service heading, if there's one
 }
 
-pub type DrawnPlant { machines: List<Machine>, lists_undoing: Bool }
+pub type DrawnPlant { machines: List<Machine>, lists_undoing: Bool, lists_restore: Bool }
 
 pub fn draw(seed: u64) -> DrawnPlant {
   var rng = random.new(seed), machines = List<Machine>()
@@ -59,7 +60,12 @@ pub fn draw(seed: u64) -> DrawnPlant {
   }
 
   has_undoing = machines.any(machine => machine.steps.any(step => step.undoes))
-  DrawnPlant { machines, lists_undoing: has_undoing or rng.chance(0.5) }
+  has_restoring = machines.any(machine => machine.restoring is not none)
+  DrawnPlant {
+    machines,
+    lists_undoing: has_undoing or rng.chance(0.5),
+    lists_restore: has_restoring or rng.chance(0.5),
+  }
 }
 
 // A careful procedure only names its own sources, and leaves the work for its last step.
@@ -81,12 +87,15 @@ fn draw_machine(edit rng: Rng, name: Text, is_careful: Bool) -> Machine {
     number = draw_number(edit rng, number, depth)
   }
 
+  restoring =
+    List.filled_by(rng.below(4), at => draw_step(edit rng, [2 * at + 1], sources, at == 2))
   Machine {
     name,
     sources,
     title_has_work: rng.chance(0.2),
     steps: steps.map(step => step.with_what_it_takes(steps, sources)),
     is_one_line: rng.chance(0.2),
+    restoring: if count > 0 and rng.chance(0.3) { restoring } else { none },
   }
 }
 
@@ -161,8 +170,9 @@ pub fn DrawnPlant.files(self) -> List<(Text, Text)> {
     + (if @lists_undoing { "\"undo\": {quoted(undoing)}, " } else { "" })
     + "\"work\": {quoted(working)}}"
   machines = @machines.map(machine => machine.listing()).join(", ")
+  restore = if @lists_restore { `"restore": ["restart"], ` } else { "" }
   var files: List<(Text, Text)> = [
-    ("plant.json", "\{\"verbs\": {verbs}, \"machines\": [{machines}]}"),
+    ("plant.json", "\{{restore}\"verbs\": {verbs}, \"machines\": [{machines}]}"),
   ]
   for machine in @machines { files.push(("docs/{machine.name}.txt", machine.procedure())) }
   files
@@ -197,7 +207,13 @@ fn Machine.lines(self) -> List<Line> {
 }
 
 fn Machine.procedure(self) -> Text {
-  @lines().map(line => line.text).join(if @is_one_line { "\u{c}" } else { "\n" })
+  var lines = @lines()
+  if @restoring is some(steps) {
+    lines.push(Line { text: "Restart:" })
+    lines.append(Machine { ..self, steps }.lines())
+  }
+
+  lines.map(line => line.text).join(if @is_one_line { "\u{c}" } else { "\n" })
 }
 
 fn Step.names(self, energy: Energy) -> Bool {
@@ -375,6 +391,12 @@ fn Machine.section(self) -> Text {
     + paragraph("Warnings", @warnings())
     + paragraph("Mentions", @sources.map(energy => "{energy.name}: {@mentions(energy)}"))
     + paragraph("Steps cited", @cited().map(step => "{dotted(step.number)}. {step.text}"))
+    + paragraph("Return to service", @unaudited())
+}
+
+fn Machine.unaudited(self) -> List<Text> {
+  line = if @is_one_line { 1 } else { @lines().size + 1 }
+  if @restoring is none { [] } else { ["Line {line} onward isn't audited."] }
 }
 
 fn paragraph(title: Str, lines: [Text]) -> Text {

@@ -1,7 +1,7 @@
 // The command: it reads the files, passes them through the layers, and prints the report.
 import cli
 import io
-import plant { Machine, Plant, Verbs }
+import plant { Machine, Plant }
 import report { Outcome }
 import steps
 import system
@@ -53,11 +53,8 @@ fn audit_plant(listed: Plant, folder: Path) -> u8 {
   // its sources is made safe and stays so until the work, and that printing didn't fail.
   claim if result == 0 {
     every machine in listed.machines {
-      any audit_machine(audited, verbs, from) returned outcome {
-        audited == machine
-          and verbs == listed.verbs
-          and from == folder
-          and is_safe(machine, outcome)
+      any audit_machine(audited, rules, from) returned outcome {
+        audited == machine and rules == listed and from == folder and is_safe(machine, outcome)
       }
     }
   }
@@ -67,15 +64,15 @@ fn audit_plant(listed: Plant, folder: Path) -> u8 {
   var outcomes = List<Outcome>(), text = ""
   for at, machine in listed.machines {
     invariant outcomes.size == at and every i in 0..at {
-      any audit_machine(audited, verbs, from) returned outcome {
+      any audit_machine(audited, rules, from) returned outcome {
         audited == listed.machines[i]
-          and verbs == listed.verbs
+          and rules == listed
           and from == folder
           and outcome == outcomes[i]
       }
     }
 
-    outcome = audit_machine(machine, listed.verbs, folder)
+    outcome = audit_machine(machine, listed, folder)
     text.add(report.section(machine, outcome))
     outcomes.push(outcome)
   }
@@ -89,7 +86,7 @@ fn audit_plant(listed: Plant, folder: Path) -> u8 {
 }
 
 // A bad procedure only stops its own machine's audit.
-fn audit_machine(machine: Machine, verbs: Verbs, folder: Path) -> Outcome {
+fn audit_machine(machine: Machine, listed: Plant, folder: Path) -> Outcome {
   claim if result is :audited(checked) {
     checked.findings.size == machine.sources.size and every source, finding in checked.findings {
       finding.is_flagged() == not audit.is_made_safe(checked.steps, source)
@@ -105,19 +102,22 @@ fn audit_machine(machine: Machine, verbs: Verbs, folder: Path) -> Outcome {
   // The steps that are audited are those of the machine's own file, with its own sources.
   claim if result is :audited(checked) {
     any audit.run(_, used_verbs, sources) returned found {
-      found == checked and used_verbs == verbs and sources == machine.sources
+      found == checked and used_verbs == listed.verbs and sources == machine.sources
     }
   }
 
   claim before audit.run(procedure, _, _) { steps.parse returned procedure }
-  claim before steps.parse(text) { io.read_text returned text }
+  claim before steps.parse(text, headings) {
+    io.read_text returned text and headings == listed.headings()
+  }
+
   claim before io.read_text(path, _) { folder.inside(machine.procedure) == path }
 
   path = folder.inside(machine.procedure)
     else return :not_audited("a procedure has to be named as in a.txt or presses/a.txt")
   text = io.read_text(path) catch e { return :not_audited(e.unquoted()) }
-  procedure = steps.parse(text) catch e { return :not_audited(e.message()) }
-  checked = audit.run(procedure, verbs, machine.sources) catch _ {
+  procedure = steps.parse(text, listed.headings()) catch e { return :not_audited(e.message()) }
+  checked = audit.run(procedure, listed.verbs, machine.sources) catch _ {
     return :not_audited("its phrases are too many to search for")
   }
 

@@ -108,8 +108,10 @@ const usual_verbs =
 const air = `{"name": "air", "phrases": ["air"]}`
 const power = `{"name": "power", "phrases": ["disconnect", "voltage"]}`
 
-fn write_machines(machines: [Text], verbs: Str = usual_verbs) {
-  write_file("plant.json", "\{\"verbs\": \{{verbs}}, \"machines\": [{machines.join(", ")}]}")
+fn write_machines(machines: [Text], verbs: Str = usual_verbs, restore: Str? = none) {
+  var fields = "\"verbs\": \{{verbs}}, \"machines\": [{machines.join(", ")}]"
+  if restore is some(list) { fields.add(", \"restore\": {list}") }
+  write_file("plant.json", "\{{fields}}")
 }
 
 // Writes the machine's procedure, and returns its entry for the plant file.
@@ -679,6 +681,128 @@ test "undoing verbs reach every sub-step, and a skip to a sub-step is a doubt" w
   })
 }
 
+const headings = `["return to service", "Restart"]`
+
+test "an empty list of return-to-service headings is refused" with scenarios {
+  with_plant(() => {
+    procedure = "1. Close the air valve.\n2. Verify no air.\n3. Replace the die.\n"
+    write_machines([machine_with("Press", "a.txt", procedure)], outline_verbs, restore: "[]")
+    expect run_command("plant.json docs") == CommandResult {
+      exit_code: 2,
+      stderr: "lockout-audit: plant.json: line 1: \"restore\": needs at least one entry\n",
+    }
+  })
+}
+
+test "a return to service ends the audited text, and passes no source" with scenarios {
+  with_plant(() => {
+    press = `
+      Return to service
+
+      (1) Close the air valve.
+      (2) Verify no air.
+      (3) Replace the die.
+      RETURN  TO SERVICE:
+
+      Remove all tools.
+
+      (1) Unlock the air valve.
+      (3) Verify the air.
+      `
+    saw = `
+      1.0 Lockout
+      1.1 Close the air valve.
+      2.0 Restart
+      2.1 Verify that the air hose is on.
+      2.2 Remove your lock.
+      `
+    machines = [machine_with("Press", "a.txt", press), machine_with("Saw", "b.txt", saw)]
+    write_machines(machines, outline_verbs, restore: headings)
+    expect run_command("plant.json docs") == printed(1, `
+      Press (a.txt): 0 of 1 source flagged
+
+        Source  Isolation  Zero check  First work  Result
+        air     step 1     step 2      step 3      ok
+
+        Mentions
+          air: step 1 "air", step 2 "air"
+
+        Steps cited
+          1. Close the air valve.
+          2. Verify no air.
+          3. Replace the die.
+
+        Return to service
+          Line 6 onward isn't audited.
+
+      Saw (b.txt): 1 of 1 source flagged, IN DOUBT
+
+        Source  Isolation  Zero check  First work  Result
+        air     step 1.1   none        none        FLAGGED: check missing
+
+        Doubts
+          No step has a work verb, so nothing could be found to be too late.
+
+        Mentions
+          air: step 1.1 "air"
+
+        Steps cited
+          1. Lockout
+          1.1. Close the air valve.
+
+        Return to service
+          Line 3 onward isn't audited.
+
+      Total: 2 of 2 machines audited, 1 of 2 sources flagged, 1 machine in doubt
+      `)
+  })
+}
+
+test "numbers have to go up, but for one restart below a heading" with scenarios {
+  with_plant(() => {
+    press = `
+      1. Close the air valve.
+      2. Verify no air.
+      3. Replace the die.
+
+      Restart
+      1. Unlock the air valve.
+      2. Tell the operator.
+
+      Blade change
+      1. Replace the blade.
+      `
+    saw = `
+      1.1 Close the air valve.
+      1.2 Verify no air.
+      1.2 Replace the blade.
+      `
+    lathe = `
+      1. Close the air valve.
+      2. Verify no air.
+      3. Replace the chuck.
+
+      Restart the lathe
+      1. Unlock the air valve.
+      `
+    machines = [
+      machine_with("Press", "a.txt", press),
+      machine_with("Saw", "b.txt", saw),
+      machine_with("Lathe", "c.txt", lathe),
+    ]
+    write_machines(machines, outline_verbs, restore: headings)
+    expect run_command("plant.json docs") == printed(2, `
+      Press (a.txt): NOT AUDITED: line 10: step 1 follows step 2, but the numbers have to go up
+
+      Saw (b.txt): NOT AUDITED: line 3: step 1.2 follows step 1.2, but the numbers have to go up
+
+      Lathe (c.txt): NOT AUDITED: line 6: step 1 follows step 3, but the numbers have to go up
+
+      Total: 0 of 3 machines audited, 0 of 0 sources flagged
+      `)
+  })
+}
+
 fn expect_model_report(seed: u64) {
   drawn = drawn_plants.draw(seed)
   for (name, text) in drawn.files() { write_file("{name}", text) }
@@ -715,6 +839,7 @@ test "a hundred fixed plants get the model's report, and show every kind of resu
     "may undo the isolation",
     "both isolate and check",
     "before it's isolated",
+    "onward isn't audited",
   ] {
     expect reports.contains(words)
   }

@@ -47,6 +47,7 @@ pub data Audit {
   steps: List<MarkedStep>,
   findings: List<Finding>,   // in the order of the machine's sources
   work_asides: List<Aside>,  // those that have a work verb
+  restore_line: Int?,        // where the audited text ends, if there's a return to service
 }
 
 // Returns the number of the last step that's the check of a source that passes.
@@ -187,7 +188,7 @@ pub fn run(procedure: Procedure, verbs: Verbs, sources: [Source]) -> Audit
   for source in 0..sources.size { findings.push(assess(marked, source)) }
 
   work_asides = procedure.asides.filter(aside => vocabulary.mark(aside.text).actions.has(:work))
-  Audit { steps: marked, findings, work_asides }
+  Audit { steps: marked, findings, work_asides, restore_line: procedure.restore_line }
 }
 
 fn assess(steps: [MarkedStep], source: Int) -> Finding {

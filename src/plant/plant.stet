@@ -12,7 +12,14 @@ pub type Phrases = List<Wording> where not it.is_empty(), "needs at least one en
 pub type Sources = List<Source> where not it.is_empty(), "needs at least one source"
 pub type Machines = List<Machine> where not it.is_empty(), "needs at least one machine"
 
-pub data Plant is Json { verbs: Verbs, machines: Machines }
+pub data Plant { verbs: Verbs, machines: Machines, restore: Phrases? = none }
+pub Plant is Json { null_is_none = false }
+
+// Returns the headings that begin a return to service.
+pub fn Plant.headings(self) -> [Wording] {
+  if @restore is some(listed) { listed } else { [] }
+}
+
 pub data Machine is Json { name: Wording, procedure: Wording, sources: Sources }
 pub data Source is Json { name: Wording, phrases: Phrases }
 

@@ -59,3 +59,11 @@ test "the list of undoing verbs is optional, and otherwise follows the rules for
   expect refusal(`"work":`, "\"undo\": {list}, \"work\":").replace("undo", "work")
     == refusal(`["remove"]`, list)
 }
+
+test "the headings of a return to service are optional, but can't be empty, null or blank" {
+  expect parse(sample).headings().is_empty()
+  expect parse(sample.replace(`"verbs":`, `"restore": ["slide"], "verbs":`)).headings() == ["slide"]
+  list = each(`["a", " "]`, "[]", "null", `"a"`)
+  expect refusal(`"verbs":`, "\"restore\": {list}, \"verbs\":").replace("restore", "verbs.work")
+    == refusal(`["remove"]`, list)
+}

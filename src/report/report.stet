@@ -29,6 +29,7 @@ pub fn section(machine: Machine, outcome: Outcome) -> Text {
       titled("Warnings", warnings.find(checked).map(warning => explain_warning(warning, machine))),
       titled("Mentions", mention_lines(machine, checked)),
       titled("Steps cited", cited_steps(checked)),
+      titled("Return to service", unaudited_lines(checked)),
     ]
   }
 
@@ -183,6 +184,10 @@ fn cited_steps(checked: Audit) -> List<Text> {
   }
 
   checked.steps.filter(step => cited.has(step.number)).map(step => "{step.number}. {step.text}")
+}
+
+fn unaudited_lines(checked: Audit) -> List<Text> {
+  if checked.restore_line is some(line) { ["Line {line} onward isn't audited."] } else { [] }
 }
 
 fn titled(title: Str, lines: [Text]) -> List<Text> {

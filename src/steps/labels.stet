@@ -61,6 +61,8 @@ pub type Numbering {
 
 pub fn Numbering.new() -> Numbering { Numbering {} }
 
+pub fn Numbering.has_begun(self) -> Bool { @latest is not none }
+
 // Returns the label of a tidied line, if it has one.
 pub fn Numbering.label_of(self, line: Str) -> Label? {
   label = try split(line)

@@ -15,7 +15,12 @@ pub data Step { number: Number, text: Text, over: List<Size> = [] }
 // counted.
 pub data Aside { line: Int, text: Text, step_above: Number?, step_below: Number? }
 
-pub type Procedure { pub readonly steps: List<Step>, pub readonly asides: List<Aside> }
+// The part of a procedure that's audited.
+pub type Procedure {
+  pub readonly steps: List<Step>,
+  pub readonly asides: List<Aside>,
+  pub readonly restore_line: Int? = none,  // that of the return-to-service heading which ends it
+}
   // A number names exactly one step, and a lower number always means an earlier step.
   claim every j in 0..@steps.size {
     every i in 0..j { @steps[i].number < @steps[j].number }
@@ -35,10 +40,45 @@ pub fn Error.message(self) -> Text {
   }
 }
 
-pub fn parse(text: Str) -> Procedure fails Error {
+// `headings` are those that begin a return to service.
+pub fn parse(text: Str, headings: [Text] = []) -> Procedure fails Error {
+  lines = numbered_lines(text)
+  heading = find_heading(lines, headings)
+  var procedure = read_steps(lines[..(heading else lines.size)])
+  if procedure.steps.is_empty() { fail Error.no_steps }
+
+  if heading is some(at) {
+    procedure.restore_line = lines[at].number
+
+    // These steps aren't audited, but a second restart may be another job, and has to be refused.
+    _ = read_steps(lines[at + 1..])
+  }
+
+  procedure
+}
+
+// Returns the position of the first line below the first step's label that equals a heading.
+fn find_heading(lines: [TidyLine], headings: [Text]) -> Size? {
+  if headings.is_empty() { return none }
+  wanted = Set.of(headings.map(heading => unicode.fold_simple(wording.normalize(heading))))
+  var numbering = Numbering()
+  for at, line in lines {
+    label = numbering.label_of(line.text)
+    words = unicode.fold_simple(label?.text else line.text)
+    is_heading = wanted.has(words) or wanted.has(words.trim_suffix(":").trim_end())
+    if is_heading and numbering.has_begun() { return at }
+
+    // A number that's too large is refused when the steps are read.
+    if label is some(found) { _ = numbering.begin_step(found, line.indent) }
+  }
+
+  none
+}
+
+fn read_steps(lines: [TidyLine]) -> Procedure fails Error {
   var steps = List<Step>(), asides = List<Aside>()
   var placed = 0  // how many asides have a step below them
-  for block in split_blocks(text) {
+  for block in split_blocks(lines) {
     words = wording.normalize(block.text)
     if block.number is some(number) {
       if steps.last() is some(previous) and number <= previous.number {
@@ -54,7 +94,6 @@ pub fn parse(text: Str) -> Procedure fails Error {
     }
   }
 
-  if steps.is_empty() { fail Error.no_steps }
   Procedure { steps, asides }
 }
 
@@ -77,13 +116,10 @@ fn Block.continues_with(self, indent: Int, follows_blank: Bool) -> Bool {
   not follows_blank or awaits_text or (@number is not none and indent > @indent)
 }
 
-fn split_blocks(text: Str) -> List<Block> {
+fn split_blocks(lines: [TidyLine]) -> List<Block> {
   var blocks = List<Block>(), follows_blank = false, follows_soft_hyphen = false
   var numbering = Numbering()
-  for (line, written) in numbered_lines(text) {
-    content = wording.normalize(written)
-    indent = indent_of(written)
-
+  for TidyLine { number: line, indent, text: content, ends_in_soft_hyphen } in lines {
     if numbering.label_of(content) is some(label) {
       number = numbering.begin_step(label, indent) else fail Error.number_too_large(line)
       blocks.push(Block { number, line, indent, text: label.text })
@@ -96,7 +132,7 @@ fn split_blocks(text: Str) -> List<Block> {
     }
 
     follows_blank = content.is_empty()
-    follows_soft_hyphen = wording.ends_mid_word(unicode.trim(written), "\u{ad}")
+    follows_soft_hyphen = ends_in_soft_hyphen
   }
 
   blocks
@@ -121,12 +157,19 @@ fn indent_of(line: Str) -> Int {
   column
 }
 
+data TidyLine { number: Int, indent: Int, text: Text, ends_in_soft_hyphen: Bool }
+
 // Numbers the lines as an editor does. A break such as a form feed ends a line, but isn't counted.
-fn numbered_lines(text: Str) -> List<(Int, Text)> {
-  var lines = List<(Int, Text)>()
+fn numbered_lines(text: Str) -> List<TidyLine> {
+  var lines = List<TidyLine>()
   for index, counted in text.replace("\r\n", "\n").replace("\r", "\n").lines() {
     for line in unicode.split_where(counted, c => is_uncounted_break(c)) {
-      lines.push((index + 1, line))
+      lines.push(TidyLine {
+        number: index + 1,
+        indent: indent_of(line),
+        text: wording.normalize(line),
+        ends_in_soft_hyphen: wording.ends_mid_word(unicode.trim(line), "\u{ad}"),
+      })
     }
   }
 

@@ -129,6 +129,36 @@ test "any text is split or refused, without a panic" (before: Text, after: Text)
   expect not procedure.steps.is_empty()
 }
 
+const restore: List<Text> = [" Return  to service", "Démarrage", "Finish:"]
+
+test "a heading is compared tidied, in any case, and without its label or final colon" {
+  label =
+    each("", "  ", "4. ", "(1) ", "  1) ", "Step 4: ", "3.1 ", "4.0 ", "99999999999999999999. ")
+  heading = each("return to service", "RETURN\u{a0} TO SERVICE:", "DE\u{301}MARRAGE :", "Finish:")
+  procedure = parse("3. a\r\n{label}{heading}\r\nb\r\n1. c\r\n\r\nd", restore)
+  expect procedure.steps == [Step { number: Number([3]), text: "a" }]
+  expect procedure.asides.is_empty() and procedure.restore_line == 2
+}
+
+test "a line that has anything else isn't a heading" {
+  line = each("Return to service now", "- Démarrage", "Démarrage.", "Démarrage::", "0.5 Démarrage")
+  expect parse("1. a\n{line}\n2. b", restore).restore_line is none
+}
+
+test "the heading that counts is the first one below the first step's label" {
+  expect parse("Démarrage\n1. Démarrage\n2. a\nDémarrage\nDémarrage", restore).restore_line == 4
+  expect parse("1. a\u{c}Démarrage\u{c}1. b", restore).restore_line == 1
+  expect parse("2.5 bar\nDémarrage", restore) fails :no_steps
+}
+
+test "the lines below a heading are numbered afresh, and their numbers have to go up" {
+  above = "1. a\n  1) b\n9. Démarrage\n"
+  expect parse("{above}  1) c\n    1) d\n  3) e\n4. f", restore).steps.size == 2
+  expect parse("{above}  5) c\n2. d", restore) fails :out_of_order(5, _, _)
+  expect parse("{above}1. c\nDémarrage\n1. d", restore) fails :out_of_order(6, _, _)
+  expect parse("{above}99999999999999999999. c", restore) fails :number_too_large(4)
+}
+
 // What may come between two parts of a step, as it's written on one line and where a line ends.
 table Joint     | unbroken: Str | broken: Str {
   space         | " "           | ""
@@ -385,6 +415,19 @@ test "every line is in exactly one step or aside" (before: [Line], after: [Line]
 
 test "any procedure is split as the model says" (before: [Line], after: [Line], ending: Ending) {
   expect_same_as_model(around_a_step(before, after), ending)
+}
+
+test "nothing at or below a heading is in a step or an aside" (
+  before: [Line],
+  after: [Line],
+  margin: Margin,
+  below: [Line],
+  ending: Ending,
+) {
+  lines = around_a_step(before, after)
+  above = written(lines, ending)
+  whole = parse("{above}{margin.text}Démarrage{ending.text}{written(below, ending)}", restore)
+  expect whole == Procedure { ..parse(above), restore_line: 1 + lines.size * ending.lines }
 }
 
 test "every four lines after a step are split as the model says" {

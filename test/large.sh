@@ -50,3 +50,23 @@ code=0
 for doubt in 'is in no step' 'a label may be missing' 'may undo the isolation'; do
   [ "$(grep -c "$doubt" report)" = 99000 ]
 done
+
+# An outline. Each of 99,000 sub-steps takes the 499 sources of the step over it, and the last source
+# is at the bottom of a list that's 1,000 deep. Another 100,000 steps return the machine to service.
+awk 'BEGIN {
+  printf "1.0 Supplies:"
+  for (i = 1; i < 500; i++) printf " line %d,", i
+  print "\n1.1 Lock out the valves."
+  for (i = 2; i <= 99000; i++) print "1." i " Verify the gauges."
+  print "2. Lock out and verify:"
+  for (i = 1; i < 1000; i++) print (margin = margin " ") "(1) Further in"
+  print margin " (1) Line 500\n3. Remove the guard.\nRestart:"
+  for (i = 1; i <= 100000; i++) print i ". Unlock line 1."
+}' > docs/long.txt
+sed '1s/^{/{"restore": ["restart"], /' plant.json > outline.json
+
+"$PROGRAM" outline.json docs > report
+[ "$(tail -n 1 report)" = 'Total: 2,001 of 2,001 machines audited, 0 of 2,500 sources flagged' ]
+grep -q 's499  *step 1\.1  *step 1\.2  *step 3  *ok' report
+[ "$(grep -c 'Further in' report)" = 999 ]
+grep -q "Line 100004 onward isn't audited" report

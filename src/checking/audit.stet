@@ -17,9 +17,9 @@ pub fn MarkedStep.does(self, action: Action) -> Bool {
 }
 
 pub fn MarkedStep.does_to(self, action: Action, source: Int) -> Bool {
-  claim result == (@does(action) and @sense.sources.value.has(source))
+  claim result == (@does(action) and @sense.sources.has(source))
 
-  @does(action) and @sense.sources.value.has(source)
+  @does(action) and @sense.sources.has(source)
 }
 
 // The numbers of the steps that matter to one source.
@@ -178,33 +178,49 @@ pub fn run(procedure: Procedure, verbs: Verbs, sources: [Source]) -> Audit
   }
 
   vocabulary = Vocabulary(verbs, sources)
-  var marked = List<MarkedStep>(), findings = List<Finding>()
+  var marked = List<MarkedStep>()
   for step in procedure.steps {
     marks = vocabulary.mark(step.text)
     sense = taking.sense_of(marks, step.over, marked)
     marked.push(MarkedStep { number: step.number, text: step.text, over: step.over, marks, sense })
   }
 
-  for source in 0..sources.size { findings.push(assess(marked, source)) }
-
+  findings = assess(marked, sources.size)
   work_asides = procedure.asides.filter(aside => vocabulary.mark(aside.text).actions.has(:work))
   Audit { steps: marked, findings, work_asides, restore_line: procedure.restore_line }
 }
 
-fn assess(steps: [MarkedStep], source: Int) -> Finding {
+fn assess(steps: [MarkedStep], source_count: Size) -> List<Finding> {
   proved require is_in_order(steps)
-  claim cites_first_steps(result, steps, source)
-  claim result.is_flagged() == not is_made_safe(steps, source)
+  claim result.size == source_count
+  claim every source, finding in result { cites_first_steps(finding, steps, source) }
+  claim every source, finding in result { finding.is_flagged() == not is_made_safe(steps, source) }
 
-  isolation = steps.find_where(step => step.does_to(:isolate, source))
+  isolations = find_first(steps, :isolate, List.filled(source_count, 0))
   first_work = steps.find_where(step => step.does(:work))
 
   // A check that's made while the source is still connected doesn't prove that it's at zero.
-  from = isolation.map(at => if steps[at].sense.verifies_after_isolating { at } else { at + 1 })
-  check = steps[(from else 0)..].first_where(step => step.does_to(:verify, source))
-  Finding {
-    isolation: isolation.map(at => steps[at].number),
-    check: check?.number,
+  checks = find_first(steps, :verify, isolations.map(isolation => {
+    at = isolation else return 0
+    if steps[at].sense.verifies_after_isolating { at } else { at + 1 }
+  }))
+
+  List.filled_by(source_count, source => Finding {
+    isolation: isolations[source].map(at => steps[at].number),
+    check: checks[source].map(at => steps[at].number),
     first_work: first_work.map(at => steps[at].number),
+  })
+}
+
+// For each source, finds the first step from its position in `starts` that does this to it.
+fn find_first(steps: [MarkedStep], action: Action, starts: [Int]) -> List<Int?> {
+  var found = List<Int?>.filled(starts.size, none)
+  for at, step in steps {
+    if not step.does(action) { continue }
+    for source in step.sense.sources.sorted.value {
+      if found[source] is none and at >= starts[source] { found[source] = at }
+    }
   }
+
+  found
 }

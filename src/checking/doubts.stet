@@ -100,10 +100,9 @@ fn undoings(step: MarkedStep, findings: [Finding]) -> List<Doubt> {
   claim result.is_empty() == undoes_nothing(step, findings)
 
   if not step.does(:undo) { return [] }
-  var sources = step.sense.sources.value.keys()
+  step.sense.sources.sorted.value
     .filter(source => needs_isolation_at(findings[source], step.number))
-  sources.sort()
-  sources.map(source => Doubt.undone(source, step.number))
+    .map(source => Doubt.undone(source, step.number))
 }
 
 // A source's pass rests on every step from its isolation through the first work step.

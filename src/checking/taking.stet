@@ -2,19 +2,32 @@
 pub module
 
 import ./audit { MarkedStep }
-import ./search { Action, Marks }
+import ./search { Action, Marks, Mention }
+
+// Positions in the machine's list. They're shared, since a step that names many sources may have
+// many sub-steps. A search of a sorted list is quicker than a Set for the usual one or two.
+pub type Sources { pub readonly sorted: Frozen<List<Size>> }
+
+fn Sources.of(mentions: [Mention]) -> Sources {
+  var sorted = mentions.map(mention => mention.source)
+  sorted.sort()
+  sorted.dedup()
+  Sources { sorted: Frozen.of(sorted) }
+}
+
+pub fn Sources.has(self, source: Int) -> Bool {
+  sorted = @sorted.value
+  at = sorted.partition_point(other => other < source)
+  at < sorted.size and sorted[at] == source
+}
 
 // What a step is held to say, by its own words and by what it takes.
-pub data Sense {
-  sources: Frozen<Set<Int>>,  // shared, since a step with many sources may have many sub-steps
-  actions: List<Action>,
-  verifies_after_isolating: Bool,
-}
+pub data Sense { sources: Sources, actions: List<Action>, verifies_after_isolating: Bool }
 
 // `over` has the positions in `above` of the steps over this one, with the nearest last.
 pub fn sense_of(own: Marks, over: [Size], above: [MarkedStep]) -> Sense {
   var sense = Sense {
-    sources: Frozen.of(Set.of(own.mentions.map(mention => Int(mention.source)))),
+    sources: Sources.of(own.mentions),
     actions: own.actions,
     verifies_after_isolating: own.verifies_after_isolating,
   }

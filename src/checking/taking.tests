@@ -8,7 +8,7 @@ fn last_sense(text: Str) -> Text {
   checked = audit.run(steps.parse(text), verbs, sources)
   sense = checked.steps[checked.steps.size - 1].sense
   words = Action.all.filter(action => sense.actions.has(action)).map(action => "{action.name}")
-    + sense.sources.value.keys().sorted().map(source => "{sources[source].name}")
+    + sense.sources.sorted.value.map(source => "{sources[source].name}")
   words.join(" ") + if sense.verifies_after_isolating { ", in order" } else { "" }
 }
 

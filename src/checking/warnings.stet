@@ -33,14 +33,13 @@ pub fn find(checked: Audit) -> List<Warning> {
 
 // A step such as "Lock out the air and verify the ram" is credited with more than it says.
 fn is_mixed(step: MarkedStep) -> Bool {
-  step.sense.verifies_after_isolating and step.sense.sources.value.size > 1
+  step.sense.verifies_after_isolating and step.sense.sources.sorted.value.size > 1
 }
 
 // Returns a check that was passed over, if that may be why the source has none in time.
 fn early_check(steps: [MarkedStep], source: Int, finding: Finding) -> Number? {
   if finding.timing(finding.check) is :in_time { return none }
   isolation = try finding.isolation
-  steps.last_where(step => {
-    step.number <= isolation and step.number != finding.check and step.does_to(:verify, source)
-  })?.number
+  so_far = steps[..steps.partition_point(step => step.number <= isolation)]
+  so_far.last_where(step => step.does_to(:verify, source) and step.number != finding.check)?.number
 }

@@ -121,6 +121,14 @@ fn audit_machine(machine: Machine, listed: Plant, folder: Path) -> Outcome {
     return :not_audited("its phrases are too many to search for")
   }
 
+  prove every source, finding in checked.findings {
+    if doubts.is_beyond_doubt(checked) and not finding.is_flagged() {
+      audit.stays_isolated(checked.steps, source)
+    }
+  } by {
+    doubts.nothing_is_undone(checked, source)
+  }
+
   :audited(checked)
 }
 

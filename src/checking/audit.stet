@@ -17,7 +17,7 @@ pub fn MarkedStep.does(self, action: Action) -> Bool {
 }
 
 pub fn MarkedStep.does_to(self, action: Action, source: Int) -> Bool {
-  claim result == (@does(action) and @sense.sources.has(source))
+  claim result == (@does(action) and @sense.sources.includes(source))
 
   @does(action) and @sense.sources.has(source)
 }
@@ -96,7 +96,7 @@ pub spec fn stays_isolated(steps: [MarkedStep], source: Int) -> Bool {
 
 // Each of the finding's numbers is the lowest of its kind, and is none only if there's no such
 // step.
-spec fn cites_first_steps(finding: Finding, steps: [MarkedStep], source: Int) -> Bool {
+pub spec fn cites_first_steps(finding: Finding, steps: [MarkedStep], source: Int) -> Bool {
   is_lowest(finding.first_work, steps, step => step.does(:work))
     and is_lowest(finding.isolation, steps, step => step.does_to(:isolate, source))
     and is_lowest(finding.check, steps, step => {
@@ -136,13 +136,14 @@ pub fn run(procedure: Procedure, verbs: Verbs, sources: [Source]) -> Audit
     every at, step in result.steps {
       step.number == procedure.steps[at].number
         and step.text == procedure.steps[at].text
+        and step.over == procedure.steps[at].over
         and search.are_apart(step.marks.mentions)
         and every mention in step.marks.mentions { mention.end <= step.text.size }
     }
   }
 
-  // Each mention's text is a phrase of the very source that it's credited to, and a step only
-  // isolates, checks, works or undoes if its text has a verb from that list.
+  // Each mention's text is a phrase of the very source that it's credited to, and a step is only
+  // marked as isolating, checking, working or undoing if its text has a verb from that list.
   claim if succeeds {
     every step in result.steps {
       every mention in step.marks.mentions {
@@ -165,6 +166,13 @@ pub fn run(procedure: Procedure, verbs: Verbs, sources: [Source]) -> Audit
     }
   }
 
+  // A step is held to say its own words, and just what the rules let it take.
+  claim if succeeds {
+    every at, step in result.steps {
+      taking.follows_rules(step.sense, step.marks, step.number, result.steps[..at])
+    }
+  }
+
   // A step's marks are all that the search for these verbs and sources finds in its text, and
   // just the asides in which it finds a work verb are kept.
   claim if succeeds {
@@ -179,9 +187,16 @@ pub fn run(procedure: Procedure, verbs: Verbs, sources: [Source]) -> Audit
 
   vocabulary = Vocabulary(verbs, sources)
   var marked = List<MarkedStep>()
-  for step in procedure.steps {
+  for at, step in procedure.steps {
+    invariant marked.size == at
+      and every i in 0..at { marked[i].number == procedure.steps[i].number }
+    invariant every other in marked { taking.keeps_own_sources(other) }
+    invariant every i, other in marked {
+      taking.follows_rules(other.sense, other.marks, other.number, marked[..i])
+    }
+
     marks = vocabulary.mark(step.text)
-    sense = taking.sense_of(marks, step.over, marked)
+    sense = taking.sense_of(step, marks, marked)
     marked.push(MarkedStep { number: step.number, text: step.text, over: step.over, marks, sense })
   }
 
@@ -212,12 +227,52 @@ fn assess(steps: [MarkedStep], source_count: Size) -> List<Finding> {
   })
 }
 
+spec fn is_first(
+  position: Int?,
+  steps: [MarkedStep],
+  action: Action,
+  source: Int,
+  start: Int,
+) -> Bool {
+  (position is none
+      or (position is some(at)
+        and 0 <= at < steps.size
+        and start <= at
+        and steps[at].does_to(action, source)))
+    and every i in 0..steps.size {
+      if start <= i and steps[i].does_to(action, source) { position is some(at) and at <= i }
+    }
+}
+
 // For each source, finds the first step from its position in `starts` that does this to it.
 fn find_first(steps: [MarkedStep], action: Action, starts: [Int]) -> List<Int?> {
+  claim result.size == starts.size
+  claim every source, position in result {
+    is_first(position, steps, action, source, starts[source])
+  }
+
   var found = List<Int?>.filled(starts.size, none)
   for at, step in steps {
+    invariant found.size == starts.size
+    invariant every source, position in found {
+      is_first(position, steps[..at], action, source, starts[source])
+    }
+
     if not step.does(action) { continue }
-    for source in step.sense.sources.sorted.value {
+    spec before = found
+    sources = step.sense.sources.sorted.value
+    for done, source in sources {
+      invariant found.size == starts.size
+      invariant every other, position in found {
+        if before[other] is none
+            and at >= starts[other]
+            and any i in 0..done { sources[i] == other } {
+          position == at
+        } else {
+          position == before[other]
+        }
+      }
+
       if found[source] is none and at >= starts[source] { found[source] = at }
     }
   }

@@ -50,6 +50,31 @@ spec fn undoes_nothing(step: MarkedStep, findings: [Finding]) -> Bool {
   }
 }
 
+pub proof fn nothing_is_undone(checked: Audit, source: Int) {
+  require 0 <= source < checked.findings.size
+  require audit.cites_first_steps(checked.findings[source], checked.steps, source)
+  claim if is_beyond_doubt(checked) and not checked.findings[source].is_flagged() {
+    audit.stays_isolated(checked.steps, source)
+  }
+
+  finding = checked.findings[source]
+  if not is_beyond_doubt(checked) or finding.is_flagged() { return }
+  isolation = finding.isolation else return
+  prove every step in checked.steps {
+    if step.does_to(:isolate, source) { isolation <= step.number }
+  }
+
+  prove every step in checked.steps {
+    if step.does_to(:undo, source) and isolation <= step.number {
+      finding.first_work is some(work) and work < step.number
+    }
+  }
+
+  prove if finding.first_work is some(work) {
+    any step in checked.steps { step.does(:work) and step.number == work }
+  }
+}
+
 // Returns the doubts in the order of the report.
 pub fn find(checked: Audit) -> List<Doubt> {
   claim result.is_empty() == is_beyond_doubt(checked)

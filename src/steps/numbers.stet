@@ -16,6 +16,10 @@ pub fn Number.is_sub_step(self) -> Bool { @levels.size > 1 }
 
 // Steps 3 and 3.1 are over 3.1.2.
 pub fn Number.is_over(self, other: Number) -> Bool {
+  claim result
+    == (@levels.size < other.levels.size
+      and every at, level in @levels { other.levels[at] == level })
+
   @levels.size < other.levels.size and other.levels.starts_with(@levels)
 }
 

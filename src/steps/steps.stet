@@ -26,6 +26,25 @@ pub type Procedure {
     every i in 0..j { @steps[i].number < @steps[j].number }
   }
 
+  claim every at, step in @steps {
+    lists_all_over(step.over, step.number, numbers_of(@steps[..at]))
+  }
+
+spec fn numbers_of(steps: [Step]) -> [Number] { steps.map(step => step.number) }
+
+// These are the positions of just the steps that are over this number, in order.
+pub spec fn lists_all_over(over: [Size], number: Number, above: [Number]) -> Bool {
+  (every at in over { at < above.size and above[at].is_over(number) })
+    and (every at, other in above {
+      if other.is_over(number) {
+        any listed in over { listed == at }
+      }
+    })
+    and every j in 0..over.size {
+      every i in 0..j { over[i] < over[j] }
+    }
+}
+
 pub type Error =
   | no_steps
   | number_too_large(line: Int)
@@ -42,6 +61,17 @@ pub fn Error.message(self) -> Text {
 
 // `headings` are those that begin a return to service.
 pub fn parse(text: Str, headings: [Text] = []) -> Procedure fails Error {
+  // The steps and asides are read from the lines above the heading, and from no others.
+  claim if succeeds {
+    any numbered_lines(_) returned all {
+      any read_steps(above) returned part {
+        above == all[..(find_heading(all, headings) else all.size)]
+          and part.steps == result.steps
+          and part.asides == result.asides
+      }
+    }
+  }
+
   lines = numbered_lines(text)
   heading = find_heading(lines, headings)
   var procedure = read_steps(lines[..(heading else lines.size)])
@@ -99,11 +129,33 @@ fn read_steps(lines: [TidyLine]) -> Procedure fails Error {
 
 // A step that's over the next one is the latest step, or is over that too.
 fn positions_over(next: Number, steps: [Step]) -> List<Size> {
+  proved require every j in 0..steps.size {
+    every i in 0..j { steps[i].number < steps[j].number }
+  }
+
+  proved require every step in steps { step.number < next }
+  proved require steps.last() is none
+    or (steps.last() is some(step)
+      and lists_all_over(step.over, step.number, numbers_of(steps[..steps.size - 1])))
+  claim lists_all_over(result, next, numbers_of(steps))
+
   latest = steps.last() else return []
+  prove every step in steps {
+    if step.number.is_over(next) and step.number < latest.number {
+      step.number.is_over(latest.number)
+    }
+  } by {
+    lies_under(step.number, latest.number, next)
+  }
+
   var over = latest.over + [steps.size - 1]
   while over.last() is some(at) and not steps[at].number.is_over(next) { _ = over.pop() }
 
   over
+}
+
+proof fn lies_under(over: Number, between: Number, under: Number) {
+  claim if over.is_over(under) and over < between and between < under { over.is_over(between) }
 }
 
 // The lines of one step, or of one aside if there's no number.

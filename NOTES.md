@@ -32,7 +32,8 @@
 - With no work step, nothing can be late, and only an absent step flags a source. Work that's in no
   step has no number to compare, so it never flags one. No warning changes the exit code.
 - A machine whose step numbers repeat or go backward isn't audited. That includes a list that
-  starts again at "1." without being indented, unless it's the first below a return-to-service heading.
+  starts again at "1." without being indented, unless it's the first below a return-to-service
+  heading.
 - Doubts are listed in README.md's order of kinds, each by place in the procedure and then by the
   order of the sources. A step that names a source twice is one doubt.
 - A step's text and a phrase are both tidied before they're compared: any run of whitespace or line
@@ -53,8 +54,8 @@
 - A verb doesn't count inside a mention ("the bleed valve") or inside a longer verb ("remove power").
   A source's phrase does count inside a verb.
 - A verb that's in two lists counts for both, and one step can both isolate and check a source.
-- `undo` and `restore` may be left out, but can't be empty or null. An `undo` verb hides shorter ones
-  as any verb does, so "do not close" isn't an isolation, and "do not remove" isn't work.
+- `undo` and `restore` may be left out, but can't be empty or null. An `undo` verb hides shorter
+  ones as any verb does, so "do not close" isn't an isolation, and "do not remove" isn't work.
 - Indents are compared as they look: tab stops are 8 columns apart, and an invisible character, such
   as a byte-order mark, takes no room.
 - `Step 3` and a dotted number have to be followed by a space, a dash, `.`, `)`, `:` or the line's

@@ -49,6 +49,7 @@ It's JSON, as in [example/plant.json](example/plant.json).
 
 - `verbs` has the lists `isolate`, `verify` and `work`, for all machines. It may also have `undo`,
   for words that negate or reverse an isolation, such as "do not", "leave" and "unlock".
+- `restore` is an optional list of headings that begin a [return to service](#return-to-service).
 - Each of the `machines` has a `name`, its `sources`, and a `procedure`, which names a file in the folder.
 - Each source has a `name` for the report, and the `phrases` to look for. The name isn't looked for.
 
@@ -58,10 +59,10 @@ hyphen joins it to a letter or a digit. So "valve 1" is found in "valve 1." but 
 and "V-1" isn't found in "V-1-B" or "P2-V-1".
 
 ## Procedures
-A procedure is UTF-8 text. A step begins at a line that starts with `3.`, `3)`, `(3)`, `3:` or
-`Step 3`, and the numbers have to go up. It takes in the lines that follow. After a blank line, only its own
-sub-items, such as `3.1`, and text that's indented further than its label continue it. Titles and
-other text outside the steps aren't audited, but the report points out any with a work verb.
+A procedure is UTF-8 text. A step begins at a line that starts with a label such as `3.`, `3)`,
+`(3)`, `3:`, `Step 3` or `3.1`, and the numbers have to go up. It takes in the lines that follow.
+After a blank line, only text that's indented further than its label continues it. Titles and other
+text outside the steps aren't audited, but the report points out any with a work verb.
 
 - A source's **isolation** is the first step that has an isolating verb and mentions it.
 - Its **zero-energy check** is the first step that has a verifying verb and mentions it, leaving out
@@ -71,6 +72,35 @@ other text outside the steps aren't audited, but the report points out any with 
 
 [NOTES.md](NOTES.md) has the finer rules.
 
+### Sub-steps
+A dotted number, such as `2.1` or `Step 2.1.3`, begins its own step, and `2.0` is step 2. An undotted
+1 that's indented further than the latest label opens a list under that step, so `1)` under step 3
+is step 3.1. The list lasts while labels are undotted and indented further than that step's, and
+lists nest. Numbers are compared level by level: 2, 2.1, 2.9, 2.10, 3.
+
+A number **comes next** if it adds 1 to one level of the latest step's, or adds a level, and any new
+or deeper levels are 1. So 2.3.1, 2.4, 3 and 3.1 can follow 2.3. At the start, every level has to
+be 1. Unless it comes next, a dotted number is ordinary text if it begins with 0 or its text begins
+with a lowercase letter, as in a wrapped "2.5 bar".
+
+Steps 3 and 3.1 are **over** 3.1.2, and are cited whenever it is. Going by each step's own words:
+
+- A sub-step with a verb but no mention takes the sources of the nearest step over it that has a
+  mention. So "4.1 Close the valve" under "4. Compressed air" isolates the air.
+- One with a mention but no verb takes the verbs, in their order, of the nearest step over it that
+  has a verb, unless that step has a mention too. So "3.1 Air valve" under "3. Lock out:" isolates
+  the air.
+- Every sub-step takes the `undo` verbs of all the steps over it.
+
+What a step takes counts for flags, doubts and warnings, but isn't listed under `Mentions`.
+
+### Return to service
+With `"restore": ["return to service"]` in the plant file, the first line below the first step's
+label that equals a listed heading ends the audited text. Case, the line's label and its final colon
+are ignored. Nothing from that line on is searched, or raises a doubt or a warning, and the machine's
+section ends by giving its line number. The lines below it are numbered afresh. Their numbers have
+to go up too, so a second restart is refused.
+
 ## Doubts
 Where words can't settle whether a procedure is safe, its machine is in doubt, and someone has to
 read it. Its heading ends `IN DOUBT`, a `Doubts` block follows its table, and the totals count it.
@@ -79,8 +109,9 @@ A doubt never changes a flag, and isn't counted as a warning. A machine is in do
 - No step has a work verb. The plant file may lack the verbs that this procedure uses.
 - Text that's in no step has a work verb, and comes after the first step's label and before the last
   line of a passing source's check. Anywhere else, it's only a warning.
-- The steps count from 0 or 1, and skip a number. A mistyped label, as in "2 Read the air gauge",
-  joins the step above and takes its verbs.
+- A step after the first doesn't come next, and either it's a sub-step or the first step's first
+  level is 0 or 1. A mistyped label, as in "2 Read the air gauge", joins the step above and takes its
+  verbs.
 - A step has an `undo` verb and mentions a passing source, anywhere from that source's isolation
   through the first work step, or to the end if there's none. That step is cited too.
 
@@ -91,12 +122,24 @@ An unsafe procedure can still exit with 0 in these ways. Most of them get no war
 - **A step's verbs apply to every source that it names.** "Lock out the air and verify the ram"
   isolates and checks both.
 - **A heading with no blank line above it** joins the step above, and shares its verbs.
-- **A mistyped label** does the same if it leaves no gap, as on the last step, or if the first step
-  isn't numbered 0 or 1.
+- **A mistyped label** does the same if it leaves no gap, as on the last step, or if the gap
+  comes before a whole number and the steps don't count from 0 or 1.
+- **Lettered items and bullets** stay part of their step, and share its verbs. So "a) Verify no
+  voltage" below "Close the air valve" in one step checks the air.
+- **A dotted number can be misread.** A wrapped "2.5 bar" starts a step if 2.5 comes next, and a
+  wrapped "2.5 MPa" or "2.5" always does. A real label that doesn't come next joins the step above if
+  it begins with 0 or its text is lowercase, as in "2.5 close the valve" after 2.3.
+- **A sub-step takes by its place, and not by its meaning.** "Verify that the door is shut" under
+  "Lock out the air" checks the air.
+- **Nothing at or below a `restore` heading is audited,** even if it's more work or another job whose
+  numbers don't restart. A wrapped line that's only "restart" is a heading, if that's listed.
+- **A `restore` heading has to be the whole line.** "Restart the lathe", "Restart." and "Step 4 -
+  Restart" don't equal "restart". What follows is then audited, or refused if its numbers restart.
 - **A wrapped line** that begins "step 4 of the manual" or "25. Then" starts a new step. More often
   that skips a number or puts them out of order, and so is noticed.
-- **Unlocking after the work has begun** isn't seen, though more work may follow. Nor is any negating
-  or unlocking whose words aren't under `undo`, that's in no step, or that doesn't name the source.
+- **Unlocking after the work has begun** isn't seen, though more work may follow. That includes a
+  sub-step of the first work step. Nor is any negating or unlocking whose words aren't under `undo`,
+  that's in no step, or whose step neither names nor takes the source.
 - **A work verb that isn't listed** is missed, if some other step has one that is.
 - **Matching is letter for letter.** "SCHWEISSEN" doesn't match "schweißen", nor the Turkish
   "DEĞİŞTİR" "değiştir", nor "re-" and "move" on two lines "remove". List those forms too.
@@ -123,9 +166,15 @@ or a machine is audited.
 **Checked on every call:** each match's text equals the words that were searched for, ignoring case.
 The program stops if it doesn't. From that check, it's proved that:
 - A mention's text equals a phrase of the source that it's credited to, ignoring case.
-- A step only isolates, checks, works or undoes if its text has a verb from that list.
+- A step's own words only isolate, check, work or undo if its text has a verb from that list.
 
-**Proved about the results,** given the mentions and verbs that were found:
+**Proved about outlines,** given each step's number, and the mentions and verbs in its own words:
+- A sub-step takes exactly the sources and verbs that the three rules above give it, and nothing
+  from a step that isn't over it.
+- The steps and unnumbered text that are audited are read from the lines above the return-to-service
+  heading, and from no others. Finding that heading is only tested.
+
+**Proved about the results,** given the mentions and verbs that were found or taken:
 - Every source of an audited machine gets a result, with the three steps that are defined above.
 - A source is flagged exactly when its isolation or its check is absent, or is numbered at or after
   the first work step.
@@ -138,8 +187,8 @@ The program stops if it doesn't. From that check, it's proved that:
   the source isn't flagged. Its step numbers, its layout and its printing are only tested.
 - Once the plant file is accepted, the exit code is 0 only if every machine in it was audited from
   its own file, every source of each passes, none is in doubt, and printing didn't fail. Then no step
-  with an `undo` verb names a source from its isolation through the first work step. What's printed
-  is only tested.
+  with an `undo` verb names or takes a source from its isolation through the first work step.
+  What's printed is only tested.
 - The exit code that's chosen for the machines' results is 2 if any wasn't audited, or else 1 if any
   source is flagged, or else 4 if any machine is in doubt, or else 0.
 
@@ -150,13 +199,15 @@ The program stops if it doesn't. From that check, it's proved that:
 | That every verb and phrase is found, and only as whole words | Against a slow model, on drawn verbs, phrases and steps. Examples cover long lists, other alphabets and combining marks. |
 | That a tag isn't found in a longer one | On drawn characters to each side of it, and examples. |
 | Where steps begin and end, that each line is in exactly one step or aside, and line numbers | Against a slow model, on drawn procedures. |
-| The printed report, its doubts, warnings and totals, and the exit codes 1, 2 and 4 for a whole plant | All the output, against a slow model's, on drawn plants. |
+| Which dotted numbers are labels, how lists are numbered, and which numbers are out of order | Against a slow model, on drawn outlines. |
+| Which line is a return-to-service heading, and the numbers below it | Examples, and drawn procedures with drawn text below the heading. |
+| The printed report, its cited steps, doubts, warnings and totals, and the exit codes 1, 2 and 4 for a whole plant | All the output, against a slow model's, on drawn plants. |
 | Tidying of spaces, accents, quotes, ligatures, hyphens and invisible characters | Examples, drawn text, and steps that wrap at drawn places. |
 | Reading the plant file, and its other refusals | Examples. |
 | That a procedure's name can't lead out of the folder | The built program, on real links. |
-| Exit code 3, and size | The built program, on a full device, and on 2,001 machines and a procedure of 100,000 steps, with and without 297,000 doubts. Each takes about a second. |
+| Exit code 3, and size | The built program, on a full device, and on 2,001 machines and a procedure of 100,000 steps, with and without 297,000 doubts, and on an outline of that size with a list 1,000 deep. Each takes about a second. |
 
 ## The code
 src/main.stet reads the files and prints. The other folders are layers, which can't reach any file:
 `wording` tidies text, `plant` reads the plant file, `steps` splits a procedure, `checking` finds the
-mentions and decides the flags and doubts, and `report` words the result.
+mentions and decides what sub-steps take, the flags and the doubts, and `report` words the result.

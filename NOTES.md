@@ -1,10 +1,7 @@
 # Notes
 
 ## Open questions about the spec
-1. **Is the dash in "Step 4 - Return to service" part of the label?** It isn't, since the report has
-   always cited such a dash as text. So that line doesn't equal the heading "return to service".
-2. **Should an undoing verb under the first work step count as part of it?** It doesn't,
-   since 3.1 comes after 3. So "3.1 Unlock the air" under "3. Replace the die" raises no doubt.
+None.
 
 ## Rules that must always hold
 1. A source is flagged exactly when its isolation step or its zero-energy check is absent, or is
@@ -23,6 +20,9 @@
 9. A step only takes verbs or sources from steps over it.
 10. A procedure with no dotted label, bracketed label, nested list or return-to-service heading is
     audited as a plain list of steps, in which no step takes anything.
+11. A machine is audited for the sources that it lists, and no others.
+12. A source's own phrases never reach another machine.
+13. A plant file without `shared` is audited by each source's own phrases alone.
 
 ## Other rules
 - A check that comes before the isolation doesn't count, since it proves nothing about zero energy.
@@ -36,6 +36,8 @@
   heading.
 - Doubts are listed in README.md's order of kinds, each by place in the procedure and then by the
   order of the sources. A step that names a source twice is one doubt.
+- The doubt about an `undo` verb runs from the source's isolation through the first work step and
+  every step under it. If the first work step is 3.1, that takes in 3.1.1, but not 3.2.
 - A step's text and a phrase are both tidied before they're compared: any run of whitespace or line
   breaks is one space, accents are composed, and invisible characters are dropped. Curly quotes,
   ligatures such as "ﬁ", en dashes and other kinds of hyphen become what a keyboard types. The report
@@ -75,14 +77,21 @@
   decide this, and an `undo` verb is a verb. Every step over a cited step is cited.
 - The first line below the first step's label that equals a `restore` heading ends the audited text.
   The line's own label is ignored, so it can't be out of order. The lines below are numbered afresh.
+- The dash in "Step 4 - Return to service" is part of the step's text, so that line doesn't equal
+  the heading "return to service".
 - A `restore` heading that ends in a colon only equals a line that does too.
 - A step's label on a line of its own takes the next paragraph as its text, even after a blank line.
 - The report warns of a check that came before the isolation, unless another check comes in time.
   That includes one earlier in the isolation's own step. A step whose verifying verbs all come first
   still checks a source that was isolated earlier, and gets no warning that it does both.
 - The whole plant file is refused for an unknown or repeated field, a blank name or phrase, an empty
-  list, two machines with one name, or two sources of a machine with one name. It's also refused if a
-  phrase belongs to two sources of one machine, or is also a verb.
+  list, two machines with one name, two sources of a machine with one name, two `shared` entries with
+  one name, or a source with neither `phrases` nor an entry. It's also refused if a phrase belongs to
+  two sources of one machine, or is also a verb. `shared` and a source's `phrases` can't be null.
+- A source has the phrases of the `shared` entry with its name as well as its own, and they're refused
+  for the same clashes. Names are compared tidied, ignoring case.
+- An entry's phrases only clash in a machine that lists it. So two entries may have the same phrase
+  if no machine lists both, and one that no machine uses may have a phrase that's a verb.
 - A procedure's name can't lead out of the folder, by `..` or by a link. A link that stays inside it
   is followed. Files that no machine names are ignored.
 - A form feed, a vertical tab or a Unicode line separator ends a line, so one at the start of a line

@@ -113,7 +113,8 @@ A doubt never changes a flag, and isn't counted as a warning. A machine is in do
   level is 0 or 1. A mistyped label, as in "2 Read the air gauge", joins the step above and takes its
   verbs.
 - A step has an `undo` verb and mentions a passing source, anywhere from that source's isolation
-  through the first work step, or to the end if there's none. That step is cited too.
+  through the first work step and every step under it, or to the end if there's no work step. The
+  step with that verb is cited too.
 
 ## Limits
 An unsafe procedure can still exit with 0 in these ways. Most of them get no warning.
@@ -137,9 +138,9 @@ An unsafe procedure can still exit with 0 in these ways. Most of them get no war
   Restart" don't equal "restart". What follows is then audited, or refused if its numbers restart.
 - **A wrapped line** that begins "step 4 of the manual" or "25. Then" starts a new step. More often
   that skips a number or puts them out of order, and so is noticed.
-- **Unlocking after the work has begun** isn't seen, though more work may follow. That includes a
-  sub-step of the first work step. Nor is any negating or unlocking whose words aren't under `undo`,
-  that's in no step, or whose step neither names nor takes the source.
+- **Unlocking after the first work step and its sub-steps** isn't seen, though more work may follow.
+  If the first work step is 3.1, that includes 3.2. Nor is any negating or unlocking whose words aren't
+  under `undo`, that's in no step, or whose step neither names nor takes the source.
 - **A work verb that isn't listed** is missed, if some other step has one that is.
 - **Matching is letter for letter.** "SCHWEISSEN" doesn't match "schweißen", nor the Turkish
   "DEĞİŞTİR" "değiştir", nor "re-" and "move" on two lines "remove". List those forms too.
@@ -187,8 +188,8 @@ The program stops if it doesn't. From that check, it's proved that:
   the source isn't flagged. Its step numbers, its layout and its printing are only tested.
 - Once the plant file is accepted, the exit code is 0 only if every machine in it was audited from
   its own file, every source of each passes, none is in doubt, and printing didn't fail. Then no step
-  with an `undo` verb names or takes a source from its isolation through the first work step.
-  What's printed is only tested.
+  with an `undo` verb names or takes a source from its isolation through the first work step and
+  every step under it. What's printed is only tested.
 - The exit code that's chosen for the machines' results is 2 if any wasn't audited, or else 1 if any
   source is flagged, or else 4 if any machine is in doubt, or else 0.
 

@@ -68,7 +68,7 @@ pub fn draw(seed: u64) -> DrawnPlant {
   }
 }
 
-// A careful procedure only names its own sources, and leaves the work for its last step.
+// A careful procedure only names its own sources, and leaves the work for its end.
 fn draw_machine(edit rng: Rng, name: Text, is_careful: Bool) -> Machine {
   var sources = copy Energy.all[..], steps = List<Step>()
   var number: Number = [[0, 1, 1, 2, 10][rng.below(5)]]
@@ -85,6 +85,16 @@ fn draw_machine(edit rng: Rng, name: Text, is_careful: Bool) -> Machine {
     works = if is_careful { at == count - 1 } else { rng.chance(0.15) }
     steps.push(draw_step(edit rng, number, if is_careful { sources } else { nameable }, works))
     number = draw_number(edit rng, number, depth)
+  }
+
+  // Left to chance, hardly any would undo an isolation under the work step, or just after it.
+  if is_careful and rng.chance(0.3) {
+    number = steps[count - 1].number + [1]
+    for _ in 0..3 {
+      step = draw_step(edit rng, number, sources, works: rng.chance(0.5), undo_chance: 0.5)
+      steps.push(step)
+      number = draw_number(edit rng, number, depth + 2)
+    }
   }
 
   restoring =
@@ -128,8 +138,14 @@ fn draw_number(edit rng: Rng, latest: Number, depth: Int) -> Number {
   number
 }
 
-fn draw_step(edit rng: Rng, number: Number, nameable: [Energy], works: Bool) -> Step {
-  (isolates, verifies, undoes) = (rng.chance(0.5), rng.chance(0.5), rng.chance(0.1))
+fn draw_step(
+  edit rng: Rng,
+  number: Number,
+  nameable: [Energy],
+  works: Bool,
+  undo_chance: F64 = 0.1,
+) -> Step {
+  (isolates, verifies, undoes) = (rng.chance(0.5), rng.chance(0.5), rng.chance(undo_chance))
   var lists = List<List<Text>>()
   for (does, verbs) in [
     (isolates, isolating),
@@ -279,13 +295,15 @@ fn Machine.stray_work(self, are_doubts: Bool) -> List<Text> {
 
 // Returns the passing sources whose isolation this step may undo.
 fn Machine.undone_by(self, step: Step) -> List<Energy> {
+  first_work = @steps.first_where(other => other.works)?.number
+  is_in_first_work = first_work is some(number) and step.number.starts_with(number)
   @passing().filter(energy => {
     step.undoes
       and step.names(energy)
       and @steps.any(
         other => other.number <= step.number and other.isolates and other.names(energy)
       )
-      and not @steps.any(other => other.number < step.number and other.works)
+      and (is_in_first_work or not @steps.any(other => other.number < step.number and other.works))
   })
 }
 
@@ -419,6 +437,13 @@ pub fn DrawnPlant.report(self) -> Text {
     + "{flagged} of {counted(sources, "source")} flagged"
     + (if warnings == 0 { "" } else { ", {counted(warnings, "warning")}" })
     + if in_doubt == 0 { "\n" } else { ", {counted(in_doubt, "machine")} in doubt\n" }
+}
+
+pub fn DrawnPlant.undoes_under_first_work(self) -> Bool {
+  @machines.any(machine => {
+    work = machine.steps.first_where(step => step.works) else return false
+    machine.steps.any(step => step.number > work.number and not machine.undone_by(step).is_empty())
+  })
 }
 
 pub fn DrawnPlant.exit_code(self) -> u8 {

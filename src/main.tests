@@ -681,6 +681,76 @@ test "undoing verbs reach every sub-step, and a skip to a sub-step is a doubt" w
   })
 }
 
+const main_electrical =
+  `{"name": "main electrical", "phrases": ["main disconnect", "isolator", "voltage"]}`
+
+const compressed_air = `{"name": "compressed air", "phrases": ["air"]}`
+
+test "undoing an isolation under the first work step is a doubt" with scenarios {
+  with_plant(() => {
+    during = `
+      1. Lock out the isolator and close the air valve.
+      2. Verify no voltage and no air.
+      3. Replace the die:
+      3.1 Lift it out.
+      3.1.1 Unlock the air.
+      3.2 Fit the new one.
+      `
+    afterward = `
+      1. Lock out the isolator and close the air valve.
+      2. Verify no voltage and no air.
+      3. Replace the die:
+      3.1 Lift it out.
+      3.2 Fit the new one.
+      4. Unlock the air.
+      `
+    sources = "{main_electrical}, {compressed_air}"
+    machines = [
+      machine_with("Press 1", "a.txt", during, sources),
+      machine_with("Press 2", "b.txt", afterward, sources),
+    ]
+    write_machines(machines, outline_verbs)
+    expect run_command("plant.json docs") == printed(4, `
+      Press 1 (a.txt): 0 of 2 sources flagged, IN DOUBT
+
+        Source           Isolation  Zero check  First work  Result
+        main electrical  step 1     step 2      step 3      ok
+        compressed air   step 1     step 2      step 3      ok
+
+        Doubts
+          Step 3.1.1 may undo the isolation of compressed air.
+
+        Mentions
+          main electrical: step 1 "isolator", step 2 "voltage"
+          compressed air: step 1 "air", step 2 "air", step 3.1.1 "air"
+
+        Steps cited
+          1. Lock out the isolator and close the air valve.
+          2. Verify no voltage and no air.
+          3. Replace the die:
+          3.1. Lift it out.
+          3.1.1. Unlock the air.
+
+      Press 2 (b.txt): 0 of 2 sources flagged
+
+        Source           Isolation  Zero check  First work  Result
+        main electrical  step 1     step 2      step 3      ok
+        compressed air   step 1     step 2      step 3      ok
+
+        Mentions
+          main electrical: step 1 "isolator", step 2 "voltage"
+          compressed air: step 1 "air", step 2 "air", step 4 "air"
+
+        Steps cited
+          1. Lock out the isolator and close the air valve.
+          2. Verify no voltage and no air.
+          3. Replace the die:
+
+      Total: 2 of 2 machines audited, 0 of 4 sources flagged, 1 machine in doubt
+      `)
+  })
+}
+
 const headings = `["return to service", "Restart"]`
 
 test "an empty list of return-to-service headings is refused" with scenarios {
@@ -820,6 +890,7 @@ test "a hundred fixed plants get the model's report, and show every kind of resu
   plants = List.filled_by(100, seed => drawn_plants.draw(u64(seed)))
   reports = plants.map(drawn => drawn.report()).join("")
   for code in [0, 1, 2, 4] { expect plants.any(drawn => drawn.exit_code() == code) }
+  expect plants.any(drawn => drawn.undoes_under_first_work())
   for words in [
     "  ok\n",
     "FLAGGED: check missing",

@@ -81,14 +81,21 @@ pub spec fn is_made_safe(steps: [MarkedStep], source: Int) -> Bool {
 }
 
 // What else a worker relies on: once a step has isolated the source, nothing undoes that until the
-// work has begun in some earlier step.
+// work has begun in some earlier step, and nothing undoes it as part of the step that begins it.
 pub spec fn stays_isolated(steps: [MarkedStep], source: Int) -> Bool {
   every undoing in steps {
     every isolating in steps {
       if undoing.does_to(:undo, source)
           and isolating.does_to(:isolate, source)
           and isolating.number <= undoing.number {
-        any working in steps { working.does(:work) and working.number < undoing.number }
+        any working in steps {
+          working.does(:work)
+            and working.number < undoing.number
+            and not working.number.is_over(undoing.number)
+            and every other in steps {
+              if other.does(:work) { working.number <= other.number }
+            }
+        }
       }
     }
   }

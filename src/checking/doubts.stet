@@ -40,12 +40,15 @@ spec fn has_no_stray_work(checked: Audit) -> Bool {
   }
 }
 
-// A step only undoes a passing source before its isolation, or after the first work step.
+// A step only undoes a passing source before its isolation, or after the first work step and all
+// the steps under it.
 spec fn undoes_nothing(step: MarkedStep, findings: [Finding]) -> Bool {
   every source, finding in findings {
     if step.does_to(:undo, source) and not finding.is_flagged() {
       (finding.isolation is some(isolation) and step.number < isolation)
-        or (finding.first_work is some(work) and step.number > work)
+        or (finding.first_work is some(work)
+          and step.number > work
+          and not work.is_over(step.number))
     }
   }
 }
@@ -66,7 +69,7 @@ pub proof fn nothing_is_undone(checked: Audit, source: Int) {
 
   prove every step in checked.steps {
     if step.does_to(:undo, source) and isolation <= step.number {
-      finding.first_work is some(work) and work < step.number
+      finding.first_work is some(work) and work < step.number and not work.is_over(step.number)
     }
   }
 
@@ -130,9 +133,11 @@ fn undoings(step: MarkedStep, findings: [Finding]) -> List<Doubt> {
     .map(source => Doubt.undone(source, step.number))
 }
 
-// A source's pass rests on every step from its isolation through the first work step.
+// A source's pass rests on every step from its isolation through the first work step, and on the
+// steps under that one, which are how its work is done.
 fn needs_isolation_at(finding: Finding, step: Number) -> Bool {
-  not finding.is_flagged()
-    and finding.isolation is some(isolation)
-    and isolation <= step <= (finding.first_work else step)
+  if finding.is_flagged() { return false }
+  isolation = finding.isolation else return false
+  work = finding.first_work else return isolation <= step
+  isolation <= step <= work or work.is_over(step)
 }

@@ -53,6 +53,34 @@ test "an undoing verb is a doubt from the isolation through the first work step"
   expect doubts_in(text) == expected
 }
 
+test "an undoing verb is a doubt in every step under the first work step, and in none after them" {
+  numbers: List<Number> = [
+    Number([2]),
+    Number([2, 1]),
+    Number([2, 1, 1]),
+    Number([2, 2]),
+    Number([3]),
+    Number([3, 1]),
+  ]
+  (work, last_under) = each((0, 3), (1, 2), (2, 2), (3, 3))
+  at = each(0..numbers.size)
+
+  // Each step names the ram, which is flagged, so that none takes the air from a step over it.
+  var lines = numbers.map(number => "{number}. Ram")
+  for edit line in lines[work..] { line.add(", remove it") }
+  lines[at].add(", unlock air")
+  text = "1. Lock out, verify air\n{lines.join("\n")}"
+  expected: List<Doubt> = if at <= last_under { [:undone(0, numbers[at])] } else { [] }
+  expect doubts_in(text) == expected
+}
+
+test "a step under the first work step is a doubt for what it takes, unless the source is flagged" {
+  start = "1. Lock out air, ram\n2. Verify air\n"
+  expect doubts_in("{start}3. Remove the air, ram\n  1) Unlock it") == [:undone(0, Number([3, 1]))]
+  expect doubts_in("{start}3. Remove it, and unlock:\n3.1 Ram\n3.2 Air")
+    == [:undone(0, Number([3, 2]))]
+}
+
 test "with no work step, an undoing verb is a doubt to the end" {
   expect doubts_in("1. Lock out, verify air, ram\n2. a\n3. Unlock ram, air")
     == [:no_work_step, :undone(0, Number([3])), :undone(1, Number([3]))]

@@ -50,6 +50,7 @@ It's JSON, as in [example/plant.json](example/plant.json).
 - `verbs` has the lists `isolate`, `verify` and `work`, for all machines. It may also have `undo`,
   for words that negate or reverse an isolation, such as "do not", "leave" and "unlock".
 - `restore` is an optional list of headings that begin a [return to service](#return-to-service).
+- `shared` is an optional list of sources whose phrases [machines share](#shared-phrases).
 - Each of the `machines` has a `name`, its `sources`, and a `procedure`, which names a file in the folder.
 - Each source has a `name` for the report, and the `phrases` to look for. The name isn't looked for.
 
@@ -57,6 +58,29 @@ Verbs and phrases match whole words, in any case. List each form that people use
 and "removing". A source's phrase that has a digit is a tag, and isn't found where a period or a
 hyphen joins it to a letter or a digit. So "valve 1" is found in "valve 1." but not in "valve 1.2",
 and "V-1" isn't found in "V-1-B" or "P2-V-1".
+
+### Shared phrases
+To list a source's phrases once for many machines, give it an entry in the top-level list `shared`:
+
+```json
+"shared": [{"name": "main electrical", "phrases": ["main disconnect", "isolator"]}]
+```
+
+A machine's source with an entry's name has that entry's phrases as well as its own. Names are
+compared ignoring case, and tidied as phrases are. The report keeps the machine's spelling.
+
+```json
+"sources": [{"name": "main electrical"}]
+"sources": [{"name": "Main Electrical", "phrases": ["breaker Q1"]}]
+```
+
+- Such a source may leave out `phrases`. If it gives them, they can't be empty or null. They may
+  repeat the entry's, and they never reach another machine.
+- A machine is only audited for the sources that it lists. An entry that no machine uses is fine.
+- The plant file is refused, with exit code 2, if a source has neither `phrases` nor an entry, if
+  `shared` is empty or null, or if two entries have one name.
+- It's also refused if a machine's source gets a phrase that's a verb, or that another of that
+  machine's sources has.
 
 ## Procedures
 A procedure is UTF-8 text. A step begins at a line that starts with a label such as `3.`, `3)`,
@@ -141,6 +165,8 @@ An unsafe procedure can still exit with 0 in these ways. Most of them get no war
 - **Unlocking after the first work step and its sub-steps** isn't seen, though more work may follow.
   If the first work step is 3.1, that includes 3.2. Nor is any negating or unlocking whose words aren't
   under `undo`, that's in no step, or whose step neither names nor takes the source.
+- **A misspelled source that has phrases of its own** is accepted, and doesn't get those of the
+  `shared` entry that was meant.
 - **A work verb that isn't listed** is missed, if some other step has one that is.
 - **Matching is letter for letter.** "SCHWEISSEN" doesn't match "schweißen", nor the Turkish
   "DEĞİŞTİR" "değiştir", nor "re-" and "move" on two lines "remove". List those forms too.

@@ -9,18 +9,42 @@ pub type Wording = Text where not wording.normalize(it).is_empty(), "can't be bl
 
 // An empty list is refused, because it would pass for a clean audit or flag everything.
 pub type Phrases = List<Wording> where not it.is_empty(), "needs at least one entry"
-pub type Sources = List<Source> where not it.is_empty(), "needs at least one source"
-pub type Machines = List<Machine> where not it.is_empty(), "needs at least one machine"
+type Entries = List<Source> where not it.is_empty(), "needs at least one entry"
+type ListedSources = List<ListedSource> where not it.is_empty(), "needs at least one source"
+type ListedMachines = List<ListedMachine> where not it.is_empty(), "needs at least one machine"
 
-pub data Plant { verbs: Verbs, machines: Machines, restore: Phrases? = none }
-pub Plant is Json { null_is_none = false }
+// The file as it's written, in which a source may rely on a shared entry for its phrases.
+data Listing {
+  verbs: Verbs,
+  machines: ListedMachines,
+  restore: Phrases? = none,
+  shared: Entries? = none,
+}
+
+Listing is Json { null_is_none = false }
+
+fn Listing.entries(self) -> [Source] {
+  if @shared is some(listed) { listed } else { [] }
+}
+
+data ListedMachine is Json { name: Wording, procedure: Wording, sources: ListedSources }
+
+data ListedSource { name: Wording, phrases: Phrases? = none }
+ListedSource is Json { null_is_none = false }
+
+fn ListedSource.own_phrases(self) -> [Wording] {
+  if @phrases is some(listed) { listed } else { [] }
+}
+
+// The plant as it's audited, in which each source has all of its phrases.
+pub data Plant { verbs: Verbs, machines: List<Machine>, restore: Phrases? }
 
 // Returns the headings that begin a return to service.
 pub fn Plant.headings(self) -> [Wording] {
   if @restore is some(listed) { listed } else { [] }
 }
 
-pub data Machine is Json { name: Wording, procedure: Wording, sources: Sources }
+pub data Machine { name: Wording, procedure: Wording, sources: List<Source> }
 pub data Source is Json { name: Wording, phrases: Phrases }
 
 pub data Verbs { isolate: Phrases, verify: Phrases, work: Phrases, undo: Phrases? = none }
@@ -48,7 +72,11 @@ pub fn parse(text: Str) -> Plant fails Invalid {
     every machine in result.machines { has_no_shared_phrase(machine.sources) }
   }
 
-  plant = json.decode_strict<Plant>(text) catch e { fail Invalid { message: describe(e, text) } }
+  listing = json.decode_strict<Listing>(text) catch e {
+    fail Invalid { message: describe(e, text) }
+  }
+
+  plant = resolve(listing)
 
   var names = Set<Text>()
   for machine in plant.machines {
@@ -70,7 +98,46 @@ fn describe(e: json.Error, text: Str) -> Text {
   if message.contains(place) { message } else { "{place}: {message}" }
 }
 
-// Two phrases with the same key would match the same words of a step.
+// Gives each source the phrases of the shared entry with its name.
+fn resolve(listing: Listing) -> Plant fails Invalid {
+  shared = phrases_by_name(listing.entries())
+  var machines = List<Machine>()
+  for machine in listing.machines { machines.push(resolve_machine(machine, shared)) }
+  Plant { verbs: listing.verbs, machines, restore: listing.restore }
+}
+
+fn phrases_by_name(entries: [Source]) -> Map<Text, Phrases> fails Invalid {
+  var shared = Map<Text, Phrases>()
+  for entry in entries {
+    name = key(entry.name)
+    if shared.has(name) {
+      fail Invalid { message: "two shared entries are named \"{entry.name}\"" }
+    }
+
+    shared[name] = entry.phrases
+  }
+
+  shared
+}
+
+fn resolve_machine(machine: ListedMachine, shared: Map<Text, Phrases>) -> Machine fails Invalid {
+  var sources = List<Source>()
+  for source in machine.sources {
+    var phrases = copy source.own_phrases()
+    if shared.get(key(source.name)) is some(common) { phrases.extend(common) }
+    if phrases.is_empty() {
+      fail Invalid {
+        message: "{machine.name}: \"{source.name}\" has no phrases, and no shared entry has that name",
+      }
+    }
+
+    sources.push(Source { name: source.name, phrases })
+  }
+
+  Machine { name: machine.name, procedure: machine.procedure, sources }
+}
+
+// Two phrases with the same key would match the same words of a step. Names are compared by it too.
 fn key(phrase: Str) -> Text {
   claim result == unicode.folded(wording.normalize(phrase))
 

@@ -10,9 +10,9 @@ const sample = `
   }
   `
 
-// Returns why the sample is refused after an edit.
-fn refusal(before: Str, after: Str) -> Text {
-  _ = parse(sample.replace(before, after)) catch e { return e.message }
+// Returns why a plant file is refused after an edit.
+fn refusal(before: Str, after: Str, text: Str = sample) -> Text {
+  _ = parse(text.replace(before, after)) catch e { return e.message }
   "accepted"
 }
 
@@ -66,4 +66,95 @@ test "the headings of a return to service are optional, but can't be empty, null
   list = each(`["a", " "]`, "[]", "null", `"a"`)
   expect refusal(`"verbs":`, "\"restore\": {list}, \"verbs\":").replace("restore", "verbs.work")
     == refusal(`["remove"]`, list)
+}
+
+const sharing = `
+  {
+    "verbs": {"isolate": ["lock out"], "verify": ["verify"], "work": ["remove"]},
+    "shared": [
+      {"name": "compressed air", "phrases": ["air", "shop air"]},
+      {"name": "mains", "phrases": ["isolator"]},
+      {"name": "steam", "phrases": ["boiler"]}
+    ],
+    "machines": [
+      {"name": "Press", "procedure": "press.txt", "sources": [
+        {"name": "mains", "phrases": ["breaker"]},
+        {"name": "compressed air"},
+        {"name": "ram", "phrases": ["slide"]}]},
+      {"name": "Saw", "procedure": "saw.txt", "sources": [{"name": "mains"}]}
+    ]
+  }
+  `
+
+fn sharing_refusal(before: Str, after: Str) -> Text { refusal(before, after, sharing) }
+
+test "a source has its entry's phrases and its own, and a machine only has the sources it lists" {
+  expect parse(sharing).machines.map(machine => machine.sources) == [
+    [
+      Source { name: "mains", phrases: ["breaker", "isolator"] },
+      Source { name: "compressed air", phrases: ["air", "shop air"] },
+      Source { name: "ram", phrases: ["slide"] },
+    ],
+    [Source { name: "mains", phrases: ["isolator"] }],
+  ]
+}
+
+test "names are compared tidied and ignoring case, and a source keeps its own spelling" {
+  (entry, name) = each(
+    ("compressed air", " Compressed\u{a0} AIR"),
+    ("V\u{c9}RIN", "ve\u{301}\u{ad}rin"),
+    ("high\u{2013}pressure  air", "High-pressure air"),
+  )
+  text =
+    sharing.replace(`"compressed air",`, "\"{entry}\",").replace(`"compressed air"}`, "\"{name}\"}")
+  expect parse(text).machines[0].sources[1] == Source { name, phrases: ["air", "shop air"] }
+  expect refusal("steam", name, text) == "two shared entries are named \"{name}\""
+}
+
+test "a source with neither phrases nor an entry is refused, with or without a shared list" {
+  expect sharing_refusal(`{"name": "mains"}`, `{"name": "main"}`)
+    == `Saw: "main" has no phrases, and no shared entry has that name`
+  expect refusal(`, "phrases": ["slide"]`, "")
+    == `Press: "ram" has no phrases, and no shared entry has that name`
+}
+
+test "a source that has an entry still can't give empty, null or blank phrases" {
+  list = each("[]", "null", `[" "]`)
+  expect sharing_refusal(`["breaker"]`, list).contains(`"machines[0].sources[0].phrases`)
+}
+
+test "the shared list can't be empty or null, and an entry needs a name and phrases" {
+  expect refusal(`"verbs":`, `"shared": [], "verbs":`)
+    == `line 2: "shared": needs at least one entry`
+  expect refusal(`"verbs":`, `"shared": null, "verbs":`).starts_with(`line 2: "shared": `)
+  entry = each(
+    `"name": "steam"`,
+    `"phrases": ["boiler"]`,
+    `"name": " ", "phrases": ["boiler"]`,
+    `"name": "steam", "phrases": []`,
+    `"name": "steam", "phrases": null`,
+    `"name": "steam", "phrases": [" "]`,
+    `"name": "steam", "phrases": ["boiler"], "note": ""`,
+  )
+  expect sharing_refusal(`"name": "steam", "phrases": ["boiler"]`, entry).contains(`"shared[2]`)
+}
+
+test "a shared phrase with two meanings in one machine is refused" {
+  expect sharing_refusal("slide", "Isolator")
+    == `Press: "Isolator" is both a phrase for "mains" and a phrase for "ram"`
+  expect sharing_refusal("shop air", "isolator")
+    == `Press: "isolator" is both a phrase for "mains" and a phrase for "compressed air"`
+  expect sharing_refusal("isolator", "verify")
+    == `Press: "verify" is both a verb and a phrase for "mains"`
+}
+
+test "a machine can't list one entry twice" {
+  expect sharing_refusal(`{"name": "mains"}`, `{"name": "mains"}, {"name": "Mains"}`)
+    == `Saw: two sources are named "Mains"`
+}
+
+test "an entry's phrase may be repeated by its source, and only clashes in a machine that lists it" {
+  expect sharing_refusal("breaker", "Isolator") == "accepted"
+  expect sharing_refusal("boiler", each("air", "slide", "verify")) == "accepted"
+  expect sharing_refusal(`{"name": "mains"}`, `{"name": "fan", "phrases": ["air"]}`) == "accepted"
 }

@@ -48,7 +48,16 @@ data Machine {
   restoring: List<Step>?,  // the steps below a return-to-service heading, if there's one
 }
 
-pub type DrawnPlant { machines: List<Machine>, lists_undoing: Bool, lists_restore: Bool }
+// A shared entry has the first `count` of its source's phrases, and machines list those from
+// `own_from` on. So some are repeated, and sometimes none is left to list.
+data Entry { energy: Energy, name: Text, count: Int, own_from: Int }
+
+pub type DrawnPlant {
+  machines: List<Machine>,
+  lists_undoing: Bool,
+  lists_restore: Bool,
+  entries: List<Entry>,
+}
 
 pub fn draw(seed: u64) -> DrawnPlant {
   var rng = random.new(seed), machines = List<Machine>()
@@ -65,7 +74,22 @@ pub fn draw(seed: u64) -> DrawnPlant {
     machines,
     lists_undoing: has_undoing or rng.chance(0.5),
     lists_restore: has_restoring or rng.chance(0.5),
+    entries: if rng.chance(0.5) { draw_entries(edit rng) } else { [] },
   }
+}
+
+// An entry may be one that some machines don't list, though their steps have its phrases.
+fn draw_entries(edit rng: Rng) -> List<Entry> {
+  var entries = List<Entry>()
+  for energy in Energy.all {
+    if rng.chance(0.3) { continue }
+    name = draw_wording(edit rng, ["{energy.name}", " {energy.name} "])
+    count = rng.between(1, energy.phrases.size)
+    entries.push(Entry { energy, name, count, own_from: rng.between(0, count) })
+  }
+
+  rng.shuffle(edit entries)
+  entries
 }
 
 // A careful procedure only names its own sources, and leaves the work for its end.
@@ -185,10 +209,12 @@ pub fn DrawnPlant.files(self) -> List<(Text, Text)> {
   verbs = "\{\"isolate\": {quoted(isolating)}, \"verify\": {quoted(verifying)}, "
     + (if @lists_undoing { "\"undo\": {quoted(undoing)}, " } else { "" })
     + "\"work\": {quoted(working)}}"
-  machines = @machines.map(machine => machine.listing()).join(", ")
+  machines = @machines.map(machine => machine.listing(@entries)).join(", ")
   restore = if @lists_restore { `"restore": ["restart"], ` } else { "" }
+  entries = @entries.map(entry => source_listing(entry.name, entry.energy.phrases[..entry.count]))
+  shared = if entries.is_empty() { "" } else { "\"shared\": [{entries.join(", ")}], " }
   var files: List<(Text, Text)> = [
-    ("plant.json", "\{{restore}\"verbs\": {verbs}, \"machines\": [{machines}]}"),
+    ("plant.json", "\{{shared}{restore}\"verbs\": {verbs}, \"machines\": [{machines}]}"),
   ]
   for machine in @machines { files.push(("docs/{machine.name}.txt", machine.procedure())) }
   files
@@ -196,9 +222,15 @@ pub fn DrawnPlant.files(self) -> List<(Text, Text)> {
 
 fn quoted(phrases: [Text]) -> Text { "[\"{phrases.join("\", \"")}\"]" }
 
-fn Machine.listing(self) -> Text {
+fn source_listing(name: Str, phrases: [Text]) -> Text {
+  listed = if phrases.is_empty() { "" } else { ", \"phrases\": {quoted(phrases)}" }
+  "\{\"name\": \"{name}\"{listed}}"
+}
+
+fn Machine.listing(self, entries: [Entry]) -> Text {
   sources = @sources.map(energy => {
-    "\{\"name\": \"{energy.name}\", \"phrases\": {quoted(energy.phrases)}}"
+    own_from = entries.first_where(entry => entry.energy == energy)?.own_from else 0
+    source_listing(energy.name, energy.phrases[own_from..])
   })
 
   "\{\"name\": \"{@name}\", \"procedure\": \"{@name}.txt\", \"sources\": [{sources.join(", ")}]}"

@@ -1067,6 +1067,7 @@ test "a hundred fixed plants get the model's report, and show every kind of resu
   reports = plants.map(drawn => drawn.report()).join("")
   for code in [0, 1, 2, 4] { expect plants.any(drawn => drawn.exit_code() == code) }
   expect plants.any(drawn => drawn.undoes_under_first_work())
+  expect plants.any(drawn => drawn.files()[0].1.contains(`{"name": "gravity"}`))
   for words in [
     "  ok\n",
     "FLAGGED: check missing",

@@ -70,3 +70,29 @@ sed '1s/^{/{"restore": ["restart"], /' plant.json > outline.json
 grep -q 's499  *step 1\.1  *step 1\.2  *step 3  *ok' report
 [ "$(grep -c 'Further in' report)" = 999 ]
 grep -q "Line 100004 onward isn't audited" report
+
+# The outline again, with every phrase in one of 20,000 shared entries, most of which nobody uses.
+awk 'NR == 1 {
+  printf "{\"shared\": ["
+  for (i = 1; i <= 20000; i++)
+    printf "%s{\"name\": \"S%d\", \"phrases\": [\"line %d\"]}", (i > 1 ? "," : ""), i, i
+  sub(/^./, "], ")
+}
+{ gsub(/, "phrases": [^]]*]/, ""); print }' outline.json > shared.json
+[ "$(grep -c phrases shared.json)" = 1 ]
+
+"$PROGRAM" shared.json docs > shared-report
+cmp report shared-report
+
+# The work step has 99,000 sub-steps, each of which may undo an isolation.
+awk 'BEGIN {
+  for (i = 1; i <= 500; i++) print i ". Lock out and verify line " i "."
+  print "501. Remove the guard."
+  for (i = 1; i <= 99000; i++) print "501." i " Unlock line " (i % 500 + 1) "."
+  print "502. Unlock line 1."
+}' > docs/long.txt
+
+code=0
+"$PROGRAM" shared.json docs > report || code=$?
+[ "$code" = 4 ]
+[ "$(grep -c 'may undo the isolation' report)" = 99000 ]

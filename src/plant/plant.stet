@@ -99,10 +99,12 @@ fn describe(e: json.Error, text: Str) -> Text {
 }
 
 // Gives each source the phrases of the shared entry with its name.
-fn resolve(listing: Listing) -> Plant fails Invalid {
+fn resolve(take listing: Listing) -> Plant fails Invalid {
   shared = phrases_by_name(listing.entries())
   var machines = List<Machine>()
-  for machine in listing.machines { machines.push(resolve_machine(machine, shared)) }
+
+  // Each machine is dropped once it's resolved, so that a large file isn't held twice.
+  for machine in take listing.machines { machines.push(resolve_machine(machine, shared)) }
   Plant { verbs: listing.verbs, machines, restore: listing.restore }
 }
 

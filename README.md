@@ -180,6 +180,14 @@ The proofs take the plant file as it was read, each procedure as it was split in
 steps and phrases as they were tidied. They say what's in a result, and not that a plant is accepted
 or a machine is audited.
 
+**Proved about shared phrases,** given the plant file's JSON as it was read and its names as tidied:
+- In a plant file that's accepted, each machine has just the sources that it lists, in its own order
+  and spelling.
+- Each source has exactly its own phrases and those of the entry with its name, if there's one. So
+  its own never reach another machine.
+- Filling in the entries fails exactly when two have one name, or a source has neither `phrases` nor
+  an entry. The message and the exit code are only tested.
+
 **Proved about the words:**
 - Every listed verb and phrase is given to the search, under its own list or source.
 - Each match that the search finds counts, unless an overlapping one takes its place by the rules in
@@ -188,7 +196,8 @@ or a machine is audited.
   or after an isolating one.
 - Each mention lies inside one step's text, no two steps have the same number, and no two mentions
   overlap. So the same words never count for two sources.
-- No two sources of a machine share a phrase, in a plant file that's accepted.
+- No two sources of a machine have the same phrase, whether it's their own or an entry's, in a plant
+  file that's accepted.
 
 **Checked on every call:** each match's text equals the words that were searched for, ignoring case.
 The program stops if it doesn't. From that check, it's proved that:
@@ -228,13 +237,14 @@ The program stops if it doesn't. From that check, it's proved that:
 | Where steps begin and end, that each line is in exactly one step or aside, and line numbers | Against a slow model, on drawn procedures. |
 | Which dotted numbers are labels, how lists are numbered, and which numbers are out of order | Against a slow model, on drawn outlines. |
 | Which line is a return-to-service heading, and the numbers below it | Examples, and drawn procedures with drawn text below the heading. |
-| The printed report, its cited steps, doubts, warnings and totals, and the exit codes 1, 2 and 4 for a whole plant | All the output, against a slow model's, on drawn plants. |
+| The printed report, its cited steps, doubts, warnings and totals, and the exit codes 1, 2 and 4 for a whole plant | All the output, against a slow model's, on drawn plants, with and without shared entries. |
 | Tidying of spaces, accents, quotes, ligatures, hyphens and invisible characters | Examples, drawn text, and steps that wrap at drawn places. |
 | Reading the plant file, and its other refusals | Examples. |
 | That a procedure's name can't lead out of the folder | The built program, on real links. |
-| Exit code 3, and size | The built program, on a full device, and on 2,001 machines and a procedure of 100,000 steps, with and without 297,000 doubts, and on an outline of that size with a list 1,000 deep. Each takes about a second. |
+| Exit code 3, and size | The built program, on a full device, and on 2,001 machines and a procedure of 100,000 steps, with and without 297,000 doubts, and on an outline of that size with a list 1,000 deep, with and without 20,000 shared entries, and on a work step with 99,000 sub-steps. Each takes about a second. |
 
 ## The code
 src/main.stet reads the files and prints. The other folders are layers, which can't reach any file:
-`wording` tidies text, `plant` reads the plant file, `steps` splits a procedure, `checking` finds the
-mentions and decides what sub-steps take, the flags and the doubts, and `report` words the result.
+`wording` tidies text, `plant` reads the plant file and fills in its shared phrases, `steps` splits a
+procedure, `checking` finds the mentions and decides what sub-steps take, the flags and the doubts,
+and `report` words the result.

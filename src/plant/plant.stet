@@ -72,6 +72,11 @@ pub fn parse(text: Str) -> Plant fails Invalid {
     every machine in result.machines { has_no_shared_phrase(machine.sources) }
   }
 
+  // The plant is just what the file lists, with its shared entries filled in.
+  claim if succeeds {
+    any json.decode_strict<Listing>(_) returned written { result.is_resolved_from(written) }
+  }
+
   listing = json.decode_strict<Listing>(text) catch e {
     fail Invalid { message: describe(e, text) }
   }
@@ -98,19 +103,90 @@ fn describe(e: json.Error, text: Str) -> Text {
   if message.contains(place) { message } else { "{place}: {message}" }
 }
 
+spec fn Plant.is_resolved_from(self, listing: Listing) -> Bool {
+  @verbs == listing.verbs
+    and @restore == listing.restore
+    and @machines.size == listing.machines.size
+    and every at, machine in @machines {
+      machine.is_resolved_from(listing.machines[at], listing.entries())
+    }
+}
+
+// A machine has the sources that it lists and no others, in its own order and spelling.
+spec fn Machine.is_resolved_from(self, listed: ListedMachine, entries: [Source]) -> Bool {
+  @name == listed.name
+    and @procedure == listed.procedure
+    and @sources.size == listed.sources.size
+    and every at, source in @sources {
+      source.name == listed.sources[at].name and source.has_phrases_for(listed.sources[at], entries)
+    }
+}
+
+// It has its own phrases and its entry's, and so none that only another machine lists.
+spec fn Source.has_phrases_for(self, listed: ListedSource, entries: [Source]) -> Bool {
+  (has_entry(listed.name, entries) or @phrases == listed.own_phrases()) and every entry in entries {
+    if key(entry.name) == key(listed.name) { @phrases == listed.own_phrases() + entry.phrases }
+  }
+}
+
+spec fn has_entry(name: Str, entries: [Source]) -> Bool {
+  any entry in entries { key(entry.name) == key(name) }
+}
+
+spec fn has_distinct_names(entries: [Source]) -> Bool {
+  every j in 0..entries.size {
+    every i in 0..j { key(entries[i].name) != key(entries[j].name) }
+  }
+}
+
+spec fn ListedMachine.can_be_resolved(self, entries: [Source]) -> Bool {
+  every source in @sources {
+    source.phrases is not none or has_entry(source.name, entries)
+  }
+}
+
 // Gives each source the phrases of the shared entry with its name.
 fn resolve(take listing: Listing) -> Plant fails Invalid {
+  claim if succeeds { result.is_resolved_from(old listing) }
+
+  // It's refused just if two entries have one name, or a source has neither phrases nor an entry.
+  claim succeeds
+    == (has_distinct_names((old listing).entries()) and every machine in (old listing).machines {
+      machine.can_be_resolved((old listing).entries())
+    })
+
+  spec written = listing
   shared = phrases_by_name(listing.entries())
   var machines = List<Machine>()
 
   // Each machine is dropped once it's resolved, so that a large file isn't held twice.
-  for machine in take listing.machines { machines.push(resolve_machine(machine, shared)) }
+  for at, machine in take listing.machines {
+    invariant machines.size == at and every i in 0..at {
+      written.machines[i].can_be_resolved(written.entries())
+        and machines[i].is_resolved_from(written.machines[i], written.entries())
+    }
+
+    machines.push(resolve_machine(machine, shared, proof_only(written.entries())))
+  }
+
   Plant { verbs: listing.verbs, machines, restore: listing.restore }
 }
 
+spec fn is_index_of(shared: Map<Text, Phrases>, entries: [Source]) -> Bool {
+  (every entry in entries { shared.get(key(entry.name)) == entry.phrases })
+    and every name, _ in shared {
+      any entry in entries { key(entry.name) == name }
+    }
+}
+
 fn phrases_by_name(entries: [Source]) -> Map<Text, Phrases> fails Invalid {
+  claim succeeds == has_distinct_names(entries)
+  claim if succeeds { is_index_of(result, entries) }
+
   var shared = Map<Text, Phrases>()
-  for entry in entries {
+  for at, entry in entries {
+    invariant has_distinct_names(entries[..at]) and is_index_of(shared, entries[..at])
+
     name = key(entry.name)
     if shared.has(name) {
       fail Invalid { message: "two shared entries are named \"{entry.name}\"" }
@@ -122,9 +198,24 @@ fn phrases_by_name(entries: [Source]) -> Map<Text, Phrases> fails Invalid {
   shared
 }
 
-fn resolve_machine(machine: ListedMachine, shared: Map<Text, Phrases>) -> Machine fails Invalid {
+fn resolve_machine(
+  machine: ListedMachine,
+  shared: Map<Text, Phrases>,
+  entries: ProofOnly<List<Source>>,
+) -> Machine fails Invalid {
+  proved require is_index_of(shared, entries)
+  claim succeeds == machine.can_be_resolved(entries)
+  claim if succeeds { result.is_resolved_from(machine, entries) }
+
   var sources = List<Source>()
-  for source in machine.sources {
+  for at, source in machine.sources {
+    invariant sources.size == at and every i in 0..at {
+      (machine.sources[i].phrases is not none or has_entry(machine.sources[i].name, entries))
+        and sources[i].name == machine.sources[i].name
+        and sources[i].has_phrases_for(machine.sources[i], entries)
+    }
+
+    prove shared.has(key(source.name)) == has_entry(source.name, entries)
     var phrases = copy source.own_phrases()
     if shared.get(key(source.name)) is some(common) { phrases.extend(common) }
     if phrases.is_empty() {

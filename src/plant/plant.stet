@@ -9,6 +9,8 @@ pub type Wording = Text where not wording.normalize(it).is_empty(), "can't be bl
 
 // An empty list is refused, because it would pass for a clean audit or flag everything.
 pub type Phrases = List<Wording> where not it.is_empty(), "needs at least one entry"
+pub type Sources = List<Source> where not it.is_empty()
+pub type Machines = List<Machine> where not it.is_empty()
 type Entries = List<Source> where not it.is_empty(), "needs at least one entry"
 type ListedSources = List<ListedSource> where not it.is_empty(), "needs at least one source"
 type ListedMachines = List<ListedMachine> where not it.is_empty(), "needs at least one machine"
@@ -37,14 +39,14 @@ fn ListedSource.own_phrases(self) -> [Wording] {
 }
 
 // The plant as it's audited, in which each source has all of its phrases.
-pub data Plant { verbs: Verbs, machines: List<Machine>, restore: Phrases? }
+pub data Plant { verbs: Verbs, machines: Machines, restore: Phrases? }
 
 // Returns the headings that begin a return to service.
 pub fn Plant.headings(self) -> [Wording] {
   if @restore is some(listed) { listed } else { [] }
 }
 
-pub data Machine { name: Wording, procedure: Wording, sources: List<Source> }
+pub data Machine { name: Wording, procedure: Wording, sources: Sources }
 pub data Source is Json { name: Wording, phrases: Phrases }
 
 pub data Verbs { isolate: Phrases, verify: Phrases, work: Phrases, undo: Phrases? = none }

@@ -176,24 +176,25 @@ An unsafe procedure can still exit with 0 in these ways. Most of them get no war
   cover" isn't work.
 
 ## What's proved and what's tested
-The proofs take the plant file as it was read, each procedure as it was split into steps, and both
-steps and phrases as they were tidied. They say what's in a result, and not that a plant is accepted
-or a machine is audited.
+Four jobs are only tested: reading the plant file's JSON, splitting a procedure into steps, tidying
+text and names, and finding every verb and phrase. The proofs rely on them, so a slip in one, such as
+a missed work verb, could still pass an unsafe procedure. Printing the report is only tested too. Nor
+is it proved that a good plant file is accepted, or that a good procedure is audited and not refused.
 
-**Proved about shared phrases,** given the plant file's JSON as it was read and its names as tidied:
+**Proved about shared phrases:**
 - In a plant file that's accepted, each machine has just the sources that it lists, in its own order
   and spelling.
 - Each source has exactly its own phrases and those of the entry with its name, if there's one. So
   its own never reach another machine.
-- Filling in the entries fails exactly when two have one name, or a source has neither `phrases` nor
-  an entry. The message and the exit code are only tested.
+- Giving the sources their shared phrases fails exactly when two entries have one name, or a source
+  has neither `phrases` nor an entry. The refusal that follows, with its exit code, is only tested.
 
 **Proved about the words:**
 - Every listed verb and phrase is given to the search, under its own list or source.
 - Each match that the search finds counts, unless an overlapping one takes its place by the rules in
-  NOTES.md. That it finds every match, and no tag inside a longer one, is only tested.
-- A step is taken to verify after it isolates exactly when some verifying verb that counts begins at
-  or after an isolating one.
+  NOTES.md. That it only finds whole words, and no tag inside a longer one, is only tested.
+- A step's own words verify after they isolate exactly when a verifying verb begins at or after an
+  isolating one. A verb inside a mention or a longer verb doesn't count.
 - Each mention lies inside one step's text, no two steps have the same number, and no two mentions
   overlap. So the same words never count for two sources.
 - No two sources of a machine have the same phrase, whether it's their own or an entry's, in a plant
@@ -204,29 +205,30 @@ The program stops if it doesn't. From that check, it's proved that:
 - A mention's text equals a phrase of the source that it's credited to, ignoring case.
 - A step's own words only isolate, check, work or undo if its text has a verb from that list.
 
-**Proved about outlines,** given each step's number, and the mentions and verbs in its own words:
-- A sub-step takes exactly the sources and verbs that the three rules above give it, and nothing
-  from a step that isn't over it.
-- The steps and unnumbered text that are audited are read from the lines above the return-to-service
-  heading, and from no others. Finding that heading is only tested.
+**Proved about outlines:**
+- A sub-step takes exactly the sources and verbs that the three rules under [Sub-steps](#sub-steps)
+  give it, and nothing from a step that isn't over it.
+- Only lines above the return-to-service heading are audited. Finding that heading is only tested.
 
-**Proved about the results,** given the mentions and verbs that were found or taken:
-- Every source of an audited machine gets a result, with the three steps that are defined above.
+**Proved about the results:**
+- Every source of an audited machine gets a result. Its isolation, its check and the first work step
+  are those that [Procedures](#procedures) defines.
 - A source is flagged exactly when its isolation or its check is absent, or is numbered at or after
   the first work step.
 - A source passes exactly when some step checks it, that step or an earlier one isolates it, and no
   step up to and including that check is a work step. If one step does both, it has to verify after
   it isolates. Doubts play no part in this.
-- A machine is in doubt exactly when one of the four cases above holds. Which steps lie above and
-  below a piece of unnumbered text is only tested, and so are the lines that list the doubts.
+- A machine is in doubt exactly when one of the four cases under [Doubts](#doubts) holds. Where
+  unnumbered text lies among the steps is only tested, and so is the list of doubts in the report.
 - The table is built with a row for each source, under its own name, which says "ok" exactly when
-  the source isn't flagged. Its step numbers, its layout and its printing are only tested.
-- Once the plant file is accepted, the exit code is 0 only if every machine in it was audited from
-  its own file, every source of each passes, none is in doubt, and printing didn't fail. Then no step
-  with an `undo` verb names or takes a source from its isolation through the first work step and
-  every step under it. What's printed is only tested.
-- The exit code that's chosen for the machines' results is 2 if any wasn't audited, or else 1 if any
-  source is flagged, or else 4 if any machine is in doubt, or else 0.
+  the source isn't flagged. The step numbers that it shows are only tested.
+- An audit exits with 0 only if every machine was audited from its own file, every source passes, no
+  machine is in doubt, and printing didn't fail.
+- Exit code 0 also means that no step has an `undo` verb for a source, from that source's isolation
+  through the first work step and every step under it.
+- The rule that picks the exit code gives 2 if a machine wasn't audited, or else 1 if a source is
+  flagged, or else 4 if a machine is in doubt, or else 0. That the program exits with the code that
+  was picked is only tested.
 
 **Only tested:**
 

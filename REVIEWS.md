@@ -66,3 +66,83 @@ I also tried the gaps that README.md and NOTES.md name. Each of these unsafe pro
 | Part of a longer word or name | "Take a close-up photo of the air valve" isolates it, where "close" is a verb. "V-1/B" counts for "V-1". |
 | A misspelled source with its own phrases | "main electical" doesn't get the shared "isolator", so "Unlock the isolator" before the work raises no doubt. |
 | A wrapped line that equals a heading | "restart" alone on a line, if that's listed, ends the audit. |
+
+## 2027-01-07, second review, at 2e65fa7
+**One bug found, which can give an unsafe procedure exit code 0.**
+
+I read all the code but the tests, and ran the built program where the review above didn't:
+- 2,000 random outlines, each rewritten in 24 ways that shouldn't change its report: label styles,
+  nesting, line endings, wrapping, case, accents and spaces. I also reversed the order of the sources.
+  The only differences were the bug, the `1.)` labels below, and case 1 of the review above.
+- Command lines with `--`, `-`, swapped or empty arguments, a piped plant file and a closed output.
+  Procedure names with NUL, `./` or 5,000 characters, and absolute links inside the folder.
+- 400,000 accents on one letter, an 8 MB word, 500,000 wraps at a hyphen, 200,000 paragraphs in no
+  step, and 2,000 sources with 100,000 steps. The slowest took 2 s.
+
+The plant file is as in the review above, with "lock out" to isolate and "verify" to check.
+
+### Bug: a label such as "Step 1- " isn't read if the step's text begins with a digit
+Steps often begin that way, as in "480 V supply" or "90 psi air". It's the same with an en dash, and
+with a dotted label such as "1.1– ".
+
+**Right answer:** each line below begins a step. NOTES.md lets a dash follow `Step 3` or a dotted
+number, and only rules out a number that goes on, as in `Step 3-5`. These don't go on, since a space
+follows the dash. Each is read properly if its text begins with a letter.
+
+1. An unchecked source passes, with no warning or doubt.
+   ```
+   Step 10- Lock out the air.
+   Step 20- Verify the guard is shut.
+   Step 30- 90 psi air stays in the line.
+   Step 40- Replace the die.
+   ```
+   It should say `FLAGGED: check missing` and exit with 1, as it does with colons for the dashes.
+   **It says `ok` and exits with 0.** Step 20 is given as the air's check, and is cited as
+   `20. Verify the guard is shut. Step 30-90 psi air stays in the line.`
+2. Work before the lockout passes.
+   ```
+   Step 1- 2 people remove the guard.
+   Step 2- Lock out the air.
+   Step 3- Verify the air.
+   Step 4- Replace the die.
+   ```
+   The first work step is 1, so it should flag the air and exit with 1, as it does for "Two people".
+   **It says `ok` and exits with 0.** It gives step 4 as the first work, and warns that line 1 "is in
+   no step".
+3. A sound procedure is flagged.
+   ```
+   Step 1- Lock out the air.
+   Step 2- Verify the air.
+   Step 3- 2 people remove the guard.
+   ```
+   It should exit with 0. **It says `FLAGGED: check too late` and exits with 1,** giving step 2 as the
+   first work.
+
+### For the owner to decide
+Each of these follows the written rules, and lets an unsafe procedure exit with 0. A `/` is a line
+break.
+
+1. **With labels such as `3.)`, a numbered return to service is missed.** `1.) Lock out the air. /
+   2.) Swap the die. / 3.) Return to service / 4.) Verify the air is on. / 5.) Remove the tags.`
+   passes, with step 4 as the air's check. With `3.` or `3)` the air is flagged. The bracket is kept as
+   text, so steps are also cited as `1. ) Lock out the air.` Should `3.)` be a label? Markdown's
+   "## Return to service" and "\*\*Return to service\*\*" are missed too.
+2. **A mistyped first label turns off the doubt about skips.** `1 Remove the guard. / 2. Lock out the
+   air. / 3. Verify the ram. / 4 Read the air gauge / 5. Replace the die.` only gets a warning for line
+   1. The steps now count from 2, so the gap at 4 raises no doubt, and step 3 checks the air. Should a
+   first step of 2 or 1.2 be a doubt?
+3. **A paragraph below a nested list is in no step, though it's indented under the list's own step.**
+   ```
+   1. Lock out the air.
+   2. Verify the air.
+   3. Replace the die.
+      1. Lift it.
+
+      Unlock the air to lower the ram.
+   ```
+   There's no doubt or warning, though the unlocking is laid out as part of the first work step.
+   README.md says that after a blank line, text indented further than a step's label continues it,
+   but that only holds for the latest label. An unindented "- Unlock the air" after a blank line is
+   missed too, though Limits says that bullets stay part of their step.
+4. **A range of tags names neither end.** If a source's phrase is "Q-1", then "Unlock Q-1–Q-3" between
+   its check and the work raises no doubt, since the dash joins the tag.

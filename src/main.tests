@@ -1049,6 +1049,155 @@ test "a misspelled source, a repeated entry or an empty list refuses the plant f
   })
 }
 
+const die_change_verbs: Text = `"isolate": ["lock out"], "verify": ["verify"], "undo": ["unlock"], `
+  + `"work": ["remove", "replace", "reach into"]`
+
+test "unlocking between two work steps is a doubt" with scenarios {
+  with_plant(() => {
+    press = `
+      1. Lock out the air.
+      2. Verify the air.
+      3. Remove the guard.
+      4. Unlock the air.
+      5. Reach into the die.
+      6. Unlock the air.
+      `
+    saw = `
+      1. Lock out the air.
+      2. Verify the air.
+      3. Work
+      3.1 Remove the guard.
+      3.2 Unlock the air.
+      3.3 Replace the blade.
+      `
+    machines = [machine_with("Press", "a.txt", press), machine_with("Saw", "b.txt", saw)]
+    write_machines(machines, die_change_verbs, restore: headings)
+    expect run_command("plant.json docs") == printed(4, `
+      Press (a.txt): 0 of 1 source flagged, IN DOUBT
+
+        Source  Isolation  Zero check  First work  Result
+        air     step 1     step 2      step 3      ok
+
+        Doubts
+          Step 4 may undo the isolation of air.
+
+        Mentions
+          air: step 1 "air", step 2 "air", step 4 "air", step 6 "air"
+
+        Steps cited
+          1. Lock out the air.
+          2. Verify the air.
+          3. Remove the guard.
+          4. Unlock the air.
+
+      Saw (b.txt): 0 of 1 source flagged, IN DOUBT
+
+        Source  Isolation  Zero check  First work  Result
+        air     step 1     step 2      step 3.1    ok
+
+        Doubts
+          Step 3.2 may undo the isolation of air.
+
+        Mentions
+          air: step 1 "air", step 2 "air", step 3.2 "air"
+
+        Steps cited
+          1. Lock out the air.
+          2. Verify the air.
+          3. Work
+          3.1. Remove the guard.
+          3.2. Unlock the air.
+
+      Total: 2 of 2 machines audited, 0 of 2 sources flagged, 2 machines in doubt
+      `)
+  })
+}
+
+test "unlocking in or under a work step is a doubt, unless it's below a heading" with scenarios {
+  with_plant(() => {
+    press = `
+      1. Lock out the air.
+      2. Verify the air.
+      3. Replace the die:
+      3.1 Remove the bolts.
+      3.2 Unlock the air.
+      `
+    saw = `
+      1. Lock out the air.
+      2. Verify the air.
+      3. Replace the blade.
+      4. Remove your tag, and unlock the air.
+      `
+    lathe = `
+      1. Lock out the air.
+      2. Verify the air.
+      3. Replace the chuck.
+
+      Return to service
+      4. Remove your tag, and unlock the air.
+      `
+    machines = [
+      machine_with("Press", "a.txt", press),
+      machine_with("Saw", "b.txt", saw),
+      machine_with("Lathe", "c.txt", lathe),
+    ]
+    write_machines(machines, die_change_verbs, restore: headings)
+    expect run_command("plant.json docs") == printed(4, `
+      Press (a.txt): 0 of 1 source flagged, IN DOUBT
+
+        Source  Isolation  Zero check  First work  Result
+        air     step 1     step 2      step 3      ok
+
+        Doubts
+          Step 3.2 may undo the isolation of air.
+
+        Mentions
+          air: step 1 "air", step 2 "air", step 3.2 "air"
+
+        Steps cited
+          1. Lock out the air.
+          2. Verify the air.
+          3. Replace the die:
+          3.2. Unlock the air.
+
+      Saw (b.txt): 0 of 1 source flagged, IN DOUBT
+
+        Source  Isolation  Zero check  First work  Result
+        air     step 1     step 2      step 3      ok
+
+        Doubts
+          Step 4 may undo the isolation of air.
+
+        Mentions
+          air: step 1 "air", step 2 "air", step 4 "air"
+
+        Steps cited
+          1. Lock out the air.
+          2. Verify the air.
+          3. Replace the blade.
+          4. Remove your tag, and unlock the air.
+
+      Lathe (c.txt): 0 of 1 source flagged
+
+        Source  Isolation  Zero check  First work  Result
+        air     step 1     step 2      step 3      ok
+
+        Mentions
+          air: step 1 "air", step 2 "air"
+
+        Steps cited
+          1. Lock out the air.
+          2. Verify the air.
+          3. Replace the chuck.
+
+        Return to service
+          Line 5 onward isn't audited.
+
+      Total: 3 of 3 machines audited, 0 of 3 sources flagged, 2 machines in doubt
+      `)
+  })
+}
+
 fn expect_model_report(seed: u64) {
   drawn = drawn_plants.draw(seed)
   for (name, text) in drawn.files() { write_file("{name}", text) }

@@ -50,7 +50,7 @@ spec fn is_safe(machine: Machine, outcome: Outcome) -> Bool {
 // Prints the report, and returns the exit code.
 fn audit_plant(listed: Plant, folder: Path) -> u8 {
   // Success means that every listed machine was audited, that none is in doubt, that every one of
-  // its sources is made safe and stays so until the work, and that printing didn't fail.
+  // its sources is made safe and stays so through the work, and that printing didn't fail.
   claim if result == 0 {
     every machine in listed.machines {
       any audit_machine(audited, rules, from) returned outcome {

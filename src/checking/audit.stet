@@ -80,24 +80,24 @@ pub spec fn is_made_safe(steps: [MarkedStep], source: Int) -> Bool {
   }
 }
 
-// What else a worker relies on: once a step has isolated the source, nothing undoes that until the
-// work has begun in some earlier step, and nothing undoes it as part of the step that begins it.
+// What else a worker relies on: once a step has isolated the source, nothing undoes that until all
+// the work is done.
 pub spec fn stays_isolated(steps: [MarkedStep], source: Int) -> Bool {
   every undoing in steps {
     every isolating in steps {
       if undoing.does_to(:undo, source)
           and isolating.does_to(:isolate, source)
           and isolating.number <= undoing.number {
-        any working in steps {
-          working.does(:work)
-            and working.number < undoing.number
-            and not working.number.is_over(undoing.number)
-            and every other in steps {
-              if other.does(:work) { working.number <= other.number }
-            }
-        }
+        is_after_all_work(undoing.number, steps)
       }
     }
+  }
+}
+
+// There's a work step, and this step is below every one, and under none.
+pub spec fn is_after_all_work(number: Number, steps: [MarkedStep]) -> Bool {
+  (any step in steps { step.does(:work) }) and every step in steps {
+    if step.does(:work) { step.number < number and not step.number.is_over(number) }
   }
 }
 

@@ -36,8 +36,8 @@ None.
   heading.
 - Doubts are listed in README.md's order of kinds, each by place in the procedure and then by the
   order of the sources. A step that names a source twice is one doubt.
-- The doubt about an `undo` verb runs from the source's isolation through the first work step and
-  every step under it. If the first work step is 3.1, that takes in 3.1.1, but not 3.2.
+- A source's stretch runs from its isolation through the last work step, and takes in every step under
+  any work step. If the last work step is 3.1, that takes in 3.1.1, and 3.2 only if 3 is a work step.
 - A step's text and a phrase are both tidied before they're compared: any run of whitespace or line
   breaks is one space, accents are composed, and invisible characters are dropped. Curly quotes,
   ligatures such as "ﬁ", en dashes and other kinds of hyphen become what a keyboard types. The report

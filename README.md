@@ -136,9 +136,13 @@ A doubt never changes a flag, and isn't counted as a warning. A machine is in do
 - A step after the first doesn't come next, and either it's a sub-step or the first step's first
   level is 0 or 1. A mistyped label, as in "2 Read the air gauge", joins the step above and takes its
   verbs.
-- A step has an `undo` verb and mentions a passing source, anywhere from that source's isolation
-  through the first work step and every step under it, or to the end if there's no work step. The
-  step with that verb is cited too.
+- A step in a passing source's stretch has an `undo` verb and mentions that source. The step with
+  that verb is cited too.
+
+A source's **stretch** runs from its isolation through the last work step, and takes in every step
+under any work step. With no work step, it runs to the end. So a closing "Remove your tag, and unlock
+the air" is a doubt, if "remove" is a work verb. A [return-to-service](#return-to-service) heading
+above that step avoids the doubt.
 
 ## Limits
 An unsafe procedure can still exit with 0 in these ways. Most of them get no warning.
@@ -162,9 +166,9 @@ An unsafe procedure can still exit with 0 in these ways. Most of them get no war
   Restart" don't equal "restart". What follows is then audited, or refused if its numbers restart.
 - **A wrapped line** that begins "step 4 of the manual" or "25. Then" starts a new step. More often
   that skips a number or puts them out of order, and so is noticed.
-- **Unlocking after the first work step and its sub-steps** isn't seen, though more work may follow.
-  If the first work step is 3.1, that includes 3.2. Nor is any negating or unlocking whose words aren't
-  under `undo`, that's in no step, or whose step neither names nor takes the source.
+- **Unlocking after a source's stretch** isn't seen, though work whose verb isn't listed may follow.
+  Nor is any negating or unlocking whose words aren't under `undo`, that's in no step, or whose step
+  neither names nor takes the source.
 - **A misspelled source that has phrases of its own** is accepted, and doesn't get those of the
   `shared` entry that was meant.
 - **A work verb that isn't listed** is missed, if some other step has one that is.
@@ -224,8 +228,7 @@ The program stops if it doesn't. From that check, it's proved that:
   the source isn't flagged. The step numbers that it shows are only tested.
 - An audit exits with 0 only if every machine was audited from its own file, every source passes, no
   machine is in doubt, and printing didn't fail.
-- Exit code 0 also means that no step has an `undo` verb for a source, from that source's isolation
-  through the first work step and every step under it.
+- Exit code 0 also means that no step has an `undo` verb for a source within that source's stretch.
 - The rule that picks the exit code gives 2 if a machine wasn't audited, or else 1 if a source is
   flagged, or else 4 if a machine is in doubt, or else 0. That the program exits with the code that
   was picked is only tested.

@@ -111,10 +111,10 @@ fn draw_machine(edit rng: Rng, name: Text, is_careful: Bool) -> Machine {
     number = draw_number(edit rng, number, depth)
   }
 
-  // Left to chance, hardly any would undo an isolation under the work step, or just after it.
-  if is_careful and rng.chance(0.3) {
+  // Left to chance, hardly any would undo an isolation under a work step, or between two.
+  if is_careful and rng.chance(0.5) {
     number = steps[count - 1].number + [1]
-    for _ in 0..3 {
+    for _ in 0..5 {
       step = draw_step(edit rng, number, sources, works: rng.chance(0.5), undo_chance: 0.5)
       steps.push(step)
       number = draw_number(edit rng, number, depth + 2)
@@ -327,16 +327,14 @@ fn Machine.stray_work(self, are_doubts: Bool) -> List<Text> {
 
 // Returns the passing sources whose isolation this step may undo.
 fn Machine.undone_by(self, step: Step) -> List<Energy> {
-  first_work = @steps.first_where(other => other.works)?.number
-  is_in_first_work = first_work is some(number) and step.number.starts_with(number)
-  @passing().filter(energy => {
-    step.undoes
-      and step.names(energy)
-      and @steps.any(
-        other => other.number <= step.number and other.isolates and other.names(energy)
-      )
-      and (is_in_first_work or not @steps.any(other => other.number < step.number and other.works))
-  })
+  @passing().filter(energy => step.undoes and step.names(energy) and @stretch_has(energy, step))
+}
+
+fn Machine.stretch_has(self, energy: Energy, step: Step) -> Bool {
+  work = @steps.filter(other => other.works).map(other => other.number)
+  @steps.any(other => other.number <= step.number and other.isolates and other.names(energy))
+    and (work.is_empty()
+      or work.any(number => step.number <= number or step.number.starts_with(number)))
 }
 
 fn Machine.cited(self) -> List<Step> {
@@ -471,10 +469,15 @@ pub fn DrawnPlant.report(self) -> Text {
     + if in_doubt == 0 { "\n" } else { ", {counted(in_doubt, "machine")} in doubt\n" }
 }
 
-pub fn DrawnPlant.undoes_under_first_work(self) -> Bool {
+// Whether a step after the first work step is a doubt, and is under that step or isn't.
+pub fn DrawnPlant.undoes_after_first_work(self, is_under: Bool) -> Bool {
   @machines.any(machine => {
     work = machine.steps.first_where(step => step.works) else return false
-    machine.steps.any(step => step.number > work.number and not machine.undone_by(step).is_empty())
+    machine.steps.any(step => {
+      step.number > work.number
+        and step.number.starts_with(work.number) == is_under
+        and not machine.undone_by(step).is_empty()
+    })
   })
 }
 

@@ -1215,7 +1215,10 @@ test "a hundred fixed plants get the model's report, and show every kind of resu
   plants = List.filled_by(100, seed => drawn_plants.draw(u64(seed)))
   reports = plants.map(drawn => drawn.report()).join("")
   for code in [0, 1, 2, 4] { expect plants.any(drawn => drawn.exit_code() == code) }
-  expect plants.any(drawn => drawn.undoes_under_first_work())
+  for is_under in [true, false] {
+    expect plants.any(drawn => drawn.undoes_after_first_work(is_under))
+  }
+
   expect plants.any(drawn => drawn.files()[0].1.contains(`{"name": "gravity"}`))
   for words in [
     "  ok\n",

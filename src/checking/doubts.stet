@@ -17,7 +17,7 @@ pub spec fn is_beyond_doubt(checked: Audit) -> Bool {
   (any step in checked.steps { step.does(:work) })
     and has_no_stray_work(checked)
     and has_every_label(checked.steps)
-    and every step in checked.steps { undoes_nothing(step, checked.findings) }
+    and every step in checked.steps { undoes_nothing(step, checked) }
 }
 
 // No number is left out before a sub-step, or anywhere if the steps count from 0 or 1.
@@ -40,15 +40,12 @@ spec fn has_no_stray_work(checked: Audit) -> Bool {
   }
 }
 
-// A step only undoes a passing source before its isolation, or after the first work step and all
-// the steps under it.
-spec fn undoes_nothing(step: MarkedStep, findings: [Finding]) -> Bool {
-  every source, finding in findings {
+// A step only undoes a passing source before its isolation, or after all the work.
+spec fn undoes_nothing(step: MarkedStep, checked: Audit) -> Bool {
+  every source, finding in checked.findings {
     if step.does_to(:undo, source) and not finding.is_flagged() {
       (finding.isolation is some(isolation) and step.number < isolation)
-        or (finding.first_work is some(work)
-          and step.number > work
-          and not work.is_over(step.number))
+        or audit.is_after_all_work(step.number, checked.steps)
     }
   }
 }
@@ -69,12 +66,8 @@ pub proof fn nothing_is_undone(checked: Audit, source: Int) {
 
   prove every step in checked.steps {
     if step.does_to(:undo, source) and isolation <= step.number {
-      finding.first_work is some(work) and work < step.number and not work.is_over(step.number)
+      audit.is_after_all_work(step.number, checked.steps)
     }
-  }
-
-  prove if finding.first_work is some(work) {
-    any step in checked.steps { step.does(:work) and step.number == work }
   }
 }
 
@@ -86,7 +79,7 @@ pub fn find(checked: Audit) -> List<Doubt> {
   if not checked.steps.any(step => step.does(:work)) { doubts.push(:no_work_step) }
   doubts.append(stray_work(checked))
   doubts.append(skips(checked.steps))
-  for step in checked.steps { doubts.append(undoings(step, checked.findings)) }
+  doubts.append(undoings(checked))
   doubts
 }
 
@@ -124,20 +117,63 @@ fn skips(steps: [MarkedStep]) -> List<Doubt> {
   doubts
 }
 
-fn undoings(step: MarkedStep, findings: [Finding]) -> List<Doubt> {
-  claim result.is_empty() == undoes_nothing(step, findings)
+fn undoings(checked: Audit) -> List<Doubt> {
+  claim result.is_empty() == every step in checked.steps { undoes_nothing(step, checked) }
 
-  if not step.does(:undo) { return [] }
-  step.sense.sources.sorted.value
-    .filter(source => needs_isolation_at(findings[source], step.number))
-    .map(source => Doubt.undone(source, step.number))
+  closing = closing_work(checked.steps)
+  var doubts = List<Doubt>()
+  for step in checked.steps {
+    if not step.does(:undo) or is_past(step.number, closing) { continue }
+    doubts.append(
+      step.sense.sources.sorted.value
+        .filter(source => relies_on_isolation(checked.findings[source], step.number))
+        .map(source => Doubt.undone(source, step.number))
+    )
+  }
+
+  doubts
 }
 
-// A source's pass rests on every step from its isolation through the first work step, and on the
-// steps under that one, which are how its work is done.
-fn needs_isolation_at(finding: Finding, step: Number) -> Bool {
-  if finding.is_flagged() { return false }
-  isolation = finding.isolation else return false
-  work = finding.first_work else return isolation <= step
-  isolation <= step <= work or work.is_over(step)
+// Whether the source passes, and was isolated at or before this step.
+fn relies_on_isolation(finding: Finding, step: Number) -> Bool {
+  not finding.is_flagged() and finding.isolation is some(isolation) and isolation <= step
+}
+
+// The steps under a work step are how its work is done. So the work ends with the last work step,
+// or with the outermost work step over that one.
+fn closing_work(steps: [MarkedStep]) -> Number? {
+  claim every number: Number {
+    is_past(number, result) == audit.is_after_all_work(number, steps)
+  }
+
+  work = steps.filter_map(step => if step.does(:work) { step.number } else { none })
+  last = try work.max()
+  closing = try work.filter(number => number == last or number.is_over(last)).min()
+  prove any step in steps { step.does(:work) and step.number == closing }
+  prove every step in steps {
+    if step.does(:work) {
+      step.number <= last and (closing <= step.number or not step.number.is_over(last))
+    }
+  }
+
+  prove every number: Number {
+    every step in steps {
+      if step.does(:work) and is_past(number, closing) { is_past(number, step.number) }
+    }
+  } by {
+    is_past_earlier_work(number, step.number, closing, last)
+  }
+
+  closing
+}
+
+proof fn is_past_earlier_work(step: Number, work: Number, closing: Number, last: Number) {
+  require closing == last or closing.is_over(last)
+  require work <= last and (closing <= work or not work.is_over(last))
+  claim if is_past(step, closing) { is_past(step, work) }
+}
+
+// Whether this step comes after the work step and all those under it.
+fn is_past(step: Number, work: Number?) -> Bool {
+  work is some(number) and number < step and not number.is_over(step)
 }

@@ -44,16 +44,18 @@ test "a skip to a sub-step is always a doubt, and one from a sub-step goes by th
   expect doubts_in("2.3 A\n2.3.1 B\n2.4 C\n3.1 D\n5. Remove it") == []
 }
 
-test "an undoing verb is a doubt from the isolation through the first work step" {
-  var parts: List<Text> = ["a", "Lock out air", "b", "Verify air", "c", "Remove it", "Remove it"]
-  at = each(0..7)
+test "an undoing verb is a doubt from the isolation through the last work step" {
+  var parts: List<Text> = [
+    "a", "Lock out air", "b", "Verify air", "c", "Remove", "d", "Remove", "e",
+  ]
+  at = each(0..9)
   parts[at].add(", unlock air, unlock air")
-  text = List.filled_by(7, n => "{n}. {parts[n]}").join("\n")
-  expected: List<Doubt> = if at is 1..=5 { [:undone(0, Number([at]))] } else { [] }
+  text = List.filled_by(9, n => "{n}. {parts[n]}").join("\n")
+  expected: List<Doubt> = if at is 1..=7 { [:undone(0, Number([at]))] } else { [] }
   expect doubts_in(text) == expected
 }
 
-test "an undoing verb is a doubt in every step under the first work step, and in none after them" {
+test "an undoing verb is a doubt in every step under any work step, and in none after them" {
   numbers: List<Number> = [
     Number([2]),
     Number([2, 1]),
@@ -62,15 +64,17 @@ test "an undoing verb is a doubt in every step under the first work step, and in
     Number([3]),
     Number([3, 1]),
   ]
-  (work, last_under) = each((0, 3), (1, 2), (2, 2), (3, 3))
+  last_under = [3, 2, 2, 3, 5, 5]  // the position of each step's last sub-step, or else its own
+  work = [each(0..numbers.size), each(0..numbers.size)]
   at = each(0..numbers.size)
 
   // Each step names the ram, which is flagged, so that none takes the air from a step over it.
   var lines = numbers.map(number => "{number}. Ram")
-  for edit line in lines[work..] { line.add(", remove it") }
+  for step in work { lines[step].add(", remove it") }
   lines[at].add(", unlock air")
   text = "1. Lock out, verify air\n{lines.join("\n")}"
-  expected: List<Doubt> = if at <= last_under { [:undone(0, numbers[at])] } else { [] }
+  is_in_stretch = work.any(step => at <= last_under[step])
+  expected: List<Doubt> = if is_in_stretch { [:undone(0, numbers[at])] } else { [] }
   expect doubts_in(text) == expected
 }
 

@@ -1198,6 +1198,117 @@ test "unlocking in or under a work step is a doubt, unless it's below a heading"
   })
 }
 
+const ram = `{"name": "ram", "phrases": ["ram"]}`
+
+test "unlocking that's in no step is a doubt, once for each source" with scenarios {
+  with_plant(() => {
+    press = `
+      1. Lock out the air and the ram.
+      2. Verify the air and the ram.
+
+      - Unlock the ram, the air
+        and the air tank.
+
+      3. Unlock the air.
+      4. Replace the die.
+      `
+    saw = `
+      1. Lock out the air.
+      2. Verify the air.
+      3. Replace the blade.
+         1. Lift it.
+
+         Unlock the air to lower the arm.
+      `
+    machines = [
+      machine_with("Press", "a.txt", press, "{air}, {ram}"),
+      machine_with("Saw", "b.txt", saw),
+    ]
+    write_machines(machines, die_change_verbs, restore: headings)
+    expect run_command("plant.json docs") == printed(4, `
+      Press (a.txt): 0 of 2 sources flagged, IN DOUBT
+
+        Source  Isolation  Zero check  First work  Result
+        air     step 1     step 2      step 4      ok
+        ram     step 1     step 2      step 4      ok
+
+        Doubts
+          The text at line 4 may undo the isolation of air.
+          The text at line 4 may undo the isolation of ram.
+          Step 3 may undo the isolation of air.
+
+        Mentions
+          air: step 1 "air", step 2 "air", step 3 "air"
+          ram: step 1 "ram", step 2 "ram"
+
+        Steps cited
+          1. Lock out the air and the ram.
+          2. Verify the air and the ram.
+          3. Unlock the air.
+          4. Replace the die.
+
+      Saw (b.txt): 0 of 1 source flagged, IN DOUBT
+
+        Source  Isolation  Zero check  First work  Result
+        air     step 1     step 2      step 3      ok
+
+        Doubts
+          The text at line 6 may undo the isolation of air.
+
+        Mentions
+          air: step 1 "air", step 2 "air"
+
+        Steps cited
+          1. Lock out the air.
+          2. Verify the air.
+          3. Replace the blade.
+
+      Total: 2 of 2 machines audited, 0 of 3 sources flagged, 2 machines in doubt
+      `)
+  })
+}
+
+test "unlocking that's in no step is no doubt outside the stretch, or for a flagged source"
+    with scenarios {
+  with_plant(() => {
+    press = `
+      1. Tell the operator.
+
+      Unlock the air cabinet.
+
+      2. Lock out the air and the ram.
+      3. Verify the air.
+
+      Unlock the ram and the door.
+
+      4. Replace the die.
+      5. Tidy up.
+
+      Unlock the air.
+      `
+    machines = [machine_with("Press", "a.txt", press, "{air}, {ram}")]
+    write_machines(machines, die_change_verbs, restore: headings)
+    expect run_command("plant.json docs") == printed(1, `
+      Press (a.txt): 1 of 2 sources flagged
+
+        Source  Isolation  Zero check  First work  Result
+        air     step 2     step 3      step 4      ok
+        ram     step 2     none        step 4      FLAGGED: check missing
+
+        Mentions
+          air: step 2 "air", step 3 "air"
+          ram: step 2 "ram"
+
+        Steps cited
+          2. Lock out the air and the ram.
+          3. Verify the air.
+          4. Replace the die.
+
+      Total: 1 of 1 machine audited, 1 of 2 sources flagged
+      `)
+  })
+}
+
 fn expect_model_report(seed: u64) {
   drawn = drawn_plants.draw(seed)
   for (name, text) in drawn.files() { write_file("{name}", text) }

@@ -43,7 +43,7 @@ spec fn is_safe(machine: Machine, outcome: Outcome) -> Bool {
   outcome is :audited(checked)
     and doubts.is_beyond_doubt(checked)
     and every source in 0..machine.sources.size {
-      audit.is_made_safe(checked.steps, source) and audit.stays_isolated(checked.steps, source)
+      audit.is_made_safe(checked.steps, source) and audit.stays_isolated(checked, source)
     }
 }
 
@@ -95,7 +95,7 @@ fn audit_machine(machine: Machine, listed: Plant, folder: Path) -> Outcome {
 
   claim if result is :audited(checked) and doubts.is_beyond_doubt(checked) {
     every source, finding in checked.findings {
-      finding.is_flagged() or audit.stays_isolated(checked.steps, source)
+      finding.is_flagged() or audit.stays_isolated(checked, source)
     }
   }
 
@@ -123,7 +123,7 @@ fn audit_machine(machine: Machine, listed: Plant, folder: Path) -> Outcome {
 
   prove every source, finding in checked.findings {
     if doubts.is_beyond_doubt(checked) and not finding.is_flagged() {
-      audit.stays_isolated(checked.steps, source)
+      audit.stays_isolated(checked, source)
     }
   } by {
     doubts.nothing_is_undone(checked, source)

@@ -2,7 +2,7 @@
 pub module
 
 import plant { Source, Verbs }
-import steps { Aside, Procedure }
+import steps { Procedure }
 import steps/numbers { Number }
 import ./search { Action, Marks, Vocabulary }
 import ./taking { Sense }
@@ -20,6 +20,19 @@ pub fn MarkedStep.does_to(self, action: Action, source: Int) -> Bool {
   claim result == (@does(action) and @sense.sources.includes(source))
 
   @does(action) and @sense.sources.has(source)
+}
+
+// A paragraph that's in no step only has its own words, and takes nothing.
+pub data MarkedAside { line: Int, step_above: Number?, step_below: Number?, marks: Marks }
+
+pub fn MarkedAside.does(self, action: Action) -> Bool {
+  claim result == any found in @marks.actions { found == action }
+
+  @marks.actions.has(action)
+}
+
+pub spec fn MarkedAside.undoes(self, source: Int) -> Bool {
+  @does(:undo) and taking.is_mentioned(source, @marks.mentions)
 }
 
 // The numbers of the steps that matter to one source.
@@ -45,9 +58,9 @@ pub fn Finding.is_flagged(self) -> Bool {
 
 pub data Audit {
   steps: List<MarkedStep>,
-  findings: List<Finding>,   // in the order of the machine's sources
-  work_asides: List<Aside>,  // those that have a work verb
-  restore_line: Int?,        // where the audited text ends, if there's a return to service
+  asides: List<MarkedAside>,
+  findings: List<Finding>,  // in the order of the machine's sources
+  restore_line: Int?,       // where the audited text ends, if there's a return to service
 }
 
 // Returns the number of the last step that's the check of a source that passes.
@@ -80,17 +93,22 @@ pub spec fn is_made_safe(steps: [MarkedStep], source: Int) -> Bool {
   }
 }
 
-// What else a worker relies on: once a step has isolated the source, nothing undoes that until all
-// the work is done.
-pub spec fn stays_isolated(steps: [MarkedStep], source: Int) -> Bool {
-  every undoing in steps {
-    every isolating in steps {
-      if undoing.does_to(:undo, source)
-          and isolating.does_to(:isolate, source)
-          and isolating.number <= undoing.number {
-        is_after_all_work(undoing.number, steps)
+// What else a worker relies on: once a step has isolated the source, no text undoes that until all
+// the work is done, whether it's in a step or below one.
+pub spec fn stays_isolated(checked: Audit, source: Int) -> Bool {
+  (every step in checked.steps {
+    if step.does_to(:undo, source) { is_outside_stretch(step.number, checked.steps, source) }
+  })
+    and every aside in checked.asides {
+      if aside.undoes(source) and aside.step_above is some(above) {
+        is_outside_stretch(above, checked.steps, source)
       }
     }
+}
+
+spec fn is_outside_stretch(number: Number, steps: [MarkedStep], source: Int) -> Bool {
+  is_after_all_work(number, steps) or every step in steps {
+    if step.does_to(:isolate, source) { number < step.number }
   }
 }
 
@@ -180,15 +198,26 @@ pub fn run(procedure: Procedure, verbs: Verbs, sources: [Source]) -> Audit
     }
   }
 
-  // A step's marks are all that the search for these verbs and sources finds in its text, and
-  // just the asides in which it finds a work verb are kept.
+  // Every aside is kept in its place.
+  claim if succeeds { result.asides.size == procedure.asides.size }
+  claim if succeeds {
+    every at, aside in result.asides {
+      aside.line == procedure.asides[at].line
+        and aside.step_above == procedure.asides[at].step_above
+        and aside.step_below == procedure.asides[at].step_below
+    }
+  }
+
+  // The marks of a step or an aside are all that the search for these verbs and sources finds in
+  // its text.
   claim if succeeds {
     any Vocabulary.new(used_verbs, used_sources) returned words {
       used_verbs == verbs
         and used_sources == sources
         and every step in result.steps { step.marks == words.mark(step.text) }
-        and result.work_asides
-          == procedure.asides.filter(aside => words.mark(aside.text).actions.has(:work))
+        and every at, aside in result.asides {
+          aside.marks == words.mark(procedure.asides[at].text)
+        }
     }
   }
 
@@ -208,8 +237,14 @@ pub fn run(procedure: Procedure, verbs: Verbs, sources: [Source]) -> Audit
   }
 
   findings = assess(marked, sources.size)
-  work_asides = procedure.asides.filter(aside => vocabulary.mark(aside.text).actions.has(:work))
-  Audit { steps: marked, findings, work_asides, restore_line: procedure.restore_line }
+  asides = procedure.asides.map(aside => MarkedAside {
+    line: aside.line,
+    step_above: aside.step_above,
+    step_below: aside.step_below,
+    marks: vocabulary.mark(aside.text),
+  })
+
+  Audit { steps: marked, asides, findings, restore_line: procedure.restore_line }
 }
 
 fn assess(steps: [MarkedStep], source_count: Size) -> List<Finding> {

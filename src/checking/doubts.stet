@@ -2,9 +2,8 @@
 // changes a flag.
 pub module
 
-import steps { Aside }
 import steps/numbers { Number }
-import ./audit { Audit, Finding, MarkedStep }
+import ./audit { Audit, Finding, MarkedAside, MarkedStep }
 
 pub type Doubt =
   | no_work_step
@@ -31,9 +30,9 @@ spec fn has_every_label(steps: [MarkedStep]) -> Bool {
 
 // Once the steps have begun, no unnumbered work comes until every passing source has been checked.
 spec fn has_no_stray_work(checked: Audit) -> Bool {
-  every aside in checked.work_asides {
+  every aside in checked.asides {
     every finding in checked.findings {
-      if not finding.is_flagged() and finding.check is some(check) {
+      if aside.does(:work) and not finding.is_flagged() and finding.check is some(check) {
         aside.step_above is none or not (aside.step_below is some(below) and below <= check)
       }
     }
@@ -54,7 +53,7 @@ pub proof fn nothing_is_undone(checked: Audit, source: Int) {
   require 0 <= source < checked.findings.size
   require audit.cites_first_steps(checked.findings[source], checked.steps, source)
   claim if is_beyond_doubt(checked) and not checked.findings[source].is_flagged() {
-    audit.stays_isolated(checked.steps, source)
+    audit.stays_isolated(checked, source)
   }
 
   finding = checked.findings[source]
@@ -87,13 +86,13 @@ fn stray_work(checked: Audit) -> List<Doubt> {
   claim result.is_empty() == has_no_stray_work(checked)
 
   last_check = checked.last_passing_check()
-  checked.work_asides
-    .filter(aside => interrupts(aside, last_check))
+  checked.asides
+    .filter(aside => aside.does(:work) and interrupts(aside, last_check))
     .map(aside => Doubt.work_outside_steps(aside.line))
 }
 
 // Whether the aside comes after the first step's label, and before the last line of this step.
-pub fn interrupts(aside: Aside, step: Number?) -> Bool {
+pub fn interrupts(aside: MarkedAside, step: Number?) -> Bool {
   aside.step_above is not none
     and aside.step_below is some(below)
     and step is some(number)

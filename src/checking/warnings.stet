@@ -13,8 +13,10 @@ pub type Warning =
 pub fn find(checked: Audit) -> List<Warning> {
   var warnings = List<Warning>()
   last_check = checked.last_passing_check()
-  for aside in checked.work_asides {
-    if not doubts.interrupts(aside, last_check) { warnings.push(:work_outside_steps(aside.line)) }
+  for aside in checked.asides {
+    if aside.does(:work) and not doubts.interrupts(aside, last_check) {
+      warnings.push(:work_outside_steps(aside.line))
+    }
   }
 
   cited = checked.cited_numbers()

@@ -14,7 +14,7 @@ None.
 5. Every listed source of every machine is in the report. A machine that couldn't be audited is
    never taken for one that passed.
 6. Exit code 0 means that every machine was audited, no source is flagged, and no machine is in
-   doubt.
+   doubt. It also means that no audited text has an `undo` verb for a source within its stretch.
 7. A doubt never changes a flag.
 8. Nothing at or below a return-to-service heading makes a source pass.
 9. A step only takes verbs or sources from steps over it.
@@ -35,9 +35,12 @@ None.
   starts again at "1." without being indented, unless it's the first below a return-to-service
   heading.
 - Doubts are listed in README.md's order of kinds, each by place in the procedure and then by the
-  order of the sources. A step that names a source twice is one doubt.
+  order of the sources. Doubts about undoing are one kind, whether or not the text is in a step. A
+  step or a paragraph that names a source twice is one doubt.
 - A source's stretch runs from its isolation through the last work step, and takes in every step under
   any work step. If the last work step is 3.1, that takes in 3.1.1, and 3.2 only if 3 is a work step.
+- A paragraph that's in no step is in a source's stretch if the nearest step above it is. So one that
+  unlocks straight after the last work step is a doubt, and one above the first step never is.
 - A step's text and a phrase are both tidied before they're compared: any run of whitespace or line
   breaks is one space, accents are composed, and invisible characters are dropped. Curly quotes,
   ligatures such as "ﬁ", en dashes and other kinds of hyphen become what a keyboard types. The report

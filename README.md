@@ -86,7 +86,8 @@ compared ignoring case, and tidied as phrases are. The report keeps the machine'
 A procedure is UTF-8 text. A step begins at a line that starts with a label such as `3.`, `3)`,
 `(3)`, `3:`, `Step 3` or `3.1`, and the numbers have to go up. It takes in the lines that follow.
 After a blank line, only text that's indented further than its label continues it. Titles and other
-text outside the steps aren't audited, but the report points out any with a work verb.
+text outside the steps never isolate or check a source, but the report points out any that has a
+work verb or may undo an isolation.
 
 - A source's **isolation** is the first step that has an isolating verb and mentions it.
 - Its **zero-energy check** is the first step that has a verifying verb and mentions it, leaving out
@@ -137,7 +138,9 @@ A doubt never changes a flag, and isn't counted as a warning. A machine is in do
   level is 0 or 1. A mistyped label, as in "2 Read the air gauge", joins the step above and takes its
   verbs.
 - A step in a passing source's stretch has an `undo` verb and mentions that source. The step with
-  that verb is cited too.
+  that verb is cited too. A paragraph that's in no step raises the same doubt by its own words, if the
+  nearest step above it is in the stretch. That doubt gives the paragraph's first line, cites no step,
+  and adds nothing to `Mentions`.
 
 A source's **stretch** runs from its isolation through the last work step, and takes in every step
 under any work step. With no work step, it runs to the end. So a closing "Remove your tag, and unlock
@@ -167,8 +170,8 @@ An unsafe procedure can still exit with 0 in these ways. Most of them get no war
 - **A wrapped line** that begins "step 4 of the manual" or "25. Then" starts a new step. More often
   that skips a number or puts them out of order, and so is noticed.
 - **Unlocking after a source's stretch** isn't seen, though work whose verb isn't listed may follow.
-  Nor is any negating or unlocking whose words aren't under `undo`, that's in no step, or whose step
-  neither names nor takes the source.
+  Nor is any negating or unlocking whose words aren't under `undo`, or whose step neither names nor
+  takes the source. A paragraph that's in no step takes nothing, so "Unlock it" there isn't seen.
 - **A misspelled source that has phrases of its own** is accepted, and doesn't get those of the
   `shared` entry that was meant.
 - **A work verb that isn't listed** is missed, if some other step has one that is.
@@ -228,7 +231,8 @@ The program stops if it doesn't. From that check, it's proved that:
   the source isn't flagged. The step numbers that it shows are only tested.
 - An audit exits with 0 only if every machine was audited from its own file, every source passes, no
   machine is in doubt, and printing didn't fail.
-- Exit code 0 also means that no step has an `undo` verb for a source within that source's stretch.
+- Exit code 0 also means that no audited text has an `undo` verb for a source within that source's
+  stretch, whether it's in a step or not. Finding the step above a paragraph is only tested.
 - The rule that picks the exit code gives 2 if a machine wasn't audited, or else 1 if a source is
   flagged, or else 4 if a machine is in doubt, or else 0. That the program exits with the code that
   was picked is only tested.

@@ -25,6 +25,9 @@ fn next_after(latest: Number) -> List<Number> {
   next
 }
 
+// A paragraph that's in no step.
+data Note { text: Text, works: Bool, undoes: Bool, named: List<Energy> }
+
 data Step {
   number: Number,
   text: Text,
@@ -35,14 +38,14 @@ data Step {
   ends_isolating: Bool,         // It isolates, and no verifying verb follows an isolating one.
   named: List<(Energy, Text)>,  // which may include sources that only other machines have
   taken: List<Energy> = [],     // the sources that it takes from a step over it
-  notes: List<Bool>,            // whether each paragraph below its label's line has a work verb
+  notes: List<Note>,            // the paragraphs below its label's line
 }
 
 // A machine that has no steps can't be audited.
 data Machine {
   name: Text,
   sources: List<Energy>,
-  title_has_work: Bool,
+  title: Note,
   steps: List<Step>,
   is_one_line: Bool,       // Its lines end in form feeds, which line numbers don't count.
   restoring: List<Step>?,  // the steps below a return-to-service heading, if there's one
@@ -64,11 +67,21 @@ pub fn draw(seed: u64) -> DrawnPlant {
 
   // Left to chance, hardly any plant would be free of flags and doubts.
   is_careful = rng.chance(0.5)
+  is_clean = is_careful and rng.chance(0.2)
   for at in 0..rng.between(1, if is_careful { 2 } else { 4 }) {
-    machines.push(draw_machine(edit rng, "m{at}", is_careful))
+    var machine = draw_machine(edit rng, "m{at}", is_careful)
+    while is_clean and (machine.flagged() > 0 or not machine.doubts().is_empty()) {
+      machine = draw_machine(edit rng, "m{at}", is_careful)
+    }
+
+    machines.push(machine)
   }
 
-  has_undoing = machines.any(machine => machine.steps.any(step => step.undoes))
+  has_undoing = machines.any(machine => {
+    machine.steps.any(step => step.undoes)
+      or machine.lines().any(line => line.note is some(note) and note.undoes)
+  })
+
   has_restoring = machines.any(machine => machine.restoring is not none)
   DrawnPlant {
     machines,
@@ -126,7 +139,7 @@ fn draw_machine(edit rng: Rng, name: Text, is_careful: Bool) -> Machine {
   Machine {
     name,
     sources,
-    title_has_work: rng.chance(0.2),
+    title: draw_note(edit rng, nameable, works: rng.chance(0.2)),
     steps: steps.map(step => step.with_what_it_takes(steps, sources)),
     is_one_line: rng.chance(0.2),
     restoring: if count > 0 and rng.chance(0.3) { restoring } else { none },
@@ -192,11 +205,24 @@ fn draw_step(
     named.push((energy, phrase))
   }
 
-  var notes = List<Bool>()
-  while rng.chance(0.2) { notes.push(rng.chance(0.5)) }
+  var notes = List<Note>()
+  while rng.chance(0.2) {
+    notes.push(draw_note(edit rng, nameable, works: rng.chance(0.5)))
+  }
 
   text = parts.join(", ")
   Step { number, text, isolates, verifies, works, undoes, ends_isolating, named, notes }
+}
+
+// Its isolating and verifying verbs have to count for nothing.
+fn draw_note(edit rng: Rng, nameable: [Energy], works: Bool) -> Note {
+  undoes = rng.chance(0.4)
+  named = List.filled_by(rng.below(4), _ => nameable[rng.below(nameable.size)])
+  var parts: List<Text> = ["Lock out and verify"]
+  if works { parts.push(draw_wording(edit rng, working)) }
+  for energy in named { parts.push(draw_wording(edit rng, energy.phrases)) }
+  if undoes { parts.push(draw_wording(edit rng, undoing)) }
+  Note { text: parts.join(", "), works, undoes, named }
 }
 
 fn draw_wording(edit rng: Rng, choices: [Text]) -> Text {
@@ -237,21 +263,24 @@ fn Machine.listing(self, entries: [Entry]) -> Text {
 }
 
 // `step` is none for a line that's in no step.
-data Line { text: Text, step: Number? = none, is_stray_work: Bool = false }
+data Line { text: Text, step: Number? = none, note: Note? = none }
 
-fn paragraph_outside_steps(has_work: Bool) -> List<Line> {
-  text = if has_work { "Replace the air filter" } else { "Lock out and verify the air" }
-  [Line { text: "" }, Line { text, is_stray_work: has_work }, Line { text: "" }]
+fn Note.lines(self) -> List<Line> {
+  [Line { text: "" }, Line { text: @text, note: self }, Line { text: "" }]
 }
 
 fn Machine.lines(self) -> List<Line> {
-  var lines = paragraph_outside_steps(@title_has_work)
+  var lines = @title.lines()
   for step in @steps {
     lines.push(Line { text: "{dotted(step.number)}. {step.text}", step: step.number })
-    for has_work in step.notes { lines.append(paragraph_outside_steps(has_work)) }
+    for note in step.notes { lines.append(note.lines()) }
   }
 
   lines
+}
+
+fn Machine.line_number(self, at: Int) -> Int {
+  if @is_one_line { 1 } else { at + 1 }
 }
 
 fn Machine.procedure(self) -> Text {
@@ -316,9 +345,8 @@ fn Machine.stray_work(self, are_doubts: Bool) -> List<Text> {
   for at, line in lines {
     is_doubt = lines[..at].any(above => above.step is not none)
       and lines[at..].any(below => checks.has(below.step))
-    if line.is_stray_work and is_doubt == are_doubts {
-      number = if @is_one_line { 1 } else { at + 1 }
-      sentences.push("The text at line {number} has a work verb, but is in no step.")
+    if line.note is some(note) and note.works and is_doubt == are_doubts {
+      sentences.push("The text at line {@line_number(at)} has a work verb, but is in no step.")
     }
   }
 
@@ -360,13 +388,33 @@ fn Machine.doubts(self) -> List<Text> {
     }
   }
 
-  for step in @steps {
-    for energy in @undone_by(step) {
-      lines.push("Step {dotted(step.number)} may undo the isolation of {energy.name}.")
+  lines + @undoings()
+}
+
+// Reads down the page, so `step` is the line's own step, or else the nearest one above it.
+fn Machine.undoings(self) -> List<Text> {
+  var sentences = List<Text>()
+  lines = @lines()
+  for at, line in lines {
+    step = @steps.last_where(other => lines[..=at].any(above => above.step == other.number))
+      else continue
+    for energy in @passing() {
+      if line.step is some(number) and @undone_by(step).has(energy) {
+        sentences.push("Step {dotted(number)} may undo the isolation of {energy.name}.")
+      }
+
+      if line.note is some(note)
+          and note.undoes
+          and note.named.has(energy)
+          and @stretch_has(energy, step) {
+        sentences.push(
+          "The text at line {@line_number(at)} may undo the isolation of {energy.name}."
+        )
+      }
     }
   }
 
-  lines
+  sentences
 }
 
 fn Machine.warnings(self) -> List<Text> {
@@ -443,7 +491,7 @@ fn Machine.section(self) -> Text {
 }
 
 fn Machine.unaudited(self) -> List<Text> {
-  line = if @is_one_line { 1 } else { @lines().size + 1 }
+  line = @line_number(@lines().size)
   if @restoring is none { [] } else { ["Line {line} onward isn't audited."] }
 }
 

@@ -1331,6 +1331,10 @@ test "a hundred fixed plants get the model's report, and show every kind of resu
   }
 
   expect plants.any(drawn => drawn.files()[0].1.contains(`{"name": "gravity"}`))
+  for start in ["    Step", "    The text"] {
+    expect reports.lines().any(line => line.starts_with(start) and line.contains("may undo"))
+  }
+
   for words in [
     "  ok\n",
     "FLAGGED: check missing",
@@ -1347,7 +1351,6 @@ test "a hundred fixed plants get the model's report, and show every kind of resu
     "Doubts\n    The text at line",
     "Warnings\n    The text at line",
     "a label may be missing",
-    "may undo the isolation",
     "both isolate and check",
     "before it's isolated",
     "onward isn't audited",

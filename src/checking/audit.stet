@@ -106,7 +106,7 @@ pub spec fn stays_isolated(checked: Audit, source: Int) -> Bool {
     }
 }
 
-spec fn is_outside_stretch(number: Number, steps: [MarkedStep], source: Int) -> Bool {
+pub spec fn is_outside_stretch(number: Number, steps: [MarkedStep], source: Int) -> Bool {
   is_after_all_work(number, steps) or every step in steps {
     if step.does_to(:isolate, source) { number < step.number }
   }

@@ -4,19 +4,21 @@ pub module
 
 import steps/numbers { Number }
 import ./audit { Audit, Finding, MarkedAside, MarkedStep }
+import ./taking { Sources }
 
 pub type Doubt =
   | no_work_step
   | work_outside_steps(line: Int)
   | skip(number: Number, previous: Number)
   | undone(source: Size, number: Number)
+  | undone_outside_steps(source: Size, line: Int)
 
 // What an auditor relies on when they file a report unread, besides its flags.
 pub spec fn is_beyond_doubt(checked: Audit) -> Bool {
   (any step in checked.steps { step.does(:work) })
     and has_no_stray_work(checked)
     and has_every_label(checked.steps)
-    and every step in checked.steps { undoes_nothing(step, checked) }
+    and undoes_nothing(checked)
 }
 
 // No number is left out before a sub-step, or anywhere if the steps count from 0 or 1.
@@ -39,14 +41,29 @@ spec fn has_no_stray_work(checked: Audit) -> Bool {
   }
 }
 
-// A step only undoes a passing source before its isolation, or after all the work.
-spec fn undoes_nothing(step: MarkedStep, checked: Audit) -> Bool {
-  every source, finding in checked.findings {
-    if step.does_to(:undo, source) and not finding.is_flagged() {
-      (finding.isolation is some(isolation) and step.number < isolation)
-        or audit.is_after_all_work(step.number, checked.steps)
+// No step undoes a passing source within its stretch, and no aside does below such a step.
+spec fn undoes_nothing(checked: Audit) -> Bool {
+  (every step in checked.steps {
+    every source in 0..checked.findings.size {
+      if step.does_to(:undo, source) { not needs_isolation_at(checked, source, step.number) }
     }
-  }
+  })
+    and every aside in checked.asides {
+      every source in 0..checked.findings.size {
+        if aside.undoes(source) and aside.step_above is some(above) {
+          not needs_isolation_at(checked, source, above)
+        }
+      }
+    }
+}
+
+// The source passes, and this step is in its stretch.
+spec fn needs_isolation_at(checked: Audit, source: Int, step: Number) -> Bool {
+  checked.findings.get(source) is some(finding)
+    and not finding.is_flagged()
+    and finding.isolation is some(isolation)
+    and isolation <= step
+    and not audit.is_after_all_work(step, checked.steps)
 }
 
 pub proof fn nothing_is_undone(checked: Audit, source: Int) {
@@ -63,10 +80,9 @@ pub proof fn nothing_is_undone(checked: Audit, source: Int) {
     if step.does_to(:isolate, source) { isolation <= step.number }
   }
 
-  prove every step in checked.steps {
-    if step.does_to(:undo, source) and isolation <= step.number {
-      audit.is_after_all_work(step.number, checked.steps)
-    }
+  prove every number: Number {
+    needs_isolation_at(checked, source, number)
+      or audit.is_outside_stretch(number, checked.steps, source)
   }
 }
 
@@ -117,25 +133,40 @@ fn skips(steps: [MarkedStep]) -> List<Doubt> {
 }
 
 fn undoings(checked: Audit) -> List<Doubt> {
-  claim result.is_empty() == every step in checked.steps { undoes_nothing(step, checked) }
+  claim result.is_empty() == undoes_nothing(checked)
 
   closing = closing_work(checked.steps)
-  var doubts = List<Doubt>()
+  var placed = List<(Number, Doubt)>()
   for step in checked.steps {
     if not step.does(:undo) or is_past(step.number, closing) { continue }
-    doubts.append(
-      step.sense.sources.sorted.value
-        .filter(source => relies_on_isolation(checked.findings[source], step.number))
-        .map(source => Doubt.undone(source, step.number))
-    )
+    sources = isolated_by(step.number, step.sense.sources, checked.findings)
+    placed.append(sources.map(source => (step.number, Doubt.undone(source, step.number))))
   }
 
-  doubts
+  for aside in checked.asides {
+    above = aside.step_above else continue
+    if not aside.does(:undo) or is_past(above, closing) { continue }
+    sources = isolated_by(above, Sources.of(aside.marks.mentions), checked.findings)
+    placed.append(sources.map(source => (above, Doubt.undone_outside_steps(source, aside.line))))
+  }
+
+  // The sort is stable, so a step's doubts stay ahead of those about the asides below it.
+  placed.sort_by(((number, _)) => number)
+  placed.map(((_, doubt)) => doubt)
 }
 
-// Whether the source passes, and was isolated at or before this step.
-fn relies_on_isolation(finding: Finding, step: Number) -> Bool {
-  not finding.is_flagged() and finding.isolation is some(isolation) and isolation <= step
+// Returns those of the sources that pass, and were isolated at or before this step.
+fn isolated_by(step: Number, sources: Sources, findings: [Finding]) -> List<Size> {
+  claim result.is_empty() == every source, finding in findings {
+    if sources.includes(source) and not finding.is_flagged() {
+      not (finding.isolation is some(isolation) and isolation <= step)
+    }
+  }
+
+  sources.sorted.value.filter(source => {
+    finding = findings[source]
+    not finding.is_flagged() and finding.isolation is some(isolation) and isolation <= step
+  })
 }
 
 // The steps under a work step are how its work is done. So the work ends with the last work step,

@@ -93,3 +93,34 @@ test "with no work step, an undoing verb is a doubt to the end" {
 test "an undoing verb is no doubt for a source that's flagged, or that its step doesn't name" {
   expect doubts_in("1. Lock out air, ram\n2. Verify air\n3. Unlock ram\n4. Remove it") == []
 }
+
+test "unnumbered undoing is a doubt if the nearest step above it is in the source's stretch" {
+  parts = [
+    "1. a", "2. Lock out air", "3. Verify air", "4. Remove it", "5. Remove it", "5.1 b", "6. c",
+  ]
+  at = each(0..=7)
+  ending = each("\n\n", "\u{c}\u{c}")
+  text = (parts[..at] + ["Unlock the air, air, ram"] + parts[at..]).join(ending)
+  line = if ending == "\n\n" { 2 * at + 1 } else { 1 }
+  expected: List<Doubt> = if at is 2..=6 { [:undone_outside_steps(0, line)] } else { [] }
+  expect doubts_in(text) == expected
+}
+
+test "unnumbered text takes no verb or source from the text around it" {
+  between = each("3. Unlock:\n\nAir", "3. Air\n\nUnlock it", "3. a\n\nUnlock:\n\nAir")
+  expect doubts_in("1. Lock out air\n2. Verify air\n{between}\n4. Remove it") == []
+}
+
+test "doubts about undoing go by place and then by source, even where lines aren't counted" {
+  parts = ["1. Lock out, verify, unlock ram, air", "Unlock ram, air", "Unlock air", "2. Unlock air"]
+  expect doubts_in((parts[..] + ["Unlock ram"]).join("\u{c}\u{c}")) == [
+    :no_work_step,
+    :undone(0, Number([1])),
+    :undone(1, Number([1])),
+    :undone_outside_steps(0, 1),
+    :undone_outside_steps(1, 1),
+    :undone_outside_steps(0, 1),
+    :undone(0, Number([2])),
+    :undone_outside_steps(1, 1),
+  ]
+}

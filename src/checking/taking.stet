@@ -21,7 +21,7 @@ pub spec fn is_mentioned(source: Int, mentions: [Mention]) -> Bool {
   any mention in mentions { mention.source == source }
 }
 
-fn Sources.of(mentions: [Mention]) -> Sources {
+pub fn Sources.of(mentions: [Mention]) -> Sources {
   claim every source: Int { result.includes(source) == is_mentioned(source, mentions) }
 
   var sorted = mentions.map(mention => mention.source)

@@ -128,6 +128,8 @@ fn explain_doubt(doubt: Doubt, machine: Machine) -> Text {
     :skip(number, previous) => "Step {number} follows step {previous}, so a label may be missing."
     :undone(source, number) =>
       "Step {number} may undo the isolation of {machine.sources[source].name}."
+    :undone_outside_steps(source, line) =>
+      "The text at line {line} may undo the isolation of {machine.sources[source].name}."
   }
 }
 

@@ -1309,6 +1309,83 @@ test "unlocking that's in no step is no doubt outside the stretch, or for a flag
   })
 }
 
+test "a dashed label begins a step, even before a digit" with scenarios {
+  with_plant(() => {
+    press = `
+      Step 10- Lock out the air.
+      Step 20- Verify the guard is shut.
+      Step 30- 90 psi air stays in the line.
+      Step 40- Replace the die.
+      `
+    saw = `
+      Step 1- 2 people remove the guard.
+      Step 2- Lock out the air.
+      Step 3- Verify the air.
+      Step 4- Replace the blade.
+      `
+    machines = [machine_with("Press", "a.txt", press), machine_with("Saw", "b.txt", saw)]
+    write_machines(machines, die_change_verbs, restore: headings)
+    expect run_command("plant.json docs") == printed(1, `
+      Press (a.txt): 1 of 1 source flagged
+
+        Source  Isolation  Zero check  First work  Result
+        air     step 10    none        step 40     FLAGGED: check missing
+
+        Mentions
+          air: step 10 "air", step 30 "air"
+
+        Steps cited
+          10. Lock out the air.
+          40. Replace the die.
+
+      Saw (b.txt): 1 of 1 source flagged
+
+        Source  Isolation  Zero check  First work  Result
+        air     step 2     step 3      step 1      FLAGGED: isolation too late, check too late
+
+        Mentions
+          air: step 2 "air", step 3 "air"
+
+        Steps cited
+          1. 2 people remove the guard.
+          2. Lock out the air.
+          3. Verify the air.
+
+      Total: 2 of 2 machines audited, 2 of 2 sources flagged
+      `)
+  })
+}
+
+test "an en dash ends a dotted label, but a range is no label" with scenarios {
+  with_plant(() => {
+    press = `
+      1.1– Lock out the air, which is at
+      2.5-3.0 bar.
+      1.2– Verify the air, as in
+      Step 3-5 of the manual.
+      1.3– 2 people remove the guard.
+      `
+    machines = [machine_with("Press", "a.txt", press)]
+    write_machines(machines, die_change_verbs, restore: headings)
+    expect run_command("plant.json docs") == printed(0, `
+      Press (a.txt): 0 of 1 source flagged
+
+        Source  Isolation  Zero check  First work  Result
+        air     step 1.1   step 1.2    step 1.3    ok
+
+        Mentions
+          air: step 1.1 "air", step 1.2 "air"
+
+        Steps cited
+          1.1. Lock out the air, which is at 2.5-3.0 bar.
+          1.2. Verify the air, as in Step 3-5 of the manual.
+          1.3. 2 people remove the guard.
+
+      Total: 1 of 1 machine audited, 0 of 1 source flagged
+      `)
+  })
+}
+
 fn expect_model_report(seed: u64) {
   drawn = drawn_plants.draw(seed)
   for (name, text) in drawn.files() { write_file("{name}", text) }

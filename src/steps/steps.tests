@@ -465,3 +465,25 @@ test "any label begins a step, even if its text follows with no space" {
   expect procedure.steps.get(1)
     == if is_one_number { none } else { Step { number: Number([2]), text } }
 }
+
+table Space | text: Str {
+  single    | " "
+  several   | " \t "
+  no_break  | "\u{a0}"
+  hidden    | "\u{200b} \u{ad}"
+}
+
+test "any label and then a space begin a step, whatever text follows" (
+  space: Space,
+  opening: Opening,
+  rest: Text,
+) {
+  text = wording.normalize("{opening.text}{rest}")
+  for label in Label.all {
+    for number in [Number([2]), Number([1, 1])] {
+      procedure = parse("1. a\n{label.before}{number}{label.after}{space.text}{text}")
+      expect procedure.steps.map(step => (step.number, step.text))
+        == [(Number([1]), "a"), (number, text)]
+    }
+  }
+}

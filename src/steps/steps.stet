@@ -94,7 +94,7 @@ fn find_heading(lines: [TidyLine], headings: [Text]) -> Size? {
   var numbering = Numbering()
   for at, line in lines {
     label = numbering.label_of(line.text)
-    words = unicode.fold_simple(label?.text else line.text)
+    words = unicode.fold_simple(wording.normalize(label?.text else line.text))
     is_heading = wanted.has(words) or wanted.has(words.trim_suffix(":").trim_end())
     if is_heading and numbering.has_begun() { return at }
 
@@ -209,6 +209,7 @@ fn indent_of(line: Str) -> Int {
   column
 }
 
+// `text` is left unjoined at its hyphens until its label has been read.
 data TidyLine { number: Int, indent: Int, text: Text, ends_in_soft_hyphen: Bool }
 
 // Numbers the lines as an editor does. A break such as a form feed ends a line, but isn't counted.
@@ -219,7 +220,7 @@ fn numbered_lines(text: Str) -> List<TidyLine> {
       lines.push(TidyLine {
         number: index + 1,
         indent: indent_of(line),
-        text: wording.normalize(line),
+        text: wording.normalize_unjoined(line),
         ends_in_soft_hyphen: wording.ends_mid_word(unicode.trim(line), "\u{ad}"),
       })
     }

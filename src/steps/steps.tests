@@ -140,6 +140,11 @@ test "a heading is compared tidied, in any case, and without its label or final 
   expect procedure.asides.is_empty() and procedure.restore_line == 2
 }
 
+test "a heading may follow a dashed label, and have a space after a hyphen of its own" {
+  line = each("Step 2- 1st re- start", "1.1– 1st re-start", "1st re- start:")
+  expect parse("1. a\n{line}", ["1st re-start"]).restore_line == 2
+}
+
 test "a line that has anything else isn't a heading" {
   line = each("Return to service now", "- Démarrage", "Démarrage.", "Démarrage::", "0.5 Démarrage")
   expect parse("1. a\n{line}\n2. b", restore).restore_line is none

@@ -5,7 +5,12 @@ import unicode
 
 // Puts one space between words, composes accents, undoes typesetting, and drops invisible
 // characters such as the soft hyphens that a word processor leaves. Case is kept.
-pub fn normalize(text: Str) -> Text {
+pub fn normalize(text: Str) -> Text { join_words(unicode.words(as_typed(text))) }
+
+// The same, but it keeps the space after a hyphen, which tells "Step 3- 5 men" from "Step 3-5".
+pub fn normalize_unjoined(text: Str) -> Text { unicode.words(as_typed(text)).join(" ") }
+
+fn as_typed(text: Str) -> Text {
   var visible = ""
   for c in text.chars {
     if typed_form(c) is some(typed) {
@@ -15,7 +20,7 @@ pub fn normalize(text: Str) -> Text {
     }
   }
 
-  join_words(unicode.words(unicode.nfc(visible)))
+  unicode.nfc(visible)
 }
 
 // What a person would type for a hyphen, a curly quote or a ligature. NFKC is no use here, since it

@@ -39,6 +39,7 @@ test "what looks different is left as it was written" {
 // A step's lines are normalized and then so is the whole step, but a phrase only once.
 test "normalizing twice changes nothing more" (text: Text) {
   expect normalize(normalize(text)) == normalize(text)
+  expect normalize(normalize_unjoined(text)) == normalize(text)
 }
 
 test "words that are wrapped over lines read as they do on one" (first: Text, second: Text) {

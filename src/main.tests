@@ -1386,6 +1386,58 @@ test "an en dash ends a dotted label, but a range is no label" with scenarios {
   })
 }
 
+test "labels such as 3.) begin steps, and don't hide the return to service" with scenarios {
+  with_plant(() => {
+    press = `
+      1.) Lock out the air.
+      2.) Swap the die.
+      3.) Return to service
+      4.) Verify the air is on.
+      5.) Remove the tags.
+      `
+    saw = `
+      Step 1.) Lock out the air.
+      1.1.) Verify 0 bar.
+      2.) Replace the blade.
+      `
+    machines = [machine_with("Press", "a.txt", press), machine_with("Saw", "b.txt", saw)]
+    write_machines(machines, die_change_verbs, restore: headings)
+    expect run_command("plant.json docs") == printed(1, `
+      Press (a.txt): 1 of 1 source flagged, IN DOUBT
+
+        Source  Isolation  Zero check  First work  Result
+        air     step 1     none        none        FLAGGED: check missing
+
+        Doubts
+          No step has a work verb, so nothing could be found to be too late.
+
+        Mentions
+          air: step 1 "air"
+
+        Steps cited
+          1. Lock out the air.
+
+        Return to service
+          Line 3 onward isn't audited.
+
+      Saw (b.txt): 0 of 1 source flagged
+
+        Source  Isolation  Zero check  First work  Result
+        air     step 1     step 1.1    step 2      ok
+
+        Mentions
+          air: step 1 "air"
+
+        Steps cited
+          1. Lock out the air.
+          1.1. Verify 0 bar.
+          2. Replace the blade.
+
+      Total: 2 of 2 machines audited, 1 of 2 sources flagged, 1 machine in doubt
+      `)
+  })
+}
+
 fn expect_model_report(seed: u64) {
   drawn = drawn_plants.draw(seed)
   for (name, text) in drawn.files() { write_file("{name}", text) }

@@ -140,6 +140,11 @@ test "a heading is compared tidied, in any case, and without its label or final 
   expect procedure.asides.is_empty() and procedure.restore_line == 2
 }
 
+test "a heading is found after any label" {
+  (label, number) = (each(Label.all), each("2", "1.1"))
+  expect parse("1. a\n{label.before}{number}{label.after} Démarrage", restore).restore_line == 2
+}
+
 test "a heading may follow a dashed label, and have a space after a hyphen of its own" {
   line = each("Step 2- 1st re- start", "1.1– 1st re-start", "1st re- start:")
   expect parse("1. a\n{line}", ["1st re-start"]).restore_line == 2
@@ -283,6 +288,8 @@ table Label | before: Str | after: Str {
   period    | ""          | "."
   bracket   | ""          | ")"
   brackets  | "("         | ")"
+  two_marks | ""          | ".)"
+  all_three | "Step "     | ".)"
   colon     | ""          | ":"
   word      | "Step "     | ""
   both      | "STEP "     | ":"

@@ -66,7 +66,8 @@ None.
 - `Step 3` and a dotted number have to be followed by a space, a dash, `.`, `)`, `:` or the line's
   end. A number that goes on, as in `10:30`, `Step 3-5` or `2.5-3.0`, is no label. A dash and then a
   space end a label whatever follows, so `Step 3- 5 men` is step 3.
-- `(3)` and `(2.1)` are labels, as `3)` and `2.1)` are. `(2.5 bar)` and `(Step 3)` aren't.
+- `3.)`, `Step 3.)` and `2.1.)` are labels, just as they are without that last period. So are `(3)`
+  and `(2.1)`, but `(3.)`, `(2.5 bar)` and `(Step 3)` aren't.
 - A dotted number begins its own step. Every final `.0` is dropped, so `2.0.0` is step 2, but the
   label still counts as dotted. Numbers are compared level by level.
 - Unless it comes next, a dotted number is ordinary text if its first digit is 0, as in "0.4" and

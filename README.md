@@ -84,10 +84,10 @@ compared ignoring case, and tidied as phrases are. The report keeps the machine'
 
 ## Procedures
 A procedure is UTF-8 text. A step begins at a line that starts with a label such as `3.`, `3)`,
-`(3)`, `3:`, `Step 3` or `3.1`, and the numbers have to go up. It takes in the lines that follow.
-After a blank line, only text that's indented further than its label continues it. Titles and other
-text outside the steps never isolate or check a source, but the report points out any that has a
-work verb or may undo an isolation.
+`3.)`, `(3)`, `3:`, `Step 3` or `3.1`, and the numbers have to go up. It takes in the lines that
+follow. After a blank line, only text that's indented further than the latest label continues its
+step. Titles and other text outside the steps never isolate or check a source, but the report points
+out any that has a work verb or may undo an isolation.
 
 - A source's **isolation** is the first step that has an isolating verb and mentions it.
 - Its **zero-energy check** is the first step that has a verifying verb and mentions it, leaving out

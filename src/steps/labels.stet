@@ -6,15 +6,15 @@ import ./numbers { Number }
 // line.
 pub data Label { digits: Str, text: Str }
 
-// Returns what looks like a label at the start of a tidied line, such as "3.", "3)", "(3)", "3:",
-// "Step 3" or "2.1". A wrapped line that begins "90 psi" or "10:30" has none.
+// Returns what looks like a label at the start of a tidied line, such as "3.", "3)", "3.)", "(3)",
+// "3:", "Step 3" or "2.1". A wrapped line that begins "90 psi" or "10:30" has none.
 fn split(line: Str) -> Label? {
   word = "step "
   has_word = line.first_bytes(word.size).equals_no_case_ascii(word)
   (digits, rest) =
     try split_digits(if has_word { line[word.size..] } else { line.trim_prefix("(") })
   (mark, size) = rest.bytes.decode_char(0) else (' ', 0)  // The line's end counts as a space.
-  label = Label { digits, text: rest[size..].trim_start() }
+  label = Label { digits, text: (rest.strip_prefix(".)") else rest[size..]).trim_start() }
   if line.starts_with("(") and mark != ')' { return none }
   if mark is ':' | '-' and rest.get(1) is some('0'..='9') { return none }
 

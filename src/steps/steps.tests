@@ -43,8 +43,15 @@ test "a dotted number that goes on is no label" {
 }
 
 test "a dotted number that isn't next is text if it begins with 0 or has lowercase text" {
-  line =
-    each("0.4 MPa", "05.03.2026", "2.5 bar", "3.0 µm", "2.5. then", "3.14159265358979323846 rad")
+  line = each(
+    "0.4 MPa",
+    "05.03.2026",
+    "2.5 bar",
+    "3.0 µm",
+    "2.5. then",
+    "2.5.) then",
+    "3.14159265358979323846 rad",
+  )
   expect listed("{line}\n1. a\n{line}") == ["1|a {line}"]
 }
 
@@ -57,7 +64,7 @@ test "a dotted number that comes next is a label, whatever its text" {
 fn numbers_in(text: Str) -> Text { parse(text).steps.map(step => "{step.number}").join(" ") }
 
 test "an indented 1 opens a list under the latest step, and lists nest" {
-  first = each("1.", "1)", "(1)", "01:", "Step 1")
+  first = each("1.", "1)", "1.)", "(1)", "01:", "Step 1")
   expect numbers_in("3. A\n  {first} B\n\t1) C\n\t2) D\n  2) E\n\t1) F\n4. G")
     == "3 3.1 3.1.1 3.1.2 3.2 3.2.1 4"
   expect numbers_in("2.4 A\n {first} B\n2.5 C") == "2.4 2.4.1 2.5"
@@ -311,6 +318,7 @@ table Opening | text: Str {
   step_range  | "Step 3-5 "
   remark      | "(3: see below) "
   reference   | "(Step 3) "
+  sentence    | "(3.) "
 }
 
 // `lines` is how far an editor's line number goes up at each one.

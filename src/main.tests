@@ -1438,6 +1438,60 @@ test "labels such as 3.) begin steps, and don't hide the return to service" with
   })
 }
 
+test "a list that's indented under a return to service takes the heading's number" with scenarios {
+  with_plant(() => {
+    press = `
+      1.0 Lockout
+         1. Lock out the air.
+         2. Verify the air.
+      2.0 Work
+         1. Remove the guard.
+      3.0 Return to service
+         1. Refit the guard.
+         2. Clear the area.
+         3. Take off the locks.
+         4. Open the air.
+      4.0 Records
+      `
+    saw = `
+      1. Lock out the air.
+      2. Verify the air.
+      3. Replace the blade.
+      4. Return to service
+         1. Refit the guard.
+         2. Open the air.
+
+      Belt change
+      1. Replace the belt.
+      `
+    machines = [machine_with("Press", "a.txt", press), machine_with("Saw", "b.txt", saw)]
+    write_machines(machines, die_change_verbs, restore: headings)
+    expect run_command("plant.json docs") == printed(2, `
+      Press (a.txt): 0 of 1 source flagged
+
+        Source  Isolation  Zero check  First work  Result
+        air     step 1.1   step 1.2    step 2.1    ok
+
+        Mentions
+          air: step 1.1 "air", step 1.2 "air"
+
+        Steps cited
+          1. Lockout
+          1.1. Lock out the air.
+          1.2. Verify the air.
+          2. Work
+          2.1. Remove the guard.
+
+        Return to service
+          Line 6 onward isn't audited.
+
+      Saw (b.txt): NOT AUDITED: line 9: step 1 follows step 4.2, but the numbers have to go up
+
+      Total: 1 of 2 machines audited, 0 of 1 source flagged
+      `)
+  })
+}
+
 fn expect_model_report(seed: u64) {
   drawn = drawn_plants.draw(seed)
   for (name, text) in drawn.files() { write_file("{name}", text) }

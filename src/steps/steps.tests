@@ -1,7 +1,7 @@
 fn listed(text: Str) -> List<Text> { parse(text).steps.map(step => "{step.number}|{step.text}") }
 
-fn disorder_in(text: Str) -> Text {
-  _ = parse(text) catch :out_of_order(line, number, previous) {
+fn disorder_in(text: Str, headings: [Text] = []) -> Text {
+  _ = parse(text, headings) catch :out_of_order(line, number, previous) {
     return "line {line}: {number} after {previous}"
   }
 
@@ -276,6 +276,83 @@ test "every four labels after a step are numbered as the model says" {
   }
 
   expect_numbered_as_model(items)
+}
+
+// Returns these labels and then those of the items, whether or not they're in order.
+fn model_labels(above: [Labeled], items: [Item]) -> List<Labeled> {
+  var labels = copy above
+  for item in items {
+    if model_label(labels, item) is some(label) { labels.push(label) }
+  }
+
+  labels
+}
+
+// Returns the labels whose numbers have to go up below a heading, which is the last of `above`.
+fn model_below_heading(above: [Labeled], items: [Item]) -> List<Labeled> {
+  heading = above[above.size - 1].item
+  carried_on = model_labels(above, items)[above.size..]
+  opens_list = carried_on.first()?.item is some(item)
+    and item.first == 1
+    and item.deeper.is_empty()
+    and item.indent > heading.indent
+  if opens_list { carried_on } else { model_labels([], items) }
+}
+
+fn model_disorder(labels: [Labeled]) -> Text? {
+  [.., previous, last] = labels else return none
+  if previous.levels < last.levels {
+    none
+  } else {
+    "{Number(last.levels)} after {Number(previous.levels)}"
+  }
+}
+
+// As before, a line that's out of order is left out. The heading's own label never is.
+fn expect_numbered_below_heading(before: [Item], heading: Item, after: [Item]) {
+  var above: List<Item> = [Item { indent: 0, first: 1, deeper: [], is_lowercase: false }]
+  for item in before {
+    if model_disorder(model_labels([], above + [item])) is none { above.push(item) }
+  }
+
+  labels = model_labels(model_labels([], above), [heading])
+  var text =
+    above.map(item => item.written()).join("") + heading.written().replace("Go", "Démarrage")
+  var below = List<Item>()
+  for item in after {
+    verdict = disorder_in(text + item.written(), restore)
+    if model_disorder(model_below_heading(labels, below + [item])) is some(disorder) {
+      expect verdict == "line {text.count("\n") + 1}: {disorder}"
+    } else {
+      expect verdict == "in order"
+      below.push(item)
+      text.add(item.written())
+    }
+  }
+
+  expect parse(text, restore).restore_line == above.size + 1
+}
+
+test "any outline below a heading is numbered as the model says" (
+  before: [Item],
+  heading: Item,
+  after: [Item],
+) {
+  // A dotted number that begins with 0 would be text, and its line no heading.
+  first = if heading.deeper.is_empty() { heading.first } else { max(heading.first, 1) }
+  expect_numbered_below_heading(before, Item { ..heading, first, is_lowercase: false }, after)
+}
+
+test "every three labels below a heading, in a list or not, are numbered as the model says" {
+  listed = Item { indent: 1, first: 1, deeper: [], is_lowercase: false }
+  heading = Item { ..listed, indent: each(0, 1), first: 2 }
+  var after = List<Item>()
+  for _ in 0..3 {
+    plain = Item { ..listed, indent: each(0, 1, 2), is_lowercase: true }
+    after.push(each(plain, Item { ..plain, first: 3 }, Item { ..plain, deeper: [1] }))
+  }
+
+  expect_numbered_below_heading([listed], heading, after)
 }
 
 // The rest of this file draws procedures line by line. Each line's text has a word of its own, so

@@ -32,7 +32,7 @@ None.
 - With no work step, nothing can be late, and only an absent step flags a source. Work that's in no
   step has no number to compare, so it never flags one. No warning changes the exit code.
 - A machine whose step numbers repeat or go backward isn't audited. That includes a list that
-  starts again at "1." without being indented, unless it's the first below a return-to-service
+  starts again at "1." without being indented, unless it's the first label below a return-to-service
   heading.
 - Doubts are listed in README.md's order of kinds, each by place in the procedure and then by the
   order of the sources. Doubts about undoing are one kind, whether or not the text is in a step. A
@@ -81,7 +81,9 @@ None.
   has a mention too. Each takes the `undo` verbs of all the steps over it. Only a step's own words
   decide this, and an `undo` verb is a verb. Every step over a cited step is cited.
 - The first line below the first step's label that equals a `restore` heading ends the audited text.
-  The line's own label is ignored, so it can't be out of order. The lines below are numbered afresh.
+  The line's own label can't be out of order. The lines below are numbered afresh, unless the first
+  label among them opens a list under the heading's number. That label is found as if the heading were
+  a step, and any list that the heading is in stays open. A number that's too large has no list.
 - The dash in "Step 4 - Return to service" is part of the step's text, so that line doesn't equal
   the heading "return to service".
 - A `restore` heading that ends in a colon only equals a line that does too.

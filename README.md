@@ -126,6 +126,10 @@ are ignored. Nothing from that line on is searched, or raises a doubt or a warni
 section ends by giving its line number. The lines below it are numbered afresh. Their numbers have
 to go up too, so a second restart is refused.
 
+But if the heading has a label, and the first label below it is an undotted 1 that's indented further,
+that opens a list under the heading's number. So "1." to "4." under "3.0 Return to service" are 3.1 to
+3.4, and later numbers have to go up from there.
+
 ## Doubts
 Where words can't settle whether a procedure is safe, its machine is in doubt, and someone has to
 read it. Its heading ends `IN DOUBT`, a `Doubts` block follows its table, and the totals count it.
@@ -245,7 +249,7 @@ The program stops if it doesn't. From that check, it's proved that:
 | That a tag isn't found in a longer one | On drawn characters to each side of it, and examples. |
 | Where steps begin and end, that each line is in exactly one step or aside, and line numbers | Against a slow model, on drawn procedures. |
 | Which dotted numbers are labels, how lists are numbered, and which numbers are out of order | Against a slow model, on drawn outlines. |
-| Which line is a return-to-service heading, and the numbers below it | Examples, and drawn procedures with drawn text below the heading. |
+| Which line is a return-to-service heading, and the numbers below it | Examples, drawn procedures with drawn text below the heading, and a slow model on drawn outlines. |
 | The printed report, its cited steps, doubts, warnings and totals, and the exit codes 1, 2 and 4 for a whole plant | All the output, against a slow model's, on drawn plants, with and without shared entries. |
 | Tidying of spaces, accents, quotes, ligatures, hyphens and invisible characters | Examples, drawn text, and steps that wrap at drawn places. |
 | Reading the plant file, and its other refusals | Examples. |

@@ -70,12 +70,20 @@ pub fn Numbering.label_of(self, line: Str) -> Label? {
   if label.is_quantity(latest) { none } else { label }
 }
 
+// Whether this label is an undotted 1 that's indented further than the latest label.
+pub fn Numbering.opens_list(self, label: Label, indent: Int) -> Bool {
+  not label.is_dotted()
+    and label.digits.to_int() == 1
+    and @latest is some(latest)
+    and indent > latest.indent
+}
+
 // Returns the whole number of the step that this label begins, or none if it's too large.
 pub fn Numbering.begin_step(edit self, label: Label, indent: Int) -> Number? {
   var number = try label.number()
   if label.is_dotted() {
     @lists.clear()
-  } else if number.levels == [1] and @latest is some(latest) and indent > latest.indent {
+  } else if @opens_list(label, indent) and @latest is some(latest) {
     @lists.push(latest)
   }
 

@@ -64,8 +64,8 @@ pub fn parse(text: Str, headings: [Text] = []) -> Procedure fails Error {
   // The steps and asides are read from the lines above the heading, and from no others.
   claim if succeeds {
     any numbered_lines(_) returned all {
-      any read_steps(above) returned part {
-        above == all[..(find_heading(all, headings) else all.size)]
+      any read_steps(above, _) returned part {
+        above == all[..(find_heading(all, headings)?.at else all.size)]
           and part.steps == result.steps
           and part.asides == result.asides
       }
@@ -74,41 +74,59 @@ pub fn parse(text: Str, headings: [Text] = []) -> Procedure fails Error {
 
   lines = numbered_lines(text)
   heading = find_heading(lines, headings)
-  var procedure = read_steps(lines[..(heading else lines.size)])
+  var procedure = read_steps(lines[..(heading?.at else lines.size)], Numbering())
   if procedure.steps.is_empty() { fail Error.no_steps }
 
-  if heading is some(at) {
+  if heading is some(Heading { at, numbering }) {
     procedure.restore_line = lines[at].number
 
     // These steps aren't audited, but a second restart may be another job, and has to be refused.
-    _ = read_steps(lines[at + 1..])
+    below = lines[at + 1..]
+    _ = read_steps(below, numbering_below(numbering, below))
   }
 
   procedure
 }
 
-// Returns the position of the first line below the first step's label that equals a heading.
-fn find_heading(lines: [TidyLine], headings: [Text]) -> Size? {
+// A heading's position among the lines, and the numbering after its label, if it has one.
+data Heading { at: Size, numbering: Numbering? }
+
+// Finds the first line below the first step's label that equals a heading.
+fn find_heading(lines: [TidyLine], headings: [Text]) -> Heading? {
   if headings.is_empty() { return none }
   wanted = Set.of(headings.map(heading => unicode.fold_simple(wording.normalize(heading))))
   var numbering = Numbering()
   for at, line in lines {
     label = numbering.label_of(line.text)
     words = unicode.fold_simple(wording.normalize(label?.text else line.text))
-    is_heading = wanted.has(words) or wanted.has(words.trim_suffix(":").trim_end())
-    if is_heading and numbering.has_begun() { return at }
+    is_heading =
+      numbering.has_begun() and (wanted.has(words) or wanted.has(words.trim_suffix(":").trim_end()))
 
-    // A number that's too large is refused when the steps are read.
-    if label is some(found) { _ = numbering.begin_step(found, line.indent) }
+    // Above the heading, a number that's too large is refused when the steps are read.
+    is_numbered = label is some(found) and numbering.begin_step(found, line.indent) is not none
+    if is_heading {
+      return Heading { at, numbering: if is_numbered { numbering } else { none } }
+    }
   }
 
   none
 }
 
-fn read_steps(lines: [TidyLine]) -> Procedure fails Error {
+// The lines below a heading are numbered afresh, unless their first label opens a list under it.
+fn numbering_below(heading: Numbering?, lines: [TidyLine]) -> Numbering {
+  numbering = heading else return Numbering()
+  for line in lines {
+    label = numbering.label_of(line.text) else continue
+    return if numbering.opens_list(label, line.indent) { numbering } else { Numbering() }
+  }
+
+  Numbering()
+}
+
+fn read_steps(lines: [TidyLine], take numbering: Numbering) -> Procedure fails Error {
   var steps = List<Step>(), asides = List<Aside>()
   var placed = 0  // how many asides have a step below them
-  for block in split_blocks(lines) {
+  for block in split_blocks(lines, numbering) {
     words = wording.normalize(block.text)
     if block.number is some(number) {
       if steps.last() is some(previous) and number <= previous.number {
@@ -168,9 +186,8 @@ fn Block.continues_with(self, indent: Int, follows_blank: Bool) -> Bool {
   not follows_blank or awaits_text or (@number is not none and indent > @indent)
 }
 
-fn split_blocks(lines: [TidyLine]) -> List<Block> {
+fn split_blocks(lines: [TidyLine], take numbering: Numbering) -> List<Block> {
   var blocks = List<Block>(), follows_blank = false, follows_soft_hyphen = false
-  var numbering = Numbering()
   for TidyLine { number: line, indent, text: content, ends_in_soft_hyphen } in lines {
     if numbering.label_of(content) is some(label) {
       number = numbering.begin_step(label, indent) else fail Error.number_too_large(line)

@@ -170,10 +170,25 @@ test "the heading that counts is the first one below the first step's label" {
 
 test "the lines below a heading are numbered afresh, and their numbers have to go up" {
   above = "1. a\n  1) b\n9. Démarrage\n"
-  expect parse("{above}  1) c\n    1) d\n  3) e\n4. f", restore).steps.size == 2
+  expect parse("{above}1) c\n    1) d\n3) e\n4. f", restore).steps.size == 2
   expect parse("{above}  5) c\n2. d", restore) fails :out_of_order(5, _, _)
   expect parse("{above}1. c\nDémarrage\n1. d", restore) fails :out_of_order(6, _, _)
   expect parse("{above}99999999999999999999. c", restore) fails :number_too_large(4)
+}
+
+test "a list that's indented under a heading's label goes on from the heading's number" {
+  list = "  1) c\n    1) d\n  3) e\n"
+  expect disorder_in("1. a\n9. Démarrage\n\nNote\n{list}10. f", restore) == "in order"
+  expect disorder_in("1. a\n9. Démarrage\n{list}4. f", restore) == "line 6: 4 after 9.3"
+  expect disorder_in("5. a\n2. Démarrage\n{list}3. f", restore) == "in order"
+  expect disorder_in("1. a\n 1) Démarrage\n{list} 2) f\n1. g", restore) == "line 7: 1 after 1.2"
+}
+
+test "a heading with no number has no list under it" {
+  label = each("", "99999999999999999999. ")
+  above = "7. a\n{label}Démarrage\n  1) c\n  3) e\n"
+  expect disorder_in("{above}4. f", restore) == "in order"
+  expect disorder_in("{above}3. f", restore) == "line 5: 3 after 3"
 }
 
 // What may come between two parts of a step, as it's written on one line and where a line ends.

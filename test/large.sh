@@ -96,3 +96,21 @@ code=0
 "$PROGRAM" shared.json docs > report || code=$?
 [ "$code" = 4 ]
 [ "$(grep -c 'may undo the isolation' report)" = 99000 ]
+
+# Each of 99,000 work steps may undo an isolation, and so may the paragraph below it. Their labels are
+# dashed, and the return to service has a list of 100,000 items.
+awk 'BEGIN {
+  for (i = 1; i <= 500; i++) print i ".) Lock out and verify line " i "."
+  for (i = 501; i <= 99500; i++)
+    print "Step " i "- 2 people remove it, and unlock line 1.\n\nUnlock line " (i % 500 + 1) "."
+  print "99501. Tidy up.\n\nUnlock line 1.\n99502.) Restart"
+  for (i = 1; i <= 100000; i++) print "  " i ". Unlock line 1."
+  print "99503. Records"
+}' > docs/long.txt
+
+code=0
+"$PROGRAM" shared.json docs > report || code=$?
+[ "$code" = 4 ]
+[ "$(grep -c 'Step .* may undo the isolation' report)" = 99000 ]
+[ "$(grep -c 'The text at line .* may undo the isolation' report)" = 99000 ]
+[ "$(grep 'may undo the isolation' report | cut -c 5-8 | uniq | wc -l)" -eq 198000 ]

@@ -169,8 +169,17 @@ An unsafe procedure can still exit with 0 in these ways. Most of them get no war
   "Lock out the air" checks the air.
 - **Nothing at or below a `restore` heading is audited,** even if it's more work or another job whose
   numbers don't restart. A wrapped line that's only "restart" is a heading, if that's listed.
+- **A second job passes unread below a return to service with no numbered steps,** even if it starts
+  again at 1, since that's only the first restart.
 - **A `restore` heading has to be the whole line.** "Restart the lathe", "Restart." and "Step 4 -
   Restart" don't equal "restart". What follows is then audited, or refused if its numbers restart.
+- **A heading that's listed with its label, or written with Markdown's marks, is missed.** Listing
+  "3. Restart" doesn't find that line, whose label is dropped. "## Restart" and `**Restart**` don't
+  equal "restart".
+- **A page break acts as a blank line.** So a form feed between "reach" and "into" hides that verb, and
+  the rest of the step is in no step unless it's indented.
+- **A first step of 2 raises no doubt,** though step 1 may have been mistyped and taken for a title.
+  Nor do whole numbers that are skipped after it.
 - **A wrapped line** that begins "step 4 of the manual" or "25. Then" starts a new step. More often
   that skips a number or puts them out of order, and so is noticed.
 - **Unlocking after a source's stretch** isn't seen, though work whose verb isn't listed may follow.
@@ -183,6 +192,8 @@ An unsafe procedure can still exit with 0 in these ways. Most of them get no war
   "DEĞİŞTİR" "değiştir", nor "re-" and "move" on two lines "remove". List those forms too.
 - **A phrase can match part of a longer name.** "valve A" has no digit, so it's found in "valve A-2",
   and "V-1" is found in "V-1/B" and "V-1 B", unless the longer name is another source's phrase.
+- **A range of tags names neither end.** The dash joins them, so "Unlock Q-1–Q-3" mentions neither
+  "Q-1" nor "Q-3".
 - **A longer verb hides a shorter one.** If "remove power" is an isolating verb, "Remove power cable
   cover" isn't work.
 
@@ -254,7 +265,7 @@ The program stops if it doesn't. From that check, it's proved that:
 | Tidying of spaces, accents, quotes, ligatures, hyphens and invisible characters | Examples, drawn text, and steps that wrap at drawn places. |
 | Reading the plant file, and its other refusals | Examples. |
 | That a procedure's name can't lead out of the folder | The built program, on real links. |
-| Exit code 3, and size | The built program, on a full device, and on 2,001 machines and a procedure of 100,000 steps, with and without 297,000 doubts, and on an outline of that size with a list 1,000 deep, with and without 20,000 shared entries, and on a work step with 99,000 sub-steps. Each takes about a second. |
+| Exit code 3, and size | The built program, on a full device, and on 2,001 machines and a procedure of 100,000 steps, with and without 297,000 doubts, and on an outline of that size with a list 1,000 deep, with and without 20,000 shared entries, and on a work step with 99,000 sub-steps, and on 99,000 work steps with unlocking in and between them. Each takes about a second. |
 
 ## The code
 src/main.stet reads the files and prints. The other folders are layers, which can't reach any file:

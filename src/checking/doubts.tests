@@ -1,11 +1,6 @@
-import plant { Source, Verbs }
-import steps
+import ./sample
 
-fn doubts_in(text: Str) -> List<Doubt> {
-  verbs = Verbs { isolate: ["lock out"], verify: ["verify"], work: ["remove"], undo: ["unlock"] }
-  sources = [Source { name: "air", phrases: ["air"] }, Source { name: "ram", phrases: ["ram"] }]
-  find(audit.run(steps.parse(text), verbs, sources))
-}
+fn doubts_in(text: Str) -> List<Doubt> { find(sample.audit_of(text)) }
 
 test "a plain procedure has no doubts" {
   expect doubts_in("Press\n1. Lock out air and ram\n2. Verify air and ram\n3. Remove it") == []

@@ -1,14 +1,11 @@
-import plant { Source, Verbs }
-import steps
+import ./sample
 
-// Returns what the last step is held to say.
+// Returns what the last step is held to say, with each source given by its first phrase.
 fn last_sense(text: Str) -> Text {
-  verbs = Verbs { isolate: ["lock out"], verify: ["verify"], work: ["remove"], undo: ["do not"] }
-  sources = [Source { name: "air", phrases: ["air"] }, Source { name: "ram", phrases: ["ram"] }]
-  checked = audit.run(steps.parse(text), verbs, sources)
+  checked = sample.audit_of(text)
   sense = checked.steps[checked.steps.size - 1].sense
   words = Action.all.filter(action => sense.actions.has(action)).map(action => "{action.name}")
-    + sense.sources.sorted.value.map(source => "{sources[source].name}")
+    + sense.sources.sorted.value.map(source => "{sample.press.sources[source].phrases[0]}")
   words.join(" ") + if sense.verifies_after_isolating { ", in order" } else { "" }
 }
 

@@ -1,6 +1,13 @@
 // These tests run the real main on a simulated machine.
 import server/scenarios { CommandResult, run_command, write_file }
 import ./drawn_plants
+import ./end_to_end/helpers {
+  Verbs, air, audit_machines, audit_press, compressed_air, electrical, headings, machine_with,
+  main_electrical, printed, ram, refused,
+}
+
+// The disk starts empty.
+pub fn with_program(scene: fn()) { scenarios.run(main, autostart: false, scene) }
 
 const plant_file = `
   {
@@ -12,20 +19,23 @@ const plant_file = `
   }
   `
 
-// Both machines pass until a test changes a file.
-fn with_plant(scene: fn()) {
-  files = [
-    ("plant.json", plant_file),
-    ("docs/press.txt", "1. Lock out and verify the air.\n2. Remove the die.\n"),
-    ("docs/saw.txt", "1. Lock out the mains.\n2. Verify the mains.\n3. Remove the blade.\n"),
-  ]
+const passing_press = "1. Lock out and verify the air.\n2. Remove the die.\n"
+const passing_saw = "1. Lock out the mains.\n2. Verify the mains.\n3. Remove the blade.\n"
 
-  scenarios.run(main, autostart: false, files: files.map(x => (x.0, x.1.bytes)), scene)
+fn audit_both(
+  press: [u8] = passing_press,
+  saw: [u8] = passing_saw,
+  plant_text: Str = plant_file,
+) -> CommandResult {
+  write_file("plant.json", plant_text)
+  write_file("docs/press.txt", press)
+  write_file("docs/saw.txt", saw)
+  run_command("plant.json docs")
 }
 
 test "a clean plant exits with 0" with scenarios {
-  with_plant(() => {
-    result = run_command("plant.json docs")
+  with_program(() => {
+    result = audit_both()
     expect result.exit_code == 0 and result.stderr == ""
     expect result.stdout.starts_with("Press (press.txt): 0 of 1 source flagged\n")
     expect result.stdout.contains("\nSaw (saw.txt): 0 of 1 source flagged\n")
@@ -34,9 +44,8 @@ test "a clean plant exits with 0" with scenarios {
 }
 
 test "a flagged source exits with 1, whatever another machine's procedure says" with scenarios {
-  with_plant(() => {
-    write_file("docs/press.txt", "1. Lock out the air and the mains.\n2. Remove the die.\n")
-    result = run_command("plant.json docs")
+  with_program(() => {
+    result = audit_both(press: "1. Lock out the air and the mains.\n2. Remove the die.\n")
     expect result.exit_code == 1
     expect result.stdout.contains(
       "air     step 1     none        step 2      FLAGGED: check missing"
@@ -45,98 +54,59 @@ test "a flagged source exits with 1, whatever another machine's procedure says" 
   })
 }
 
-fn expect_only_saw_audited(first_line: Str) {
-  result = run_command("plant.json docs")
+fn expect_only_saw_audited(result: CommandResult, first_line: Str) {
   expect result.exit_code == 2
   expect result.stdout.lines()[0] == first_line
   expect result.stdout.ends_with("\nTotal: 1 of 2 machines audited, 0 of 1 source flagged\n")
 }
 
 test "a bad procedure exits with 2, and the other machines are still audited" with scenarios {
-  with_plant(() => {
-    write_file("docs/press.txt", "")
-    expect_only_saw_audited("Press (press.txt): NOT AUDITED: it has no numbered steps")
-
-    write_file("docs/press.txt", "2. a\n1. b")
+  with_program(() => {
     expect_only_saw_audited(
-      "Press (press.txt): NOT AUDITED: line 2: step 1 follows step 2, but the numbers have to go up"
+      audit_both(press: ""),
+      "Press (press.txt): NOT AUDITED: it has no numbered steps",
     )
-
-    write_file("docs/press.txt", concat(["1. a", [u8(0xff)]]))
-    expect_only_saw_audited("Press (press.txt): NOT AUDITED: docs/press.txt: it isn't UTF-8 text")
-
-    write_file("plant.json", plant_file.replace("press.txt", "x"))
-    expect_only_saw_audited("Press (x): NOT AUDITED: docs/x: no such file or folder")
-
-    write_file("plant.json", plant_file.replace("press.txt", "../x"))
     expect_only_saw_audited(
-      "Press (../x): NOT AUDITED: a procedure has to be named as in a.txt or presses/a.txt"
+      audit_both(press: "2. a\n1. b"),
+      "Press (press.txt): NOT AUDITED: line 2: step 1 follows step 2, but the numbers have to go up",
+    )
+    expect_only_saw_audited(
+      audit_both(press: concat(["1. a", [u8(0xff)]])),
+      "Press (press.txt): NOT AUDITED: docs/press.txt: it isn't UTF-8 text",
+    )
+    expect_only_saw_audited(
+      audit_both(plant_text: plant_file.replace("press.txt", "x")),
+      "Press (x): NOT AUDITED: docs/x: no such file or folder",
+    )
+    expect_only_saw_audited(
+      audit_both(plant_text: plant_file.replace("press.txt", "../x")),
+      "Press (../x): NOT AUDITED: a procedure has to be named as in a.txt or presses/a.txt",
     )
   })
 }
 
 test "one machine flagged and another not audited exits with 2, in either order" with scenarios {
-  with_plant(() => {
-    (flagged, broken) = each(("press", "saw"), ("saw", "press"))
-    write_file("docs/{flagged}.txt", "1. Remove the guard.\n")
-    write_file("docs/{broken}.txt", "")
-    result = run_command("plant.json docs")
+  with_program(() => {
+    (flagged, broken) = ("1. Remove the guard.\n", "")
+    (press, saw) = each((flagged, broken), (broken, flagged))
+    result = audit_both(press, saw)
     expect result.exit_code == 2
     expect result.stdout.ends_with("\nTotal: 1 of 2 machines audited, 1 of 1 source flagged\n")
   })
 }
 
 test "a bad plant file or command line exits with 2, and prints no report" with scenarios {
-  with_plant(() => {
-    expect run_command("x docs")
-      == CommandResult { exit_code: 2, stderr: "lockout-audit: x: no such file or folder\n" }
-
-    write_file("plant.json", plant_file.replace("Saw", "Press"))
-    expect run_command("plant.json docs") == CommandResult {
-      exit_code: 2,
-      stderr: "lockout-audit: plant.json: two machines are named \"Press\"\n",
-    }
-
+  with_program(() => {
+    expect audit_both(plant_text: plant_file.replace("Saw", "Press"))
+      == refused(`two machines are named "Press"`)
+    expect run_command("x docs") == refused("no such file or folder", file: "x")
     expect run_command("plant.json").exit_code == 2
     expect run_command("--help").stdout.contains("lockout-audit PLANT FOLDER")
   })
 }
 
-const usual_verbs =
-  `"isolate": ["lock out", "close"], "verify": ["verify"], "work": ["remove", "replace"]`
-
-const air = `{"name": "air", "phrases": ["air"]}`
-const power = `{"name": "power", "phrases": ["disconnect", "voltage"]}`
-
-fn write_machines(
-  machines: [Text],
-  verbs: Str = usual_verbs,
-  restore: Str? = none,
-  shared: Str? = none,
-) {
-  var fields = "\"verbs\": \{{verbs}}, \"machines\": [{machines.join(", ")}]"
-  if restore is some(list) { fields.add(", \"restore\": {list}") }
-  if shared is some(entries) { fields.add(", \"shared\": [{entries}]") }
-  write_file("plant.json", "\{{fields}}")
-}
-
-// Writes the machine's procedure, and returns its entry for the plant file.
-fn machine_with(name: Str, file: Str, procedure: Str, sources: Str = air) -> Text {
-  write_file("docs/{file}", procedure)
-  "\{\"name\": \"{name}\", \"procedure\": \"{file}\", \"sources\": [{sources}]}"
-}
-
-fn audit_press(procedure: Str, sources: Str = air, verbs: Str = usual_verbs) -> CommandResult {
-  write_machines([machine_with("Press", "a.txt", procedure, sources)], verbs)
-  run_command("plant.json docs")
-}
-
-fn printed(exit_code: u8, text: Str) -> CommandResult {
-  CommandResult { exit_code, stdout: "{text}\n" }
-}
-
 test "a procedure whose work verbs aren't listed is in doubt" with scenarios {
-  with_plant(() => {
+  with_program(() => {
     expect audit_press("1. Swap the die.\n2. Close the air valve.\n3. Verify the air.\n")
       == printed(4, `
         Press (a.txt): 0 of 1 source flagged, IN DOUBT
@@ -160,7 +130,7 @@ test "a procedure whose work verbs aren't listed is in doubt" with scenarios {
 }
 
 test "unnumbered work before the lockout is a doubt" with scenarios {
-  with_plant(() => {
+  with_program(() => {
     procedure = "Step 1: Access\n\nRemove the guard.\n\n"
       + "Step 2: Close the air valve.\nStep 3: Verify the air.\nStep 4: Replace the die.\n"
     expect audit_press(procedure) == printed(4, `
@@ -186,7 +156,7 @@ test "unnumbered work before the lockout is a doubt" with scenarios {
 }
 
 test "a work verb in the title, or after the checks, is only a warning" with scenarios {
-  with_plant(() => {
+  with_program(() => {
     procedure = "How to replace the die\n\n10. Close the air valve.\n20. Verify the air.\n\n"
       + "REPLACE THE DIE\n\n25. Remove the guard.\n"
     expect audit_press(procedure) == printed(0, `
@@ -213,7 +183,7 @@ test "a work verb in the title, or after the checks, is only a warning" with sce
 }
 
 test "a label that lacks its period is a doubt" with scenarios {
-  with_plant(() => {
+  with_program(() => {
     result = audit_press("1. Close the door.\n2 Read the air gauge.\n3. Verify air.\n4. Remove it.")
     expect result.exit_code == 4
     expect result.stdout.contains("Doubts\n    Step 3 follows step 1, so a label may be missing.\n")
@@ -221,16 +191,15 @@ test "a label that lacks its period is a doubt" with scenarios {
 }
 
 test "a machine can be both flagged and in doubt, and the flag sets the exit code" with scenarios {
-  with_plant(() => {
+  with_program(() => {
     press = "1. Swap the die.\n2. Close the air valve.\n3. Verify the air.\n"
     saw = "1. Lock out the disconnect.\n2 Read the air gauge.\n"
       + "3. Verify no air.\n4. Replace the blade.\n"
-    write_machines([
+    machines = [
       machine_with("Press", "a.txt", press),
-      machine_with("Saw", "b.txt", saw, "{air}, {power}"),
-    ])
-
-    expect run_command("plant.json docs") == printed(1, `
+      machine_with("Saw", "b.txt", saw, "{air}, {electrical}"),
+    ]
+    expect audit_machines(machines) == printed(1, `
       Press (a.txt): 0 of 1 source flagged, IN DOUBT
 
         Source  Isolation  Zero check  First work  Result
@@ -248,16 +217,16 @@ test "a machine can be both flagged and in doubt, and the flag sets the exit cod
 
       Saw (b.txt): 1 of 2 sources flagged, IN DOUBT
 
-        Source  Isolation  Zero check  First work  Result
-        air     step 1     step 3      step 4      ok
-        power   step 1     none        step 4      FLAGGED: check missing
+        Source      Isolation  Zero check  First work  Result
+        air         step 1     step 3      step 4      ok
+        electrical  step 1     none        step 4      FLAGGED: check missing
 
         Doubts
           Step 3 follows step 1, so a label may be missing.
 
         Mentions
           air: step 1 "air", step 3 "air"
-          power: step 1 "disconnect"
+          electrical: step 1 "disconnect"
 
         Steps cited
           1. Lock out the disconnect. 2 Read the air gauge.
@@ -269,10 +238,8 @@ test "a machine can be both flagged and in doubt, and the flag sets the exit cod
   })
 }
 
-const with_undo: Text = usual_verbs + `, "undo": ["do not", "unlock", "never close"]`
-
 test "a step that negates or undoes an isolation before the work is a doubt" with scenarios {
-  with_plant(() => {
+  with_program(() => {
     procedure = `
       1. Unlock the air cabinet.
       2. Do not close the air valve.
@@ -282,20 +249,20 @@ test "a step that negates or undoes an isolation before the work is a doubt" wit
       6. Replace the die.
       7. Unlock the disconnect.
       `
-    expect audit_press(procedure, "{power}, {air}", with_undo) == printed(4, `
+    expect audit_press(procedure, "{electrical}, {air}") == printed(4, `
       Press (a.txt): 0 of 2 sources flagged, IN DOUBT
 
-        Source  Isolation  Zero check  First work  Result
-        power   step 3     step 4      step 6      ok
-        air     step 2     step 4      step 6      ok
+        Source      Isolation  Zero check  First work  Result
+        electrical  step 3     step 4      step 6      ok
+        air         step 2     step 4      step 6      ok
 
         Doubts
           Step 2 may undo the isolation of air.
-          Step 5 may undo the isolation of power.
+          Step 5 may undo the isolation of electrical.
           Step 5 may undo the isolation of air.
 
         Mentions
-          power: step 3 "disconnect", step 4 "voltage", step 5 "disconnect", step 7 "disconnect"
+          electrical: step 3 "disconnect", step 4 "voltage", step 5 "disconnect", step 7 "disconnect"
           air: step 1 "air", step 2 "air", step 4 "air", step 5 "air"
 
         Steps cited
@@ -311,55 +278,54 @@ test "a step that negates or undoes an isolation before the work is a doubt" wit
 }
 
 test "an undoing verb hides an isolating verb that's inside it" with scenarios {
-  with_plant(() => {
+  with_program(() => {
     procedure = "1. Never close the air valve.\n2. Verify the air.\n3. Replace the die.\n"
-    expect audit_press(procedure, verbs: with_undo) == printed(1, `
-      Press (a.txt): 1 of 1 source flagged
+    expect audit_press(procedure, verbs: Verbs { undo: ["unlock", "do not", "never close"] })
+      == printed(1, `
+        Press (a.txt): 1 of 1 source flagged
 
-        Source  Isolation  Zero check  First work  Result
-        air     none       step 2      step 3      FLAGGED: isolation missing
+          Source  Isolation  Zero check  First work  Result
+          air     none       step 2      step 3      FLAGGED: isolation missing
 
-        Mentions
-          air: step 1 "air", step 2 "air"
+          Mentions
+            air: step 1 "air", step 2 "air"
 
-        Steps cited
-          2. Verify the air.
-          3. Replace the die.
+          Steps cited
+            2. Verify the air.
+            3. Replace the die.
 
-      Total: 1 of 1 machine audited, 1 of 1 source flagged
-      `)
+        Total: 1 of 1 machine audited, 1 of 1 source flagged
+        `)
   })
 }
 
 test "an empty list of undoing verbs is refused" with scenarios {
-  with_plant(() => {
+  with_program(() => {
     procedure = "1. Close the air valve.\n2. Verify the air.\n3. Replace the die.\n"
-    expect audit_press(procedure, verbs: usual_verbs + `, "undo": []`) == CommandResult {
-      exit_code: 2,
-      stderr: "lockout-audit: plant.json: line 1: \"verbs.undo\": needs at least one entry\n",
-    }
+    expect audit_press(procedure, verbs: Verbs { undo: [] })
+      == refused(`line 1: "verbs.undo": needs at least one entry`)
   })
 }
 
 test "a check that comes before the isolation in the same step doesn't count" with scenarios {
-  with_plant(() => {
+  with_program(() => {
     procedure = `
       1. Lock out the disconnect.
       2. Verify no voltage, then close the air valve.
       3. Replace the die.
       `
-    expect audit_press(procedure, "{power}, {air}") == printed(1, `
+    expect audit_press(procedure, "{electrical}, {air}") == printed(1, `
       Press (a.txt): 1 of 2 sources flagged
 
-        Source  Isolation  Zero check  First work  Result
-        power   step 1     step 2      step 3      ok
-        air     step 2     none        step 3      FLAGGED: check missing
+        Source      Isolation  Zero check  First work  Result
+        electrical  step 1     step 2      step 3      ok
+        air         step 2     none        step 3      FLAGGED: check missing
 
         Warnings
           Step 2 checks air before it's isolated, so doesn't count.
 
         Mentions
-          power: step 1 "disconnect", step 2 "voltage"
+          electrical: step 1 "disconnect", step 2 "voltage"
           air: step 2 "air"
 
         Steps cited
@@ -373,7 +339,7 @@ test "a check that comes before the isolation in the same step doesn't count" wi
 }
 
 test "a tag isn't found in a longer one" with scenarios {
-  with_plant(() => {
+  with_program(() => {
     sources = `{"name": "steam", "phrases": ["V-1"]}, {"name": "water", "phrases": ["valve 1"]}`
     procedure = `
       1. Close V-1-B, P2-V-1 and valve 1.2.
@@ -404,11 +370,8 @@ test "a tag isn't found in a longer one" with scenarios {
   })
 }
 
-const outline_verbs: Text = usual_verbs + `, "undo": ["unlock", "do not"]`
-const electrical = `{"name": "electrical", "phrases": ["disconnect", "voltage"]}`
-
 test "a decimal outline is audited, and its wrapped quantities are text" with scenarios {
-  with_plant(() => {
+  with_program(() => {
     press = `
       1.0 Purpose
       Die change.
@@ -422,8 +385,7 @@ test "a decimal outline is audited, and its wrapped quantities are text" with sc
       3.1 Replace the die.
       `
     machines = [machine_with("Press", "a.txt", press, "{electrical}, {air}")]
-    write_machines(machines, outline_verbs)
-    expect run_command("plant.json docs") == printed(0, `
+    expect audit_machines(machines) == printed(0, `
       Press (a.txt): 0 of 2 sources flagged
 
         Source      Isolation  Zero check  First work  Result
@@ -449,7 +411,7 @@ test "a decimal outline is audited, and its wrapped quantities are text" with sc
 
 test "one sub-step's check doesn't pass the next one's source, and 4.10 follows 4.9"
     with scenarios {
-  with_plant(() => {
+  with_program(() => {
     press = `
       1. Make safe
          1.1 Lock out the disconnect.
@@ -466,8 +428,7 @@ test "one sub-step's check doesn't pass the next one's source, and 4.10 follows 
       machine_with("Press", "a.txt", press, "{electrical}, {air}"),
       machine_with("Saw", "b.txt", saw),
     ]
-    write_machines(machines, outline_verbs)
-    expect run_command("plant.json docs") == printed(1, `
+    expect audit_machines(machines) == printed(1, `
       Press (a.txt): 1 of 2 sources flagged
 
         Source      Isolation  Zero check  First work  Result
@@ -505,7 +466,7 @@ test "one sub-step's check doesn't pass the next one's source, and 4.10 follows 
 
 test "nested lists are sub-steps, which take verbs and sources from the steps over them"
     with scenarios {
-  with_plant(() => {
+  with_program(() => {
     press = `
       (1) Lock out:
           1) Main disconnect
@@ -526,8 +487,7 @@ test "nested lists are sub-steps, which take verbs and sources from the steps ov
       machine_with("Press", "a.txt", press, "{electrical}, {air}"),
       machine_with("Saw", "b.txt", saw, "{electrical}, {air}"),
     ]
-    write_machines(machines, outline_verbs)
-    expect run_command("plant.json docs") == printed(0, `
+    expect audit_machines(machines) == printed(0, `
       Press (a.txt): 0 of 2 sources flagged
 
         Source      Isolation   Zero check  First work  Result
@@ -572,7 +532,7 @@ test "nested lists are sub-steps, which take verbs and sources from the steps ov
 }
 
 test "a sub-step takes no verbs from a step that has a mention" with scenarios {
-  with_plant(() => {
+  with_program(() => {
     press = `
       1. Lock out the disconnect.
          1.1 The air stays on.
@@ -589,8 +549,7 @@ test "a sub-step takes no verbs from a step that has a mention" with scenarios {
       machine_with("Press", "a.txt", press, "{electrical}, {air}"),
       machine_with("Saw", "b.txt", saw),
     ]
-    write_machines(machines, outline_verbs)
-    expect run_command("plant.json docs") == printed(1, `
+    expect audit_machines(machines) == printed(1, `
       Press (a.txt): 1 of 2 sources flagged
 
         Source      Isolation  Zero check  First work  Result
@@ -627,7 +586,7 @@ test "a sub-step takes no verbs from a step that has a mention" with scenarios {
 }
 
 test "undoing verbs reach every sub-step, and a skip to a sub-step is a doubt" with scenarios {
-  with_plant(() => {
+  with_program(() => {
     press = `
       1. Do not:
          1.1 Close the air valve.
@@ -643,8 +602,7 @@ test "undoing verbs reach every sub-step, and a skip to a sub-step is a doubt" w
       20. Replace the blade.
       `
     machines = [machine_with("Press", "a.txt", press), machine_with("Saw", "b.txt", saw)]
-    write_machines(machines, outline_verbs)
-    expect run_command("plant.json docs") == printed(4, `
+    expect audit_machines(machines) == printed(4, `
       Press (a.txt): 0 of 1 source flagged, IN DOUBT
 
         Source  Isolation  Zero check  First work  Result
@@ -687,13 +645,8 @@ test "undoing verbs reach every sub-step, and a skip to a sub-step is a doubt" w
   })
 }
 
-const main_electrical =
-  `{"name": "main electrical", "phrases": ["main disconnect", "isolator", "voltage"]}`
-
-const compressed_air = `{"name": "compressed air", "phrases": ["air"]}`
-
 test "undoing an isolation under the first work step is a doubt" with scenarios {
-  with_plant(() => {
+  with_program(() => {
     during = `
       1. Lock out the isolator and close the air valve.
       2. Verify no voltage and no air.
@@ -715,8 +668,7 @@ test "undoing an isolation under the first work step is a doubt" with scenarios 
       machine_with("Press 1", "a.txt", during, sources),
       machine_with("Press 2", "b.txt", afterward, sources),
     ]
-    write_machines(machines, outline_verbs)
-    expect run_command("plant.json docs") == printed(4, `
+    expect audit_machines(machines) == printed(4, `
       Press 1 (a.txt): 0 of 2 sources flagged, IN DOUBT
 
         Source           Isolation  Zero check  First work  Result
@@ -757,21 +709,16 @@ test "undoing an isolation under the first work step is a doubt" with scenarios 
   })
 }
 
-const headings = `["return to service", "Restart"]`
-
 test "an empty list of return-to-service headings is refused" with scenarios {
-  with_plant(() => {
+  with_program(() => {
     procedure = "1. Close the air valve.\n2. Verify no air.\n3. Replace the die.\n"
-    write_machines([machine_with("Press", "a.txt", procedure)], outline_verbs, restore: "[]")
-    expect run_command("plant.json docs") == CommandResult {
-      exit_code: 2,
-      stderr: "lockout-audit: plant.json: line 1: \"restore\": needs at least one entry\n",
-    }
+    expect audit_machines([machine_with("Press", "a.txt", procedure)], restore: "[]")
+      == refused(`line 1: "restore": needs at least one entry`)
   })
 }
 
 test "a return to service ends the audited text, and passes no source" with scenarios {
-  with_plant(() => {
+  with_program(() => {
     press = `
       Return to service
 
@@ -793,8 +740,7 @@ test "a return to service ends the audited text, and passes no source" with scen
       2.2 Remove your lock.
       `
     machines = [machine_with("Press", "a.txt", press), machine_with("Saw", "b.txt", saw)]
-    write_machines(machines, outline_verbs, restore: headings)
-    expect run_command("plant.json docs") == printed(1, `
+    expect audit_machines(machines, restore: headings) == printed(1, `
       Press (a.txt): 0 of 1 source flagged
 
         Source  Isolation  Zero check  First work  Result
@@ -835,7 +781,7 @@ test "a return to service ends the audited text, and passes no source" with scen
 }
 
 test "numbers have to go up, but for one restart below a heading" with scenarios {
-  with_plant(() => {
+  with_program(() => {
     press = `
       1. Close the air valve.
       2. Verify no air.
@@ -866,8 +812,7 @@ test "numbers have to go up, but for one restart below a heading" with scenarios
       machine_with("Saw", "b.txt", saw),
       machine_with("Lathe", "c.txt", lathe),
     ]
-    write_machines(machines, outline_verbs, restore: headings)
-    expect run_command("plant.json docs") == printed(2, `
+    expect audit_machines(machines, restore: headings) == printed(2, `
       Press (a.txt): NOT AUDITED: line 10: step 1 follows step 2, but the numbers have to go up
 
       Saw (b.txt): NOT AUDITED: line 3: step 1.2 follows step 1.2, but the numbers have to go up
@@ -880,7 +825,7 @@ test "numbers have to go up, but for one restart below a heading" with scenarios
 }
 
 test "machines share the phrases of the sources that they list" with scenarios {
-  with_plant(() => {
+  with_program(() => {
     press = `
       1. Lock out the main disconnect.
       2. Close the air valve.
@@ -907,8 +852,7 @@ test "machines share the phrases of the sources that they list" with scenarios {
         `{"name": "compressed air"}, {"name": "main electrical"}`,
       ),
     ]
-    write_machines(machines, shared: "{main_electrical}, {compressed_air}")
-    expect run_command("plant.json docs") == printed(1, `
+    expect audit_machines(machines, shared: "{main_electrical}, {compressed_air}") == printed(1, `
       Press (a.txt): 0 of 2 sources flagged
 
         Source           Isolation  Zero check  First work  Result
@@ -947,15 +891,14 @@ test "machines share the phrases of the sources that they list" with scenarios {
 }
 
 test "a source keeps its own spelling, and its own phrases reach no other machine" with scenarios {
-  with_plant(() => {
+  with_program(() => {
     procedure = "1. Lock out breaker Q1.\n2. Verify no voltage.\n3. Replace the belt.\n"
     with_own = `{"name": "Main Electrical", "phrases": ["breaker Q1", "Voltage"]}`
     machines = [
       machine_with("Saw", "a.txt", procedure, with_own),
       machine_with("Drill", "a.txt", procedure, `{"name": "MAIN ELECTRICAL"}`),
     ]
-    write_machines(machines, shared: main_electrical)
-    expect run_command("plant.json docs") == printed(1, `
+    expect audit_machines(machines, shared: main_electrical) == printed(1, `
       Saw (a.txt): 0 of 1 source flagged
 
         Source           Isolation  Zero check  First work  Result
@@ -987,7 +930,7 @@ test "a source keeps its own spelling, and its own phrases reach no other machin
 }
 
 test "a machine isn't audited for an entry that it doesn't list" with scenarios {
-  with_plant(() => {
+  with_program(() => {
     fan = `
       1. Lock out the isolator and the tensioner.
       2. Verify no voltage, and that the tensioner is slack.
@@ -995,11 +938,9 @@ test "a machine isn't audited for an entry that it doesn't list" with scenarios 
       `
     sources = `{"name": "main electrical"}, {"name": "spring", "phrases": ["tensioner"]}`
     steam = `{"name": "steam", "phrases": ["steam"]}`
-    write_machines(
-      [machine_with("Fan", "a.txt", fan, sources)],
-      shared: "{main_electrical}, {compressed_air}, {steam}",
-    )
-    expect run_command("plant.json docs") == printed(0, `
+    machines = [machine_with("Fan", "a.txt", fan, sources)]
+    entries = "{main_electrical}, {compressed_air}, {steam}"
+    expect audit_machines(machines, shared: entries) == printed(0, `
       Fan (a.txt): 0 of 2 sources flagged
 
         Source           Isolation  Zero check  First work  Result
@@ -1020,40 +961,30 @@ test "a machine isn't audited for an entry that it doesn't list" with scenarios 
   })
 }
 
-fn refused(reason: Str) -> CommandResult {
-  CommandResult { exit_code: 2, stderr: "lockout-audit: plant.json: {reason}\n" }
-}
-
 test "a misspelled source, a repeated entry or an empty list refuses the plant file"
     with scenarios {
-  with_plant(() => {
+  with_program(() => {
     procedure = "1. Lock out the isolator.\n2. Verify no voltage.\n3. Replace the belt.\n"
     fan = machine_with("Fan", "a.txt", procedure, `{"name": "main electrical"}`)
     mixer = machine_with("Mixer", "a.txt", procedure, `{"name": "main electrcal"}`)
-    write_machines([fan, mixer], shared: main_electrical)
-    expect run_command("plant.json docs")
+    expect audit_machines([fan, mixer], shared: main_electrical)
       == refused(`Mixer: "main electrcal" has no phrases, and no shared entry has that name`)
 
     pneumatics = `{"name": "compressed air", "phrases": ["pneumatics"]}`
-    write_machines([fan], shared: "{main_electrical}, {compressed_air}, {pneumatics}")
-    expect run_command("plant.json docs")
+    expect audit_machines([fan], shared: "{main_electrical}, {compressed_air}, {pneumatics}")
       == refused(`two shared entries are named "compressed air"`)
 
-    write_machines([machine_with("Fan", "a.txt", procedure, main_electrical)], shared: "")
-    expect run_command("plant.json docs") == refused(`line 1: "shared": needs at least one entry`)
+    expect audit_machines([machine_with("Fan", "a.txt", procedure, main_electrical)], shared: "")
+      == refused(`line 1: "shared": needs at least one entry`)
 
     empty = `{"name": "main electrical", "phrases": []}`
-    write_machines([machine_with("Fan", "a.txt", procedure, empty)], shared: main_electrical)
-    expect run_command("plant.json docs")
+    expect audit_machines([machine_with("Fan", "a.txt", procedure, empty)], shared: main_electrical)
       == refused(`line 1: "machines[0].sources[0].phrases": needs at least one entry`)
   })
 }
 
-const die_change_verbs: Text = `"isolate": ["lock out"], "verify": ["verify"], "undo": ["unlock"], `
-  + `"work": ["remove", "replace", "reach into"]`
-
 test "unlocking between two work steps is a doubt" with scenarios {
-  with_plant(() => {
+  with_program(() => {
     press = `
       1. Lock out the air.
       2. Verify the air.
@@ -1071,8 +1002,7 @@ test "unlocking between two work steps is a doubt" with scenarios {
       3.3 Replace the blade.
       `
     machines = [machine_with("Press", "a.txt", press), machine_with("Saw", "b.txt", saw)]
-    write_machines(machines, die_change_verbs, restore: headings)
-    expect run_command("plant.json docs") == printed(4, `
+    expect audit_machines(machines, restore: headings) == printed(4, `
       Press (a.txt): 0 of 1 source flagged, IN DOUBT
 
         Source  Isolation  Zero check  First work  Result
@@ -1114,7 +1044,7 @@ test "unlocking between two work steps is a doubt" with scenarios {
 }
 
 test "unlocking in or under a work step is a doubt, unless it's below a heading" with scenarios {
-  with_plant(() => {
+  with_program(() => {
     press = `
       1. Lock out the air.
       2. Verify the air.
@@ -1141,8 +1071,7 @@ test "unlocking in or under a work step is a doubt, unless it's below a heading"
       machine_with("Saw", "b.txt", saw),
       machine_with("Lathe", "c.txt", lathe),
     ]
-    write_machines(machines, die_change_verbs, restore: headings)
-    expect run_command("plant.json docs") == printed(4, `
+    expect audit_machines(machines, restore: headings) == printed(4, `
       Press (a.txt): 0 of 1 source flagged, IN DOUBT
 
         Source  Isolation  Zero check  First work  Result
@@ -1198,10 +1127,8 @@ test "unlocking in or under a work step is a doubt, unless it's below a heading"
   })
 }
 
-const ram = `{"name": "ram", "phrases": ["ram"]}`
-
 test "unlocking that's in no step is a doubt, once for each source" with scenarios {
-  with_plant(() => {
+  with_program(() => {
     press = `
       1. Lock out the air and the ram.
       2. Verify the air and the ram.
@@ -1224,8 +1151,7 @@ test "unlocking that's in no step is a doubt, once for each source" with scenari
       machine_with("Press", "a.txt", press, "{air}, {ram}"),
       machine_with("Saw", "b.txt", saw),
     ]
-    write_machines(machines, die_change_verbs, restore: headings)
-    expect run_command("plant.json docs") == printed(4, `
+    expect audit_machines(machines, restore: headings) == printed(4, `
       Press (a.txt): 0 of 2 sources flagged, IN DOUBT
 
         Source  Isolation  Zero check  First work  Result
@@ -1270,7 +1196,7 @@ test "unlocking that's in no step is a doubt, once for each source" with scenari
 
 test "unlocking that's in no step is no doubt outside the stretch, or for a flagged source"
     with scenarios {
-  with_plant(() => {
+  with_program(() => {
     press = `
       1. Tell the operator.
 
@@ -1287,8 +1213,7 @@ test "unlocking that's in no step is no doubt outside the stretch, or for a flag
       Unlock the air.
       `
     machines = [machine_with("Press", "a.txt", press, "{air}, {ram}")]
-    write_machines(machines, die_change_verbs, restore: headings)
-    expect run_command("plant.json docs") == printed(1, `
+    expect audit_machines(machines, restore: headings) == printed(1, `
       Press (a.txt): 1 of 2 sources flagged
 
         Source  Isolation  Zero check  First work  Result
@@ -1310,7 +1235,7 @@ test "unlocking that's in no step is no doubt outside the stretch, or for a flag
 }
 
 test "a dashed label begins a step, even before a digit" with scenarios {
-  with_plant(() => {
+  with_program(() => {
     press = `
       Step 10- Lock out the air.
       Step 20- Verify the guard is shut.
@@ -1324,8 +1249,7 @@ test "a dashed label begins a step, even before a digit" with scenarios {
       Step 4- Replace the blade.
       `
     machines = [machine_with("Press", "a.txt", press), machine_with("Saw", "b.txt", saw)]
-    write_machines(machines, die_change_verbs, restore: headings)
-    expect run_command("plant.json docs") == printed(1, `
+    expect audit_machines(machines, restore: headings) == printed(1, `
       Press (a.txt): 1 of 1 source flagged
 
         Source  Isolation  Zero check  First work  Result
@@ -1357,7 +1281,7 @@ test "a dashed label begins a step, even before a digit" with scenarios {
 }
 
 test "an en dash ends a dotted label, but a range is no label" with scenarios {
-  with_plant(() => {
+  with_program(() => {
     press = `
       1.1– Lock out the air, which is at
       2.5-3.0 bar.
@@ -1366,8 +1290,7 @@ test "an en dash ends a dotted label, but a range is no label" with scenarios {
       1.3– 2 people remove the guard.
       `
     machines = [machine_with("Press", "a.txt", press)]
-    write_machines(machines, die_change_verbs, restore: headings)
-    expect run_command("plant.json docs") == printed(0, `
+    expect audit_machines(machines, restore: headings) == printed(0, `
       Press (a.txt): 0 of 1 source flagged
 
         Source  Isolation  Zero check  First work  Result
@@ -1387,7 +1310,7 @@ test "an en dash ends a dotted label, but a range is no label" with scenarios {
 }
 
 test "labels such as 3.) begin steps, and don't hide the return to service" with scenarios {
-  with_plant(() => {
+  with_program(() => {
     press = `
       1.) Lock out the air.
       2.) Swap the die.
@@ -1401,8 +1324,7 @@ test "labels such as 3.) begin steps, and don't hide the return to service" with
       2.) Replace the blade.
       `
     machines = [machine_with("Press", "a.txt", press), machine_with("Saw", "b.txt", saw)]
-    write_machines(machines, die_change_verbs, restore: headings)
-    expect run_command("plant.json docs") == printed(1, `
+    expect audit_machines(machines, restore: headings) == printed(1, `
       Press (a.txt): 1 of 1 source flagged, IN DOUBT
 
         Source  Isolation  Zero check  First work  Result
@@ -1439,7 +1361,7 @@ test "labels such as 3.) begin steps, and don't hide the return to service" with
 }
 
 test "a list that's indented under a return to service takes the heading's number" with scenarios {
-  with_plant(() => {
+  with_program(() => {
     press = `
       1.0 Lockout
          1. Lock out the air.
@@ -1465,8 +1387,7 @@ test "a list that's indented under a return to service takes the heading's numbe
       1. Replace the belt.
       `
     machines = [machine_with("Press", "a.txt", press), machine_with("Saw", "b.txt", saw)]
-    write_machines(machines, die_change_verbs, restore: headings)
-    expect run_command("plant.json docs") == printed(2, `
+    expect audit_machines(machines, restore: headings) == printed(2, `
       Press (a.txt): 0 of 1 source flagged
 
         Source  Isolation  Zero check  First work  Result
@@ -1500,11 +1421,11 @@ fn expect_model_report(seed: u64) {
 }
 
 test "any plant gets the model's report and exit code" (seed: u64) with scenarios {
-  with_plant(() => expect_model_report(seed))
+  with_program(() => expect_model_report(seed))
 }
 
 test "a hundred fixed plants get the model's report, and show every kind of result" with scenarios {
-  with_plant(() => for seed in 0..100 { expect_model_report(u64(seed)) })
+  with_program(() => for seed in 0..100 { expect_model_report(u64(seed)) })
 
   plants = List.filled_by(100, seed => drawn_plants.draw(u64(seed)))
   reports = plants.map(drawn => drawn.report()).join("")

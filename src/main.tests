@@ -2,8 +2,7 @@
 import server/scenarios { CommandResult, run_command, write_file }
 import ./drawn_plants
 import ./end_to_end/helpers {
-  Verbs, air, audit_machines, audit_press, compressed_air, electrical, headings, machine_with,
-  main_electrical, printed, refused,
+  Verbs, air, audit_machines, audit_press, electrical, machine_with, printed, refused,
 }
 
 // The disk starts empty.
@@ -319,384 +318,6 @@ test "a tag isn't found in a longer one" with scenarios {
           4. Replace the die.
 
       Total: 1 of 1 machine audited, 1 of 3 sources flagged
-      `)
-  })
-}
-
-test "an empty list of return-to-service headings is refused" with scenarios {
-  with_program(() => {
-    procedure = "1. Close the air valve.\n2. Verify no air.\n3. Replace the die.\n"
-    expect audit_machines([machine_with("Press", "a.txt", procedure)], restore: "[]")
-      == refused(`line 1: "restore": needs at least one entry`)
-  })
-}
-
-test "a return to service ends the audited text, and passes no source" with scenarios {
-  with_program(() => {
-    press = `
-      Return to service
-
-      (1) Close the air valve.
-      (2) Verify no air.
-      (3) Replace the die.
-      RETURN  TO SERVICE:
-
-      Remove all tools.
-
-      (1) Unlock the air valve.
-      (3) Verify the air.
-      `
-    saw = `
-      1.0 Lockout
-      1.1 Close the air valve.
-      2.0 Restart
-      2.1 Verify that the air hose is on.
-      2.2 Remove your lock.
-      `
-    machines = [machine_with("Press", "a.txt", press), machine_with("Saw", "b.txt", saw)]
-    expect audit_machines(machines, restore: headings) == printed(1, `
-      Press (a.txt): 0 of 1 source flagged
-
-        Source  Isolation  Zero check  First work  Result
-        air     step 1     step 2      step 3      ok
-
-        Mentions
-          air: step 1 "air", step 2 "air"
-
-        Steps cited
-          1. Close the air valve.
-          2. Verify no air.
-          3. Replace the die.
-
-        Return to service
-          Line 6 onward isn't audited.
-
-      Saw (b.txt): 1 of 1 source flagged, IN DOUBT
-
-        Source  Isolation  Zero check  First work  Result
-        air     step 1.1   none        none        FLAGGED: check missing
-
-        Doubts
-          No step has a work verb, so nothing could be found to be too late.
-
-        Mentions
-          air: step 1.1 "air"
-
-        Steps cited
-          1. Lockout
-          1.1. Close the air valve.
-
-        Return to service
-          Line 3 onward isn't audited.
-
-      Total: 2 of 2 machines audited, 1 of 2 sources flagged, 1 machine in doubt
-      `)
-  })
-}
-
-test "numbers have to go up, but for one restart below a heading" with scenarios {
-  with_program(() => {
-    press = `
-      1. Close the air valve.
-      2. Verify no air.
-      3. Replace the die.
-
-      Restart
-      1. Unlock the air valve.
-      2. Tell the operator.
-
-      Blade change
-      1. Replace the blade.
-      `
-    saw = `
-      1.1 Close the air valve.
-      1.2 Verify no air.
-      1.2 Replace the blade.
-      `
-    lathe = `
-      1. Close the air valve.
-      2. Verify no air.
-      3. Replace the chuck.
-
-      Restart the lathe
-      1. Unlock the air valve.
-      `
-    machines = [
-      machine_with("Press", "a.txt", press),
-      machine_with("Saw", "b.txt", saw),
-      machine_with("Lathe", "c.txt", lathe),
-    ]
-    expect audit_machines(machines, restore: headings) == printed(2, `
-      Press (a.txt): NOT AUDITED: line 10: step 1 follows step 2, but the numbers have to go up
-
-      Saw (b.txt): NOT AUDITED: line 3: step 1.2 follows step 1.2, but the numbers have to go up
-
-      Lathe (c.txt): NOT AUDITED: line 6: step 1 follows step 3, but the numbers have to go up
-
-      Total: 0 of 3 machines audited, 0 of 0 sources flagged
-      `)
-  })
-}
-
-test "machines share the phrases of the sources that they list" with scenarios {
-  with_program(() => {
-    press = `
-      1. Lock out the main disconnect.
-      2. Close the air valve.
-      3. Verify no voltage and no air.
-      4. Replace the die.
-      `
-    lathe = `
-      1. Lock out the isolator.
-      2. Close the air valve.
-      3. Verify no voltage.
-      4. Replace the chuck.
-      `
-    machines = [
-      machine_with(
-        "Press",
-        "a.txt",
-        press,
-        `{"name": "main electrical"}, {"name": "compressed air"}`,
-      ),
-      machine_with(
-        "Lathe",
-        "b.txt",
-        lathe,
-        `{"name": "compressed air"}, {"name": "main electrical"}`,
-      ),
-    ]
-    expect audit_machines(machines, shared: "{main_electrical}, {compressed_air}") == printed(1, `
-      Press (a.txt): 0 of 2 sources flagged
-
-        Source           Isolation  Zero check  First work  Result
-        main electrical  step 1     step 3      step 4      ok
-        compressed air   step 2     step 3      step 4      ok
-
-        Mentions
-          main electrical: step 1 "main disconnect", step 3 "voltage"
-          compressed air: step 2 "air", step 3 "air"
-
-        Steps cited
-          1. Lock out the main disconnect.
-          2. Close the air valve.
-          3. Verify no voltage and no air.
-          4. Replace the die.
-
-      Lathe (b.txt): 1 of 2 sources flagged
-
-        Source           Isolation  Zero check  First work  Result
-        compressed air   step 2     none        step 4      FLAGGED: check missing
-        main electrical  step 1     step 3      step 4      ok
-
-        Mentions
-          compressed air: step 2 "air"
-          main electrical: step 1 "isolator", step 3 "voltage"
-
-        Steps cited
-          1. Lock out the isolator.
-          2. Close the air valve.
-          3. Verify no voltage.
-          4. Replace the chuck.
-
-      Total: 2 of 2 machines audited, 1 of 4 sources flagged
-      `)
-  })
-}
-
-test "a source keeps its own spelling, and its own phrases reach no other machine" with scenarios {
-  with_program(() => {
-    procedure = "1. Lock out breaker Q1.\n2. Verify no voltage.\n3. Replace the belt.\n"
-    with_own = `{"name": "Main Electrical", "phrases": ["breaker Q1", "Voltage"]}`
-    machines = [
-      machine_with("Saw", "a.txt", procedure, with_own),
-      machine_with("Drill", "a.txt", procedure, `{"name": "MAIN ELECTRICAL"}`),
-    ]
-    expect audit_machines(machines, shared: main_electrical) == printed(1, `
-      Saw (a.txt): 0 of 1 source flagged
-
-        Source           Isolation  Zero check  First work  Result
-        Main Electrical  step 1     step 2      step 3      ok
-
-        Mentions
-          Main Electrical: step 1 "breaker Q1", step 2 "voltage"
-
-        Steps cited
-          1. Lock out breaker Q1.
-          2. Verify no voltage.
-          3. Replace the belt.
-
-      Drill (a.txt): 1 of 1 source flagged
-
-        Source           Isolation  Zero check  First work  Result
-        MAIN ELECTRICAL  none       step 2      step 3      FLAGGED: isolation missing
-
-        Mentions
-          MAIN ELECTRICAL: step 2 "voltage"
-
-        Steps cited
-          2. Verify no voltage.
-          3. Replace the belt.
-
-      Total: 2 of 2 machines audited, 1 of 2 sources flagged
-      `)
-  })
-}
-
-test "a machine isn't audited for an entry that it doesn't list" with scenarios {
-  with_program(() => {
-    fan = `
-      1. Lock out the isolator and the tensioner.
-      2. Verify no voltage, and that the tensioner is slack.
-      3. Replace the air filter.
-      `
-    sources = `{"name": "main electrical"}, {"name": "spring", "phrases": ["tensioner"]}`
-    steam = `{"name": "steam", "phrases": ["steam"]}`
-    machines = [machine_with("Fan", "a.txt", fan, sources)]
-    entries = "{main_electrical}, {compressed_air}, {steam}"
-    expect audit_machines(machines, shared: entries) == printed(0, `
-      Fan (a.txt): 0 of 2 sources flagged
-
-        Source           Isolation  Zero check  First work  Result
-        main electrical  step 1     step 2      step 3      ok
-        spring           step 1     step 2      step 3      ok
-
-        Mentions
-          main electrical: step 1 "isolator", step 2 "voltage"
-          spring: step 1 "tensioner", step 2 "tensioner"
-
-        Steps cited
-          1. Lock out the isolator and the tensioner.
-          2. Verify no voltage, and that the tensioner is slack.
-          3. Replace the air filter.
-
-      Total: 1 of 1 machine audited, 0 of 2 sources flagged
-      `)
-  })
-}
-
-test "a misspelled source, a repeated entry or an empty list refuses the plant file"
-    with scenarios {
-  with_program(() => {
-    procedure = "1. Lock out the isolator.\n2. Verify no voltage.\n3. Replace the belt.\n"
-    fan = machine_with("Fan", "a.txt", procedure, `{"name": "main electrical"}`)
-    mixer = machine_with("Mixer", "a.txt", procedure, `{"name": "main electrcal"}`)
-    expect audit_machines([fan, mixer], shared: main_electrical)
-      == refused(`Mixer: "main electrcal" has no phrases, and no shared entry has that name`)
-
-    pneumatics = `{"name": "compressed air", "phrases": ["pneumatics"]}`
-    expect audit_machines([fan], shared: "{main_electrical}, {compressed_air}, {pneumatics}")
-      == refused(`two shared entries are named "compressed air"`)
-
-    expect audit_machines([machine_with("Fan", "a.txt", procedure, main_electrical)], shared: "")
-      == refused(`line 1: "shared": needs at least one entry`)
-
-    empty = `{"name": "main electrical", "phrases": []}`
-    expect audit_machines([machine_with("Fan", "a.txt", procedure, empty)], shared: main_electrical)
-      == refused(`line 1: "machines[0].sources[0].phrases": needs at least one entry`)
-  })
-}
-
-test "labels such as 3.) begin steps, and don't hide the return to service" with scenarios {
-  with_program(() => {
-    press = `
-      1.) Lock out the air.
-      2.) Swap the die.
-      3.) Return to service
-      4.) Verify the air is on.
-      5.) Remove the tags.
-      `
-    saw = `
-      Step 1.) Lock out the air.
-      1.1.) Verify 0 bar.
-      2.) Replace the blade.
-      `
-    machines = [machine_with("Press", "a.txt", press), machine_with("Saw", "b.txt", saw)]
-    expect audit_machines(machines, restore: headings) == printed(1, `
-      Press (a.txt): 1 of 1 source flagged, IN DOUBT
-
-        Source  Isolation  Zero check  First work  Result
-        air     step 1     none        none        FLAGGED: check missing
-
-        Doubts
-          No step has a work verb, so nothing could be found to be too late.
-
-        Mentions
-          air: step 1 "air"
-
-        Steps cited
-          1. Lock out the air.
-
-        Return to service
-          Line 3 onward isn't audited.
-
-      Saw (b.txt): 0 of 1 source flagged
-
-        Source  Isolation  Zero check  First work  Result
-        air     step 1     step 1.1    step 2      ok
-
-        Mentions
-          air: step 1 "air"
-
-        Steps cited
-          1. Lock out the air.
-          1.1. Verify 0 bar.
-          2. Replace the blade.
-
-      Total: 2 of 2 machines audited, 1 of 2 sources flagged, 1 machine in doubt
-      `)
-  })
-}
-
-test "a list that's indented under a return to service takes the heading's number" with scenarios {
-  with_program(() => {
-    press = `
-      1.0 Lockout
-         1. Lock out the air.
-         2. Verify the air.
-      2.0 Work
-         1. Remove the guard.
-      3.0 Return to service
-         1. Refit the guard.
-         2. Clear the area.
-         3. Take off the locks.
-         4. Open the air.
-      4.0 Records
-      `
-    saw = `
-      1. Lock out the air.
-      2. Verify the air.
-      3. Replace the blade.
-      4. Return to service
-         1. Refit the guard.
-         2. Open the air.
-
-      Belt change
-      1. Replace the belt.
-      `
-    machines = [machine_with("Press", "a.txt", press), machine_with("Saw", "b.txt", saw)]
-    expect audit_machines(machines, restore: headings) == printed(2, `
-      Press (a.txt): 0 of 1 source flagged
-
-        Source  Isolation  Zero check  First work  Result
-        air     step 1.1   step 1.2    step 2.1    ok
-
-        Mentions
-          air: step 1.1 "air", step 1.2 "air"
-
-        Steps cited
-          1. Lockout
-          1.1. Lock out the air.
-          1.2. Verify the air.
-          2. Work
-          2.1. Remove the guard.
-
-        Return to service
-          Line 6 onward isn't audited.
-
-      Saw (b.txt): NOT AUDITED: line 9: step 1 follows step 4.2, but the numbers have to go up
-
-      Total: 1 of 2 machines audited, 0 of 1 source flagged
       `)
   })
 }

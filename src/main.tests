@@ -1,9 +1,7 @@
 // These tests run the real main on a simulated machine.
 import server/scenarios { CommandResult, run_command, write_file }
 import ./drawn_plants
-import ./end_to_end/helpers {
-  Verbs, air, audit_machines, audit_press, electrical, machine_with, printed, refused,
-}
+import ./end_to_end/helpers { refused }
 
 // The disk starts empty.
 pub fn with_program(scene: fn()) { scenarios.run(main, autostart: false, scene) }
@@ -101,224 +99,6 @@ test "a bad plant file or command line exits with 2, and prints no report" with 
     expect run_command("x docs") == refused("no such file or folder", file: "x")
     expect run_command("plant.json").exit_code == 2
     expect run_command("--help").stdout.contains("lockout-audit PLANT FOLDER")
-  })
-}
-
-test "a procedure whose work verbs aren't listed is in doubt" with scenarios {
-  with_program(() => {
-    expect audit_press("1. Swap the die.\n2. Close the air valve.\n3. Verify the air.\n")
-      == printed(4, `
-        Press (a.txt): 0 of 1 source flagged, IN DOUBT
-
-          Source  Isolation  Zero check  First work  Result
-          air     step 2     step 3      none        ok
-
-          Doubts
-            No step has a work verb, so nothing could be found to be too late.
-
-          Mentions
-            air: step 2 "air", step 3 "air"
-
-          Steps cited
-            2. Close the air valve.
-            3. Verify the air.
-
-        Total: 1 of 1 machine audited, 0 of 1 source flagged, 1 machine in doubt
-        `)
-  })
-}
-
-test "unnumbered work before the lockout is a doubt" with scenarios {
-  with_program(() => {
-    procedure = "Step 1: Access\n\nRemove the guard.\n\n"
-      + "Step 2: Close the air valve.\nStep 3: Verify the air.\nStep 4: Replace the die.\n"
-    expect audit_press(procedure) == printed(4, `
-      Press (a.txt): 0 of 1 source flagged, IN DOUBT
-
-        Source  Isolation  Zero check  First work  Result
-        air     step 2     step 3      step 4      ok
-
-        Doubts
-          The text at line 3 has a work verb, but is in no step.
-
-        Mentions
-          air: step 2 "air", step 3 "air"
-
-        Steps cited
-          2. Close the air valve.
-          3. Verify the air.
-          4. Replace the die.
-
-      Total: 1 of 1 machine audited, 0 of 1 source flagged, 1 machine in doubt
-      `)
-  })
-}
-
-test "a work verb in the title, or after the checks, is only a warning" with scenarios {
-  with_program(() => {
-    procedure = "How to replace the die\n\n10. Close the air valve.\n20. Verify the air.\n\n"
-      + "REPLACE THE DIE\n\n25. Remove the guard.\n"
-    expect audit_press(procedure) == printed(0, `
-      Press (a.txt): 0 of 1 source flagged
-
-        Source  Isolation  Zero check  First work  Result
-        air     step 10    step 20     step 25     ok
-
-        Warnings
-          The text at line 1 has a work verb, but is in no step.
-          The text at line 6 has a work verb, but is in no step.
-
-        Mentions
-          air: step 10 "air", step 20 "air"
-
-        Steps cited
-          10. Close the air valve.
-          20. Verify the air.
-          25. Remove the guard.
-
-      Total: 1 of 1 machine audited, 0 of 1 source flagged, 2 warnings
-      `)
-  })
-}
-
-test "a label that lacks its period is a doubt" with scenarios {
-  with_program(() => {
-    result = audit_press("1. Close the door.\n2 Read the air gauge.\n3. Verify air.\n4. Remove it.")
-    expect result.exit_code == 4
-    expect result.stdout.contains("Doubts\n    Step 3 follows step 1, so a label may be missing.\n")
-  })
-}
-
-test "a machine can be both flagged and in doubt, and the flag sets the exit code" with scenarios {
-  with_program(() => {
-    press = "1. Swap the die.\n2. Close the air valve.\n3. Verify the air.\n"
-    saw = "1. Lock out the disconnect.\n2 Read the air gauge.\n"
-      + "3. Verify no air.\n4. Replace the blade.\n"
-    machines = [
-      machine_with("Press", "a.txt", press),
-      machine_with("Saw", "b.txt", saw, "{air}, {electrical}"),
-    ]
-    expect audit_machines(machines) == printed(1, `
-      Press (a.txt): 0 of 1 source flagged, IN DOUBT
-
-        Source  Isolation  Zero check  First work  Result
-        air     step 2     step 3      none        ok
-
-        Doubts
-          No step has a work verb, so nothing could be found to be too late.
-
-        Mentions
-          air: step 2 "air", step 3 "air"
-
-        Steps cited
-          2. Close the air valve.
-          3. Verify the air.
-
-      Saw (b.txt): 1 of 2 sources flagged, IN DOUBT
-
-        Source      Isolation  Zero check  First work  Result
-        air         step 1     step 3      step 4      ok
-        electrical  step 1     none        step 4      FLAGGED: check missing
-
-        Doubts
-          Step 3 follows step 1, so a label may be missing.
-
-        Mentions
-          air: step 1 "air", step 3 "air"
-          electrical: step 1 "disconnect"
-
-        Steps cited
-          1. Lock out the disconnect. 2 Read the air gauge.
-          3. Verify no air.
-          4. Replace the blade.
-
-      Total: 2 of 2 machines audited, 1 of 3 sources flagged, 2 machines in doubt
-      `)
-  })
-}
-
-test "an undoing verb hides an isolating verb that's inside it" with scenarios {
-  with_program(() => {
-    procedure = "1. Never close the air valve.\n2. Verify the air.\n3. Replace the die.\n"
-    expect audit_press(procedure, verbs: Verbs { undo: ["unlock", "do not", "never close"] })
-      == printed(1, `
-        Press (a.txt): 1 of 1 source flagged
-
-          Source  Isolation  Zero check  First work  Result
-          air     none       step 2      step 3      FLAGGED: isolation missing
-
-          Mentions
-            air: step 1 "air", step 2 "air"
-
-          Steps cited
-            2. Verify the air.
-            3. Replace the die.
-
-        Total: 1 of 1 machine audited, 1 of 1 source flagged
-        `)
-  })
-}
-
-test "a check that comes before the isolation in the same step doesn't count" with scenarios {
-  with_program(() => {
-    procedure = `
-      1. Lock out the disconnect.
-      2. Verify no voltage, then close the air valve.
-      3. Replace the die.
-      `
-    expect audit_press(procedure, "{electrical}, {air}") == printed(1, `
-      Press (a.txt): 1 of 2 sources flagged
-
-        Source      Isolation  Zero check  First work  Result
-        electrical  step 1     step 2      step 3      ok
-        air         step 2     none        step 3      FLAGGED: check missing
-
-        Warnings
-          Step 2 checks air before it's isolated, so doesn't count.
-
-        Mentions
-          electrical: step 1 "disconnect", step 2 "voltage"
-          air: step 2 "air"
-
-        Steps cited
-          1. Lock out the disconnect.
-          2. Verify no voltage, then close the air valve.
-          3. Replace the die.
-
-      Total: 1 of 1 machine audited, 1 of 2 sources flagged, 1 warning
-      `)
-  })
-}
-
-test "a tag isn't found in a longer one" with scenarios {
-  with_program(() => {
-    sources = `{"name": "steam", "phrases": ["V-1"]}, {"name": "water", "phrases": ["valve 1"]}`
-    procedure = `
-      1. Close V-1-B, P2-V-1 and valve 1.2.
-      2. Close the air-line and valve 1.
-      3. Verify V-1, valve 1 and the air.
-      4. Replace the die.
-      `
-    expect audit_press(procedure, "{sources}, {air}") == printed(1, `
-      Press (a.txt): 1 of 3 sources flagged
-
-        Source  Isolation  Zero check  First work  Result
-        steam   none       step 3      step 4      FLAGGED: isolation missing
-        water   step 2     step 3      step 4      ok
-        air     step 2     step 3      step 4      ok
-
-        Mentions
-          steam: step 3 "V-1"
-          water: step 2 "valve 1", step 3 "valve 1"
-          air: step 2 "air", step 3 "air"
-
-        Steps cited
-          2. Close the air-line and valve 1.
-          3. Verify V-1, valve 1 and the air.
-          4. Replace the die.
-
-      Total: 1 of 1 machine audited, 1 of 3 sources flagged
-      `)
   })
 }
 

@@ -73,7 +73,7 @@ test "an undoing verb is a doubt in every step under any work step, and in none 
   expect doubts_in(text) == expected
 }
 
-test "a step under the first work step is a doubt for what it takes, unless the source is flagged" {
+test "a step under a work step is a doubt for what it takes, unless the source is flagged" {
   start = "1. Lock out air, ram\n2. Verify air\n"
   expect doubts_in("{start}3. Remove the air, ram\n  1) Unlock it") == [:undone(0, Number([3, 1]))]
   expect doubts_in("{start}3. Remove it, and unlock:\n3.1 Ram\n3.2 Air")

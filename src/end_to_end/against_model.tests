@@ -20,10 +20,8 @@ test "a hundred fixed plants get the model's report, and show every kind of resu
   plants = List.filled_by(100, seed => drawn_plants.draw(u64(seed)))
   reports = plants.map(drawn => drawn.report()).join("")
   for code in [0, 1, 2, 4] { expect plants.any(drawn => drawn.exit_code() == code) }
-  for is_under in [true, false] {
-    expect plants.any(drawn => drawn.undoes_after_first_work(is_under))
-  }
-
+  expect plants.any(drawn => drawn.undoes_during_work(:under_opening_step))
+  expect plants.any(drawn => drawn.undoes_during_work(:further_on))
   expect plants.any(drawn => drawn.files()[0].1.contains(`{"name": "gravity"}`))
   for start in ["    Step", "    The text"] {
     expect reports.lines().any(line => line.starts_with(start) and line.contains("may undo"))

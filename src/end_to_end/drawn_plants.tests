@@ -517,13 +517,16 @@ pub fn DrawnPlant.report(self) -> Text {
     + if in_doubt == 0 { "\n" } else { ", {counted(in_doubt, "machine")} in doubt\n" }
 }
 
-// Whether a step after the first work step is a doubt, and is under that step or isn't.
-pub fn DrawnPlant.undoes_after_first_work(self, is_under: Bool) -> Bool {
+// A stretch goes on through all the work: under the step that opens it, and further on.
+pub type PartOfWork = under_opening_step | further_on
+
+// Whether some step in this part of the work may undo an isolation.
+pub fn DrawnPlant.undoes_during_work(self, part: PartOfWork) -> Bool {
   @machines.any(machine => {
     work = machine.steps.first_where(step => step.works) else return false
     machine.steps.any(step => {
       step.number > work.number
-        and step.number.starts_with(work.number) == is_under
+        and step.number.starts_with(work.number) == (part is :under_opening_step)
         and not machine.undone_by(step).is_empty()
     })
   })

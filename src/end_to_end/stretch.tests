@@ -6,7 +6,7 @@ import ./helpers {
   main_electrical, printed, ram, refused,
 }
 
-test "a step that negates or undoes an isolation before the work is a doubt" with scenarios {
+test "a step that negates or undoes an isolation is a doubt within the stretch" with scenarios {
   with_program(() => {
     procedure = `
       1. Unlock the air cabinet.
@@ -45,7 +45,8 @@ test "a step that negates or undoes an isolation before the work is a doubt" wit
   })
 }
 
-test "undoing an isolation under the first work step is a doubt" with scenarios {
+test "undoing an isolation is a doubt under a work step, but not after all the work"
+    with scenarios {
   with_program(() => {
     during = `
       1. Lock out the isolator and close the air valve.

@@ -1,7 +1,7 @@
 // The command line and the exit codes. These tests run the real main on a simulated machine, as do
 // those in end_to_end/, which has a file for each group of rules.
 import server/scenarios { CommandResult, run_command, write_file }
-import ./end_to_end/helpers { refused }
+import ./end_to_end/helpers { audit_machines, machine_naming, machine_with, printed, refused }
 
 // The disk starts empty.
 pub fn with_program(scene: fn()) { scenarios.run(main, autostart: false, scene) }
@@ -99,5 +99,39 @@ test "a bad plant file or command line exits with 2, and prints no report" with 
     expect run_command("x docs") == refused("no such file or folder", file: "x")
     expect run_command("plant.json").exit_code == 2
     expect run_command("--help").stdout.contains("lockout-audit PLANT FOLDER")
+  })
+}
+
+test "a procedure may be in a subfolder, and each machine that isn't audited says why"
+    with scenarios {
+  with_program(() => {
+    passing = "1. Lock out and verify the air.\n2. Replace the die.\n"
+    machines = [
+      machine_with("Press", "presses/a.txt", passing),
+      machine_with("Saw", "b.txt", "Lock out the air.\n"),
+      machine_naming("Lathe", "../plant.json"),
+      machine_naming("Drill", "c.txt"),
+    ]
+    expect audit_machines(machines) == printed(2, `
+      Press (presses/a.txt): 0 of 1 source flagged
+
+        Source  Isolation  Zero check  First work  Result
+        air     step 1     step 1      step 2      ok
+
+        Mentions
+          air: step 1 "air"
+
+        Steps cited
+          1. Lock out and verify the air.
+          2. Replace the die.
+
+      Saw (b.txt): NOT AUDITED: it has no numbered steps
+
+      Lathe (../plant.json): NOT AUDITED: a procedure has to be named as in a.txt or presses/a.txt
+
+      Drill (c.txt): NOT AUDITED: docs/c.txt: no such file or folder
+
+      Total: 1 of 4 machines audited, 0 of 1 source flagged
+      `)
   })
 }

@@ -2,7 +2,7 @@
 // in an aside. Those about undoing are in stretch.tests.
 import server/scenarios
 import /src/main { with_program }
-import ./helpers { air, audit_machines, audit_press, electrical, machine_with, printed }
+import ./helpers { air, audit_machines, audit_press, electrical, machine_with, printed, ram }
 
 test "a procedure whose work verbs aren't listed is in doubt" with scenarios {
   with_program(() => {
@@ -133,6 +133,55 @@ test "a machine can be both flagged and in doubt, and the flag sets the exit cod
           4. Replace the blade.
 
       Total: 2 of 2 machines audited, 1 of 3 sources flagged, 2 machines in doubt
+      `)
+  })
+}
+
+test "doubts and warnings of every kind are listed in their order" with scenarios {
+  with_program(() => {
+    procedure = `
+      How to replace the die
+
+      1. Verify the steam.
+      2. Close the steam and the air.
+
+      Remove the guard, and unlock the air.
+
+      4. Lock out the ram, and verify the air.
+      5. Do not touch the ram.
+      `
+    steam = `{"name": "steam", "phrases": ["steam"]}`
+    expect audit_press(procedure, "{air}, {ram}, {steam}") == printed(1, `
+      Press (a.txt): 1 of 3 sources flagged, IN DOUBT
+
+        Source  Isolation  Zero check  First work  Result
+        air     step 2     step 4      none        ok
+        ram     step 4     step 4      none        ok
+        steam   step 2     none        none        FLAGGED: check missing
+
+        Doubts
+          No step has a work verb, so nothing could be found to be too late.
+          The text at line 6 has a work verb, but is in no step.
+          Step 4 follows step 2, so a label may be missing.
+          The text at line 6 may undo the isolation of air.
+          Step 5 may undo the isolation of ram.
+
+        Warnings
+          The text at line 1 has a work verb, but is in no step.
+          Step 4 is taken to both isolate and check every source that it names.
+          Step 1 checks steam before it's isolated, so doesn't count.
+
+        Mentions
+          air: step 2 "air", step 4 "air"
+          ram: step 4 "ram", step 5 "ram"
+          steam: step 1 "steam", step 2 "steam"
+
+        Steps cited
+          2. Close the steam and the air.
+          4. Lock out the ram, and verify the air.
+          5. Do not touch the ram.
+
+      Total: 1 of 1 machine audited, 1 of 3 sources flagged, 3 warnings, 1 machine in doubt
       `)
   })
 }

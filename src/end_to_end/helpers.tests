@@ -21,10 +21,15 @@ pub const main_electrical =
 
 pub const headings = `["return to service", "Restart"]`
 
-// Writes the machine's procedure, and returns its part of the plant file.
+// Returns a machine's part of the plant file.
+pub fn machine_naming(name: Str, file: Str, sources: Str = air) -> Text {
+  "\{\"name\": \"{name}\", \"procedure\": \"{file}\", \"sources\": [{sources}]}"
+}
+
+// The same, but it also writes the machine's procedure.
 pub fn machine_with(name: Str, file: Str, procedure: Str, sources: Str = air) -> Text {
   write_file("docs/{file}", procedure)
-  "\{\"name\": \"{name}\", \"procedure\": \"{file}\", \"sources\": [{sources}]}"
+  machine_naming(name, file, sources)
 }
 
 // Writes a plant file of one line, and runs the command on it.

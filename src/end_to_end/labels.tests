@@ -116,3 +116,53 @@ test "an en dash ends a dotted label, but a range is no label" with scenarios {
       `)
   })
 }
+
+test "(3.) is no label, but a wrapped range with a space after its dash is one" with scenarios {
+  with_program(() => {
+    press = `
+      1. Lock out the air, as in note
+      (3.) of the manual.
+      2. Verify the air.
+      3. Replace the die.
+      `
+    saw = `
+      1. Lock out the air, which is at
+      1.5- 2.0 bar.
+      2. Verify the air.
+      3. Replace the blade.
+      `
+    machines = [machine_with("Press", "a.txt", press), machine_with("Saw", "b.txt", saw)]
+    expect audit_machines(machines) == printed(4, `
+      Press (a.txt): 0 of 1 source flagged
+
+        Source  Isolation  Zero check  First work  Result
+        air     step 1     step 2      step 3      ok
+
+        Mentions
+          air: step 1 "air", step 2 "air"
+
+        Steps cited
+          1. Lock out the air, as in note (3.) of the manual.
+          2. Verify the air.
+          3. Replace the die.
+
+      Saw (b.txt): 0 of 1 source flagged, IN DOUBT
+
+        Source  Isolation  Zero check  First work  Result
+        air     step 1     step 2      step 3      ok
+
+        Doubts
+          Step 1.5 follows step 1, so a label may be missing.
+
+        Mentions
+          air: step 1 "air", step 2 "air"
+
+        Steps cited
+          1. Lock out the air, which is at
+          2. Verify the air.
+          3. Replace the blade.
+
+      Total: 2 of 2 machines audited, 0 of 2 sources flagged, 1 machine in doubt
+      `)
+  })
+}

@@ -221,3 +221,52 @@ test "an empty list of return-to-service headings is refused" with scenarios {
       == refused(`line 1: "restore": needs at least one entry`)
   })
 }
+
+test "a heading in a nested list keeps its whole number" with scenarios {
+  with_program(() => {
+    press = `
+      1. Lock out the air.
+      2. Verify the air.
+      3. Die change
+         1. Replace the die.
+         2. Return to service
+            1. Refit the guard.
+            2. Unlock the air.
+         3. Sign the log.
+      4. Records
+      `
+    saw = `
+      1. Lock out the air.
+      2. Verify the air.
+      3. Blade change
+         1. Replace the blade.
+         2. Return to service
+            1. Refit the guard.
+            2. Unlock the air.
+      3. Records
+      `
+    machines = [machine_with("Press", "a.txt", press), machine_with("Saw", "b.txt", saw)]
+    expect audit_machines(machines, restore: headings) == printed(2, `
+      Press (a.txt): 0 of 1 source flagged
+
+        Source  Isolation  Zero check  First work  Result
+        air     step 1     step 2      step 3.1    ok
+
+        Mentions
+          air: step 1 "air", step 2 "air"
+
+        Steps cited
+          1. Lock out the air.
+          2. Verify the air.
+          3. Die change
+          3.1. Replace the die.
+
+        Return to service
+          Line 5 onward isn't audited.
+
+      Saw (b.txt): NOT AUDITED: line 8: step 3 follows step 3.2.2, but the numbers have to go up
+
+      Total: 1 of 2 machines audited, 0 of 1 source flagged
+      `)
+  })
+}

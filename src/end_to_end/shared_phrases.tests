@@ -161,3 +161,14 @@ test "a misspelled source, a repeated entry or an empty list refuses the plant f
       == refused(`line 1: "machines[0].sources[0].phrases": needs at least one entry`)
   })
 }
+
+test "an entry's phrase that another of the machine's sources has refuses the plant file"
+    with scenarios {
+  with_program(() => {
+    procedure = "1. Lock out the air.\n2. Verify the air.\n3. Replace the die.\n"
+    sources = `{"name": "compressed air"}, {"name": "blower", "phrases": ["Air"]}`
+    machines = [machine_with("Press", "a.txt", procedure, sources)]
+    expect audit_machines(machines, shared: compressed_air)
+      == refused(`Press: "Air" is both a phrase for "compressed air" and a phrase for "blower"`)
+  })
+}

@@ -22,7 +22,7 @@ pub fn MarkedStep.does_to(self, action: Action, source: Int) -> Bool {
   @does(action) and @sense.sources.has(source)
 }
 
-// A paragraph that's in no step only has its own words, and takes nothing.
+// An aside only has its own words, and takes nothing.
 pub data MarkedAside { line: Int, step_above: Number?, step_below: Number?, marks: Marks }
 
 pub fn MarkedAside.does(self, action: Action) -> Bool {
@@ -94,7 +94,7 @@ pub spec fn is_made_safe(steps: [MarkedStep], source: Int) -> Bool {
 }
 
 // What else a worker relies on: once a step has isolated the source, no text undoes that until all
-// the work is done, whether it's in a step or below one.
+// the work is done, whether it's a step or an aside.
 pub spec fn stays_isolated(checked: Audit, source: Int) -> Bool {
   (every step in checked.steps {
     if step.does_to(:undo, source) { is_outside_stretch(step.number, checked.steps, source) }

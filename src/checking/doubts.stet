@@ -8,15 +8,15 @@ import ./taking { Sources }
 
 pub type Doubt =
   | no_work_step
-  | work_outside_steps(line: Int)
+  | work_in_aside(line: Int)
   | skip(number: Number, previous: Number)
   | undone(source: Size, number: Number)
-  | undone_outside_steps(source: Size, line: Int)
+  | undone_in_aside(source: Size, line: Int)
 
 // What an auditor relies on when they file a report unread, besides its flags.
 pub spec fn is_beyond_doubt(checked: Audit) -> Bool {
   (any step in checked.steps { step.does(:work) })
-    and has_no_stray_work(checked)
+    and has_no_early_work_in_asides(checked)
     and has_every_label(checked.steps)
     and undoes_nothing(checked)
 }
@@ -30,8 +30,8 @@ spec fn has_every_label(steps: [MarkedStep]) -> Bool {
   }
 }
 
-// Once the steps have begun, no unnumbered work comes until every passing source has been checked.
-spec fn has_no_stray_work(checked: Audit) -> Bool {
+// Once the steps have begun, no aside says to work until every passing source has been checked.
+spec fn has_no_early_work_in_asides(checked: Audit) -> Bool {
   every aside in checked.asides {
     every finding in checked.findings {
       if aside.does(:work) and not finding.is_flagged() and finding.check is some(check) {
@@ -92,19 +92,19 @@ pub fn find(checked: Audit) -> List<Doubt> {
 
   var doubts = List<Doubt>()
   if not checked.steps.any(step => step.does(:work)) { doubts.push(:no_work_step) }
-  doubts.append(stray_work(checked))
+  doubts.append(work_in_asides(checked))
   doubts.append(skips(checked.steps))
   doubts.append(undoings(checked))
   doubts
 }
 
-fn stray_work(checked: Audit) -> List<Doubt> {
-  claim result.is_empty() == has_no_stray_work(checked)
+fn work_in_asides(checked: Audit) -> List<Doubt> {
+  claim result.is_empty() == has_no_early_work_in_asides(checked)
 
   last_check = checked.last_passing_check()
   checked.asides
     .filter(aside => aside.does(:work) and interrupts(aside, last_check))
-    .map(aside => Doubt.work_outside_steps(aside.line))
+    .map(aside => Doubt.work_in_aside(aside.line))
 }
 
 // Whether the aside comes after the first step's label, and before the last line of this step.
@@ -147,7 +147,7 @@ fn undoings(checked: Audit) -> List<Doubt> {
     above = aside.step_above else continue
     if not aside.does(:undo) or is_past(above, closing) { continue }
     sources = isolated_by(above, Sources.of(aside.marks.mentions), checked.findings)
-    placed.append(sources.map(source => (above, Doubt.undone_outside_steps(source, aside.line))))
+    placed.append(sources.map(source => (above, Doubt.undone_in_aside(source, aside.line))))
   }
 
   // The sort is stable, so a step's doubts stay ahead of those about the asides below it.

@@ -8,19 +8,19 @@ test "a plain procedure has no doubts" {
 
 expect doubts_in("1. Lock out air\n2. Take the guard off") == [:no_work_step]
 
-test "unnumbered work is a doubt from the first label to the last line of a passing check" {
+test "work in an aside is a doubt from the first label to the last line of a passing check" {
   parts = ["Press", "1. Lock out air", "2. Wait", "2.1 Verify air", "2.2 Wait", "3. Remove it"]
   at = each(0..=6)
   ending = each("\n\n", "\u{c}\u{c}")
   text = (parts[..at] + ["Remove the guard"] + parts[at..]).join(ending)
   line = if ending == "\n\n" { 2 * at + 1 } else { 1 }
-  expected: List<Doubt> = if at is 2..=3 { [:work_outside_steps(line)] } else { [] }
+  expected: List<Doubt> = if at is 2..=3 { [:work_in_aside(line)] } else { [] }
   expect doubts_in(text) == expected
 }
 
-test "unnumbered work is measured against every source that passes, and no other" {
+test "work in an aside is measured against every source that passes, and no other" {
   start = "1. Lock out air, ram\n2. Verify air\n\nRemove the guard\n\n"
-  expect doubts_in("{start}3. Verify ram\n4. Remove it") == [:work_outside_steps(4)]
+  expect doubts_in("{start}3. Verify ram\n4. Remove it") == [:work_in_aside(4)]
   expect doubts_in("{start}3. Remove it\n4. Verify ram") == []
 }
 
@@ -89,7 +89,7 @@ test "an undoing verb is no doubt for a source that's flagged, or that its step 
   expect doubts_in("1. Lock out air, ram\n2. Verify air\n3. Unlock ram\n4. Remove it") == []
 }
 
-test "unnumbered undoing is a doubt if the nearest step above it is in the source's stretch" {
+test "undoing in an aside is a doubt if the nearest step above it is in the source's stretch" {
   parts = [
     "1. a", "2. Lock out air", "3. Verify air", "4. Remove it", "5. Remove it", "5.1 b", "6. c",
   ]
@@ -97,11 +97,11 @@ test "unnumbered undoing is a doubt if the nearest step above it is in the sourc
   ending = each("\n\n", "\u{c}\u{c}")
   text = (parts[..at] + ["Unlock the air, air, ram"] + parts[at..]).join(ending)
   line = if ending == "\n\n" { 2 * at + 1 } else { 1 }
-  expected: List<Doubt> = if at is 2..=6 { [:undone_outside_steps(0, line)] } else { [] }
+  expected: List<Doubt> = if at is 2..=6 { [:undone_in_aside(0, line)] } else { [] }
   expect doubts_in(text) == expected
 }
 
-test "unnumbered text takes no verb or source from the text around it" {
+test "an aside takes no verb or source from the text around it" {
   between = each("3. Unlock:\n\nAir", "3. Air\n\nUnlock it", "3. a\n\nUnlock:\n\nAir")
   expect doubts_in("1. Lock out air\n2. Verify air\n{between}\n4. Remove it") == []
 }
@@ -112,10 +112,10 @@ test "doubts about undoing go by place and then by source, even where lines aren
     :no_work_step,
     :undone(0, Number([1])),
     :undone(1, Number([1])),
-    :undone_outside_steps(0, 1),
-    :undone_outside_steps(1, 1),
-    :undone_outside_steps(0, 1),
+    :undone_in_aside(0, 1),
+    :undone_in_aside(1, 1),
+    :undone_in_aside(0, 1),
     :undone(0, Number([2])),
-    :undone_outside_steps(1, 1),
+    :undone_in_aside(1, 1),
   ]
 }

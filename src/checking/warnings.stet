@@ -6,7 +6,7 @@ import ./audit { Audit, Finding, MarkedStep }
 import ./doubts
 
 pub type Warning =
-  | work_outside_steps(line: Int)
+  | work_in_aside(line: Int)
   | mixed_step(number: Number)
   | early_check(source: Size, number: Number)
 
@@ -15,7 +15,7 @@ pub fn find(checked: Audit) -> List<Warning> {
   last_check = checked.last_passing_check()
   for aside in checked.asides {
     if aside.does(:work) and not doubts.interrupts(aside, last_check) {
-      warnings.push(:work_outside_steps(aside.line))
+      warnings.push(:work_in_aside(aside.line))
     }
   }
 

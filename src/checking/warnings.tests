@@ -8,11 +8,11 @@ test "a plain procedure has no warnings" {
 
 expect warnings_in("1. Lock out air\n2. Take the guard off") == []
 
-test "work that's in no step is pointed out, unless it's a doubt" {
+test "work in an aside is pointed out, unless it's a doubt" {
   expect warnings_in("Press\n1. Lock out air\n\nRemove the guard\n2. Verify air\n3. Remove it")
     == []
   expect warnings_in("Press\n1. Lock out air\n\nRemove the guard\n2. Verify ram\n3. Remove it")
-    == [:work_outside_steps(4)]
+    == [:work_in_aside(4)]
 }
 
 test "a step that isolates and verifies is pointed out if it's cited and names several sources" {

@@ -28,7 +28,7 @@ test "a procedure whose work verbs aren't listed is in doubt" with scenarios {
   })
 }
 
-test "unnumbered work before the lockout is a doubt" with scenarios {
+test "work in an aside before the lockout is a doubt" with scenarios {
   with_program(() => {
     procedure = "Step 1: Access\n\nRemove the guard.\n\n"
       + "Step 2: Close the air valve.\nStep 3: Verify the air.\nStep 4: Replace the die.\n"

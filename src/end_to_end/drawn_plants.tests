@@ -26,7 +26,7 @@ fn next_after(latest: Number) -> List<Number> {
 }
 
 // A paragraph that's in no step.
-data Note { text: Text, works: Bool, undoes: Bool, named: List<Energy> }
+data Aside { text: Text, works: Bool, undoes: Bool, named: List<Energy> }
 
 data Step {
   number: Number,
@@ -38,14 +38,14 @@ data Step {
   ends_isolating: Bool,         // It isolates, and no verifying verb follows an isolating one.
   named: List<(Energy, Text)>,  // which may include sources that only other machines have
   taken: List<Energy> = [],     // the sources that it takes from a step over it
-  notes: List<Note>,            // the paragraphs below its label's line
+  asides: List<Aside>,          // the paragraphs below its label's line
 }
 
 // A machine that has no steps can't be audited.
 data Machine {
   name: Text,
   sources: List<Energy>,
-  title: Note,
+  title: Aside,
   steps: List<Step>,
   is_one_line: Bool,       // Its lines end in form feeds, which line numbers don't count.
   restoring: List<Step>?,  // the steps below a return-to-service heading, if there's one
@@ -79,7 +79,7 @@ pub fn draw(seed: u64) -> DrawnPlant {
 
   has_undoing = machines.any(machine => {
     machine.steps.any(step => step.undoes)
-      or machine.lines().any(line => line.note is some(note) and note.undoes)
+      or machine.lines().any(line => line.aside is some(aside) and aside.undoes)
   })
 
   has_restoring = machines.any(machine => machine.restoring is not none)
@@ -139,7 +139,7 @@ fn draw_machine(edit rng: Rng, name: Text, is_careful: Bool) -> Machine {
   Machine {
     name,
     sources,
-    title: draw_note(edit rng, nameable, works: rng.chance(0.2)),
+    title: draw_aside(edit rng, nameable, works: rng.chance(0.2)),
     steps: steps.map(step => step.with_what_it_takes(steps, sources)),
     is_one_line: rng.chance(0.2),
     restoring: if count > 0 and rng.chance(0.3) { restoring } else { none },
@@ -159,7 +159,7 @@ fn Step.with_what_it_takes(self, steps: [Step], sources: [Energy]) -> Step {
     }
     (false, true) => if over.last_where(other => other.has_verb()) is some(nearest)
         and not nearest.has_mention(sources) {
-      step = Step { ..nearest, number: @number, text: @text, named: @named, notes: @notes }
+      step = Step { ..nearest, number: @number, text: @text, named: @named, asides: @asides }
     }
     else => {}
   }
@@ -205,24 +205,24 @@ fn draw_step(
     named.push((energy, phrase))
   }
 
-  var notes = List<Note>()
+  var asides = List<Aside>()
   while rng.chance(0.2) {
-    notes.push(draw_note(edit rng, nameable, works: rng.chance(0.5)))
+    asides.push(draw_aside(edit rng, nameable, works: rng.chance(0.5)))
   }
 
   text = parts.join(", ")
-  Step { number, text, isolates, verifies, works, undoes, ends_isolating, named, notes }
+  Step { number, text, isolates, verifies, works, undoes, ends_isolating, named, asides }
 }
 
 // Its isolating and verifying verbs have to count for nothing.
-fn draw_note(edit rng: Rng, nameable: [Energy], works: Bool) -> Note {
+fn draw_aside(edit rng: Rng, nameable: [Energy], works: Bool) -> Aside {
   undoes = rng.chance(0.4)
   named = List.filled_by(rng.below(4), _ => nameable[rng.below(nameable.size)])
   var parts: List<Text> = ["Lock out and verify"]
   if works { parts.push(draw_wording(edit rng, working)) }
   for energy in named { parts.push(draw_wording(edit rng, energy.phrases)) }
   if undoes { parts.push(draw_wording(edit rng, undoing)) }
-  Note { text: parts.join(", "), works, undoes, named }
+  Aside { text: parts.join(", "), works, undoes, named }
 }
 
 fn draw_wording(edit rng: Rng, choices: [Text]) -> Text {
@@ -263,17 +263,17 @@ fn Machine.listing(self, entries: [Entry]) -> Text {
 }
 
 // `step` is none for a line that's in no step.
-data Line { text: Text, step: Number? = none, note: Note? = none }
+data Line { text: Text, step: Number? = none, aside: Aside? = none }
 
-fn Note.lines(self) -> List<Line> {
-  [Line { text: "" }, Line { text: @text, note: self }, Line { text: "" }]
+fn Aside.lines(self) -> List<Line> {
+  [Line { text: "" }, Line { text: @text, aside: self }, Line { text: "" }]
 }
 
 fn Machine.lines(self) -> List<Line> {
   var lines = @title.lines()
   for step in @steps {
     lines.push(Line { text: "{dotted(step.number)}. {step.text}", step: step.number })
-    for note in step.notes { lines.append(note.lines()) }
+    for aside in step.asides { lines.append(aside.lines()) }
   }
 
   lines
@@ -338,14 +338,14 @@ fn Machine.passing(self) -> List<Energy> {
   @sources.filter(energy => @row(energy).faults().is_empty())
 }
 
-// Returns the sentences about work outside the steps that are doubts, or those that are warnings.
-fn Machine.stray_work(self, are_doubts: Bool) -> List<Text> {
+// Returns the sentences about work in asides that are doubts, or those that are warnings.
+fn Machine.work_in_asides(self, are_doubts: Bool) -> List<Text> {
   (lines, checks) = (@lines(), @passing().map(energy => @row(energy).check))
   var sentences = List<Text>()
   for at, line in lines {
     is_doubt = lines[..at].any(above => above.step is not none)
       and lines[at..].any(below => checks.has(below.step))
-    if line.note is some(note) and note.works and is_doubt == are_doubts {
+    if line.aside is some(aside) and aside.works and is_doubt == are_doubts {
       sentences.push("The text at line {@line_number(at)} has a work verb, but is in no step.")
     }
   }
@@ -376,7 +376,7 @@ fn Machine.doubts(self) -> List<Text> {
     lines.push("No step has a work verb, so nothing could be found to be too late.")
   }
 
-  lines.append(@stray_work(are_doubts: true))
+  lines.append(@work_in_asides(are_doubts: true))
   numbers = @steps.map(step => step.number)
   for number in numbers {
     previous = numbers.filter(other => other < number).max() else continue
@@ -403,9 +403,9 @@ fn Machine.undoings(self) -> List<Text> {
         sentences.push("Step {dotted(number)} may undo the isolation of {energy.name}.")
       }
 
-      if line.note is some(note)
-          and note.undoes
-          and note.named.has(energy)
+      if line.aside is some(aside)
+          and aside.undoes
+          and aside.named.has(energy)
           and @stretch_has(energy, step) {
         sentences.push(
           "The text at line {@line_number(at)} may undo the isolation of {energy.name}."
@@ -418,7 +418,7 @@ fn Machine.undoings(self) -> List<Text> {
 }
 
 fn Machine.warnings(self) -> List<Text> {
-  var lines = @stray_work(are_doubts: false)
+  var lines = @work_in_asides(are_doubts: false)
   for step in @relied_on() {
     if step.isolates
         and not step.ends_isolating

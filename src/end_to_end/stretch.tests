@@ -254,7 +254,7 @@ test "unlocking in or under a work step is a doubt, unless it's below a heading"
   })
 }
 
-test "unlocking that's in no step is a doubt, once for each source" with scenarios {
+test "unlocking in an aside is a doubt, once for each source" with scenarios {
   with_program(() => {
     press = `
       1. Lock out the air and the ram.
@@ -321,7 +321,7 @@ test "unlocking that's in no step is a doubt, once for each source" with scenari
   })
 }
 
-test "unlocking that's in no step is no doubt outside the stretch, or for a flagged source"
+test "unlocking in an aside is no doubt outside the stretch, or for a flagged source"
     with scenarios {
   with_program(() => {
     press = `

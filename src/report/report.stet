@@ -124,18 +124,18 @@ fn verdict(finding: Finding) -> Text {
 fn explain_doubt(doubt: Doubt, machine: Machine) -> Text {
   match doubt {
     :no_work_step => "No step has a work verb, so nothing could be found to be too late."
-    :work_outside_steps(line) => explain_stray_work(line)
+    :work_in_aside(line) => explain_work_in_aside(line)
     :skip(number, previous) => "Step {number} follows step {previous}, so a label may be missing."
     :undone(source, number) =>
       "Step {number} may undo the isolation of {machine.sources[source].name}."
-    :undone_outside_steps(source, line) =>
+    :undone_in_aside(source, line) =>
       "The text at line {line} may undo the isolation of {machine.sources[source].name}."
   }
 }
 
 fn explain_warning(warning: Warning, machine: Machine) -> Text {
   match warning {
-    :work_outside_steps(line) => explain_stray_work(line)
+    :work_in_aside(line) => explain_work_in_aside(line)
     :mixed_step(number) =>
       "Step {number} is taken to both isolate and check every source that it names."
     :early_check(source, number) =>
@@ -143,7 +143,7 @@ fn explain_warning(warning: Warning, machine: Machine) -> Text {
   }
 }
 
-fn explain_stray_work(line: Int) -> Text {
+fn explain_work_in_aside(line: Int) -> Text {
   "The text at line {line} has a work verb, but is in no step."
 }
 

@@ -36,7 +36,7 @@ test "a source that's never mentioned is listed and flagged" {
   expect text.contains("raised ram: not mentioned in any step\n")
 }
 
-test "a source that's only named outside the steps is said to be in no step" {
+test "a source that's only named in an aside is said to be in no step" {
   text = section(press, outcome_of("Lock out the ram first.\n\n1. Remove the die."))
   expect text.contains("raised ram: not mentioned in any step\n")
 }

@@ -10,7 +10,7 @@ import ./numbers { Number }
 // `over` has the positions of the steps that are over this one, with the nearest last.
 pub data Step { number: Number, text: Text, over: List<Size> = [] }
 
-// A paragraph that's in no step, such as a title or a heading, and the line that it starts on.
+// An aside is a paragraph that's in no step, such as a title. `line` is the line that it starts on.
 // It has the steps on each side, since line numbers can't tell what comes first where a break isn't
 // counted.
 pub data Aside { line: Int, text: Text, step_above: Number?, step_below: Number? }

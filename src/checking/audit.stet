@@ -5,6 +5,7 @@ import plant { Source, Verbs }
 import steps { Procedure }
 import steps/numbers { Number }
 import ./search { Action, Marks, Vocabulary }
+import ./source_set
 import ./taking { Sense }
 
 // `marks` is what the step's own words say, and `sense` adds what it takes from the steps over it.
@@ -32,7 +33,7 @@ pub fn MarkedAside.does(self, action: Action) -> Bool {
 }
 
 pub spec fn MarkedAside.undoes(self, source: Int) -> Bool {
-  @does(:undo) and taking.is_mentioned(source, @marks.mentions)
+  @does(:undo) and source_set.is_mentioned(source, @marks.mentions)
 }
 
 // The numbers of the steps that matter to one source.
@@ -302,7 +303,7 @@ fn find_first(steps: [MarkedStep], action: Action, starts: [Int]) -> List<Int?> 
 
     if not step.does(action) { continue }
     spec before = found
-    sources = step.sense.sources.sorted.value
+    sources = step.sense.sources.members()
     for done, source in sources {
       invariant found.size == starts.size
       invariant every other, position in found {

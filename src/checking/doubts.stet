@@ -4,7 +4,7 @@ pub module
 
 import steps/numbers { Number }
 import ./audit { Audit, Finding, MarkedAside, MarkedStep }
-import ./taking { Sources }
+import ./source_set { SourceSet }
 
 pub type Doubt =
   | no_work_step
@@ -146,7 +146,7 @@ fn undoings(checked: Audit) -> List<Doubt> {
   for aside in checked.asides {
     above = aside.step_above else continue
     if not aside.does(:undo) or is_past(above, closing) { continue }
-    sources = isolated_by(above, Sources.of(aside.marks.mentions), checked.findings)
+    sources = isolated_by(above, SourceSet.of(aside.marks.mentions), checked.findings)
     placed.append(sources.map(source => (above, Doubt.undone_in_aside(source, aside.line))))
   }
 
@@ -156,14 +156,14 @@ fn undoings(checked: Audit) -> List<Doubt> {
 }
 
 // Returns those of the sources that pass, and were isolated at or before this step.
-fn isolated_by(step: Number, sources: Sources, findings: [Finding]) -> List<Size> {
+fn isolated_by(step: Number, sources: SourceSet, findings: [Finding]) -> List<Size> {
   claim result.is_empty() == every source, finding in findings {
     if sources.includes(source) and not finding.is_flagged() {
       not (finding.isolation is some(isolation) and isolation <= step)
     }
   }
 
-  sources.sorted.value.filter(source => {
+  sources.members().filter(source => {
     finding = findings[source]
     not finding.is_flagged() and finding.isolation is some(isolation) and isolation <= step
   })

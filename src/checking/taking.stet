@@ -4,42 +4,11 @@ pub module
 import steps { Step }
 import steps/numbers { Number }
 import ./audit { MarkedStep }
-import ./search { Action, Marks, Mention }
-
-// Positions in the machine's list. They're shared, since a step that names many sources may have
-// many sub-steps. A search of a sorted list is quicker than a Set for the usual one or two.
-pub type Sources { pub readonly sorted: Frozen<List<Size>> }
-  claim every j in 0..@sorted.value.size {
-    every i in 0..j { @sorted.value[i] < @sorted.value[j] }
-  }
-
-pub spec fn Sources.includes(self, source: Int) -> Bool {
-  any listed in @sorted.value { listed == source }
-}
-
-pub spec fn is_mentioned(source: Int, mentions: [Mention]) -> Bool {
-  any mention in mentions { mention.source == source }
-}
-
-pub fn Sources.of(mentions: [Mention]) -> Sources {
-  claim every source: Int { result.includes(source) == is_mentioned(source, mentions) }
-
-  var sorted = mentions.map(mention => mention.source)
-  sorted.sort()
-  sorted.dedup()
-  Sources { sorted: Frozen.of(sorted) }
-}
-
-pub fn Sources.has(self, source: Int) -> Bool {
-  claim result == @includes(source)
-
-  sorted = @sorted.value
-  at = sorted.partition_point(other => other < source)
-  at < sorted.size and sorted[at] == source
-}
+import ./search { Action, Marks }
+import ./source_set { SourceSet, is_mentioned }
 
 // What a step is held to say, by its own words and by what it takes.
-pub data Sense { sources: Sources, actions: List<Action>, verifies_after_isolating: Bool }
+pub data Sense { sources: SourceSet, actions: List<Action>, verifies_after_isolating: Bool }
 
 // Whether the step at this position is the nearest one over this number whose own words fit.
 spec fn is_nearest(at: Int, number: Number, above: [MarkedStep], fits: fn(Marks) -> Bool) -> Bool {
@@ -96,7 +65,7 @@ spec fn only_takes_from_over(
   number: Number,
   above: [MarkedStep],
 ) -> Bool {
-  (every source in sense.sources.sorted.value {
+  (every source in sense.sources.members() {
     is_mentioned(source, own.mentions) or any step in above {
       step.number.is_over(number) and is_mentioned(source, step.marks.mentions)
     }
@@ -123,7 +92,7 @@ pub fn sense_of(step: Step, own: Marks, above: [MarkedStep]) -> Sense {
   claim only_takes_from_over(result, own, step.number, above)
 
   var sense = Sense {
-    sources: Sources.of(own.mentions),
+    sources: SourceSet.of(own.mentions),
     actions: own.actions,
     verifies_after_isolating: own.verifies_after_isolating,
   }

@@ -5,7 +5,7 @@ fn last_sense(text: Str) -> Text {
   checked = sample.audit_of(text)
   sense = checked.steps[checked.steps.size - 1].sense
   words = Action.all.filter(action => sense.actions.has(action)).map(action => "{action.name}")
-    + sense.sources.sorted.value.map(source => "{sample.press.sources[source].phrases[0]}")
+    + sense.sources.members().map(source => "{sample.press.sources[source].phrases[0]}")
   words.join(" ") + if sense.verifies_after_isolating { ", in order" } else { "" }
 }
 

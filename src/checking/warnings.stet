@@ -35,7 +35,7 @@ pub fn find(checked: Audit) -> List<Warning> {
 
 // A step such as "Lock out the air and verify the ram" is credited with more than it says.
 fn is_mixed(step: MarkedStep) -> Bool {
-  step.sense.verifies_after_isolating and step.sense.sources.sorted.value.size > 1
+  step.sense.verifies_after_isolating and step.sense.sources.members().size > 1
 }
 
 // Returns a check that was passed over, if that may be why the source has none in time.

@@ -7,6 +7,7 @@ import steps
 import system
 import checking/audit
 import checking/doubts
+import checking/stretch
 
 // Flags each energy source that a lockout procedure doesn't isolate and check before the work.
 data Options {
@@ -43,7 +44,7 @@ spec fn is_safe(machine: Machine, outcome: Outcome) -> Bool {
   outcome is :audited(checked)
     and doubts.is_beyond_doubt(checked)
     and every source in 0..machine.sources.size {
-      audit.is_made_safe(checked.steps, source) and audit.stays_isolated(checked, source)
+      audit.is_made_safe(checked.steps, source) and stretch.stays_isolated(checked, source)
     }
 }
 
@@ -95,7 +96,7 @@ fn audit_machine(machine: Machine, listed: Plant, folder: Path) -> Outcome {
 
   claim if result is :audited(checked) and doubts.is_beyond_doubt(checked) {
     every source, finding in checked.findings {
-      finding.is_flagged() or audit.stays_isolated(checked, source)
+      finding.is_flagged() or stretch.stays_isolated(checked, source)
     }
   }
 
@@ -123,10 +124,10 @@ fn audit_machine(machine: Machine, listed: Plant, folder: Path) -> Outcome {
 
   prove every source, finding in checked.findings {
     if doubts.is_beyond_doubt(checked) and not finding.is_flagged() {
-      audit.stays_isolated(checked, source)
+      stretch.stays_isolated(checked, source)
     }
   } by {
-    doubts.nothing_is_undone(checked, source)
+    stretch.nothing_is_undone(checked, source)
   }
 
   :audited(checked)

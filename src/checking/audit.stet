@@ -94,32 +94,6 @@ pub spec fn is_made_safe(steps: [MarkedStep], source: Int) -> Bool {
   }
 }
 
-// What else a worker relies on: once a step has isolated the source, no text undoes that until all
-// the work is done, whether it's a step or an aside.
-pub spec fn stays_isolated(checked: Audit, source: Int) -> Bool {
-  (every step in checked.steps {
-    if step.does_to(:undo, source) { is_outside_stretch(step.number, checked.steps, source) }
-  })
-    and every aside in checked.asides {
-      if aside.undoes(source) and aside.step_above is some(above) {
-        is_outside_stretch(above, checked.steps, source)
-      }
-    }
-}
-
-pub spec fn is_outside_stretch(number: Number, steps: [MarkedStep], source: Int) -> Bool {
-  is_after_all_work(number, steps) or every step in steps {
-    if step.does_to(:isolate, source) { number < step.number }
-  }
-}
-
-// There's a work step, and this step is below every one, and under none.
-pub spec fn is_after_all_work(number: Number, steps: [MarkedStep]) -> Bool {
-  (any step in steps { step.does(:work) }) and every step in steps {
-    if step.does(:work) { step.number < number and not step.number.is_over(number) }
-  }
-}
-
 // Each of the finding's numbers is the lowest of its kind, and is none only if there's no such
 // step.
 pub spec fn cites_first_steps(finding: Finding, steps: [MarkedStep], source: Int) -> Bool {

@@ -3,8 +3,9 @@
 pub module
 
 import steps/numbers { Number }
-import ./audit { Audit, Finding, MarkedAside, MarkedStep }
+import ./audit { Audit, MarkedAside, MarkedStep }
 import ./source_set { SourceSet }
+import ./stretch { Stretches }
 
 pub type Doubt =
   | no_work_step
@@ -18,7 +19,7 @@ pub spec fn is_beyond_doubt(checked: Audit) -> Bool {
   (any step in checked.steps { step.does(:work) })
     and has_no_early_work_in_asides(checked)
     and has_every_label(checked.steps)
-    and undoes_nothing(checked)
+    and stretch.undoes_nothing(checked)
 }
 
 // No number is left out before a sub-step, or anywhere if the steps count from 0 or 1.
@@ -38,51 +39,6 @@ spec fn has_no_early_work_in_asides(checked: Audit) -> Bool {
         aside.step_above is none or not (aside.step_below is some(below) and below <= check)
       }
     }
-  }
-}
-
-// No step undoes a passing source within its stretch, and no aside does below such a step.
-spec fn undoes_nothing(checked: Audit) -> Bool {
-  (every step in checked.steps {
-    every source in 0..checked.findings.size {
-      if step.does_to(:undo, source) { not needs_isolation_at(checked, source, step.number) }
-    }
-  })
-    and every aside in checked.asides {
-      every source in 0..checked.findings.size {
-        if aside.undoes(source) and aside.step_above is some(above) {
-          not needs_isolation_at(checked, source, above)
-        }
-      }
-    }
-}
-
-// The source passes, and this step is in its stretch.
-spec fn needs_isolation_at(checked: Audit, source: Int, step: Number) -> Bool {
-  checked.findings.get(source) is some(finding)
-    and not finding.is_flagged()
-    and finding.isolation is some(isolation)
-    and isolation <= step
-    and not audit.is_after_all_work(step, checked.steps)
-}
-
-pub proof fn nothing_is_undone(checked: Audit, source: Int) {
-  require 0 <= source < checked.findings.size
-  require audit.cites_first_steps(checked.findings[source], checked.steps, source)
-  claim if is_beyond_doubt(checked) and not checked.findings[source].is_flagged() {
-    audit.stays_isolated(checked, source)
-  }
-
-  finding = checked.findings[source]
-  if not is_beyond_doubt(checked) or finding.is_flagged() { return }
-  isolation = finding.isolation else return
-  prove every step in checked.steps {
-    if step.does_to(:isolate, source) { isolation <= step.number }
-  }
-
-  prove every number: Number {
-    needs_isolation_at(checked, source, number)
-      or audit.is_outside_stretch(number, checked.steps, source)
   }
 }
 
@@ -133,77 +89,24 @@ fn skips(steps: [MarkedStep]) -> List<Doubt> {
 }
 
 fn undoings(checked: Audit) -> List<Doubt> {
-  claim result.is_empty() == undoes_nothing(checked)
+  claim result.is_empty() == stretch.undoes_nothing(checked)
 
-  closing = closing_work(checked.steps)
+  stretches = Stretches.of(checked)
   var placed = List<(Number, Doubt)>()
   for step in checked.steps {
-    if not step.does(:undo) or is_past(step.number, closing) { continue }
-    sources = isolated_by(step.number, step.sense.sources, checked.findings)
+    if not step.does(:undo) { continue }
+    sources = stretches.sources_at(step.number, step.sense.sources)
     placed.append(sources.map(source => (step.number, Doubt.undone(source, step.number))))
   }
 
   for aside in checked.asides {
     above = aside.step_above else continue
-    if not aside.does(:undo) or is_past(above, closing) { continue }
-    sources = isolated_by(above, SourceSet.of(aside.marks.mentions), checked.findings)
+    if not aside.does(:undo) { continue }
+    sources = stretches.sources_at(above, SourceSet.of(aside.marks.mentions))
     placed.append(sources.map(source => (above, Doubt.undone_in_aside(source, aside.line))))
   }
 
   // The sort is stable, so a step's doubts stay ahead of those about the asides below it.
   placed.sort_by(((number, _)) => number)
   placed.map(((_, doubt)) => doubt)
-}
-
-// Returns those of the sources that pass, and were isolated at or before this step.
-fn isolated_by(step: Number, sources: SourceSet, findings: [Finding]) -> List<Size> {
-  claim result.is_empty() == every source, finding in findings {
-    if sources.includes(source) and not finding.is_flagged() {
-      not (finding.isolation is some(isolation) and isolation <= step)
-    }
-  }
-
-  sources.members().filter(source => {
-    finding = findings[source]
-    not finding.is_flagged() and finding.isolation is some(isolation) and isolation <= step
-  })
-}
-
-// The steps under a work step are how its work is done. So the work ends with the last work step,
-// or with the outermost work step over that one.
-fn closing_work(steps: [MarkedStep]) -> Number? {
-  claim every number: Number {
-    is_past(number, result) == audit.is_after_all_work(number, steps)
-  }
-
-  work = steps.filter_map(step => if step.does(:work) { step.number } else { none })
-  last = try work.max()
-  closing = try work.filter(number => number == last or number.is_over(last)).min()
-  prove any step in steps { step.does(:work) and step.number == closing }
-  prove every step in steps {
-    if step.does(:work) {
-      step.number <= last and (closing <= step.number or not step.number.is_over(last))
-    }
-  }
-
-  prove every number: Number {
-    every step in steps {
-      if step.does(:work) and is_past(number, closing) { is_past(number, step.number) }
-    }
-  } by {
-    is_past_earlier_work(number, step.number, closing, last)
-  }
-
-  closing
-}
-
-proof fn is_past_earlier_work(step: Number, work: Number, closing: Number, last: Number) {
-  require closing == last or closing.is_over(last)
-  require work <= last and (closing <= work or not work.is_over(last))
-  claim if is_past(step, closing) { is_past(step, work) }
-}
-
-// Whether this step comes after the work step and all those under it.
-fn is_past(step: Number, work: Number?) -> Bool {
-  work is some(number) and number < step and not number.is_over(step)
 }

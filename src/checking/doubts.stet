@@ -4,7 +4,7 @@ pub module
 
 import steps/numbers { Number }
 import ./audit { Audit, MarkedAside, MarkedStep }
-import ./source_set { SourceSet }
+import ./passages { Passage }
 import ./stretch { Stretches }
 
 pub type Doubt =
@@ -92,21 +92,31 @@ fn undoings(checked: Audit) -> List<Doubt> {
   claim result.is_empty() == stretch.undoes_nothing(checked)
 
   stretches = Stretches.of(checked)
-  var placed = List<(Number, Doubt)>()
-  for step in checked.steps {
-    if not step.does(:undo) { continue }
-    sources = stretches.sources_at(step.number, step.sense.sources)
-    placed.append(sources.map(source => (step.number, Doubt.undone(source, step.number))))
+  var doubts = List<Doubt>()
+  page = passages.in_order(checked)
+  for at, passage in page {
+    invariant doubts.is_empty() == every i in 0..at { is_harmless(page[i], checked) }
+
+    if passage.does(:undo) and passage.place() is some(place) {
+      sources = stretches.sources_at(place, passage.sources())
+      doubts.append(sources.map(source => undoing(source, passage)))
+    }
   }
 
-  for aside in checked.asides {
-    above = aside.step_above else continue
-    if not aside.does(:undo) { continue }
-    sources = stretches.sources_at(above, SourceSet.of(aside.marks.mentions))
-    placed.append(sources.map(source => (above, Doubt.undone_in_aside(source, aside.line))))
-  }
+  doubts
+}
 
-  // The sort is stable, so a step's doubts stay ahead of those about the asides below it.
-  placed.sort_by(((number, _)) => number)
-  placed.map(((_, doubt)) => doubt)
+spec fn is_harmless(passage: Passage, checked: Audit) -> Bool {
+  every source: Int {
+    if passage.does(:undo) and passage.names(source) and passage.place() is some(place) {
+      not stretch.needs_isolation_at(checked, source, place)
+    }
+  }
+}
+
+fn undoing(source: Size, passage: Passage) -> Doubt {
+  match passage {
+    :step(step) => :undone(source, step.number)
+    :aside(aside) => :undone_in_aside(source, aside.line)
+  }
 }

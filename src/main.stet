@@ -7,6 +7,7 @@ import steps
 import system
 import checking/audit
 import checking/doubts
+import checking/review { Review }
 import checking/stretch
 
 // Flags each energy source that a lockout procedure doesn't isolate and check before the work.
@@ -41,7 +42,7 @@ fn main() -> u8 {
 }
 
 spec fn is_safe(machine: Machine, outcome: Outcome) -> Bool {
-  outcome is :audited(checked)
+  outcome is :audited(Review { checked, .. })
     and doubts.is_beyond_doubt(checked)
     and every source in 0..machine.sources.size {
       audit.is_made_safe(checked.steps, source) and stretch.stays_isolated(checked, source)
@@ -88,20 +89,20 @@ fn audit_plant(listed: Plant, folder: Path) -> u8 {
 
 // A bad procedure only stops its own machine's audit.
 fn audit_machine(machine: Machine, listed: Plant, folder: Path) -> Outcome {
-  claim if result is :audited(checked) {
+  claim if result is :audited(Review { checked, .. }) {
     checked.findings.size == machine.sources.size and every source, finding in checked.findings {
       finding.is_flagged() == not audit.is_made_safe(checked.steps, source)
     }
   }
 
-  claim if result is :audited(checked) and doubts.is_beyond_doubt(checked) {
+  claim if result is :audited(Review { checked, .. }) and doubts.is_beyond_doubt(checked) {
     every source, finding in checked.findings {
       finding.is_flagged() or stretch.stays_isolated(checked, source)
     }
   }
 
   // The steps that are audited are those of the machine's own file, with its own sources.
-  claim if result is :audited(checked) {
+  claim if result is :audited(Review { checked, .. }) {
     any audit.run(_, used_verbs, sources) returned found {
       found == checked and used_verbs == listed.verbs and sources == machine.sources
     }
@@ -130,20 +131,21 @@ fn audit_machine(machine: Machine, listed: Plant, folder: Path) -> Outcome {
     stretch.nothing_is_undone(checked, source)
   }
 
-  :audited(checked)
+  :audited(Review.of(checked))
 }
 
 fn exit_code(outcomes: [Outcome]) -> u8 {
   // Success means that every machine was audited, no source is flagged, and no machine is in doubt.
   claim (result == 0) == every outcome in outcomes {
-    outcome is :audited(checked)
+    outcome is :audited(Review { checked, .. })
       and doubts.is_beyond_doubt(checked)
       and every finding in checked.findings { not finding.is_flagged() }
   }
 
   // A doubt never hides a flag.
   claim (result == 0 or result == 4) == every outcome in outcomes {
-    outcome is :audited(checked) and every finding in checked.findings { not finding.is_flagged() }
+    outcome is :audited(Review { checked, .. })
+      and every finding in checked.findings { not finding.is_flagged() }
   }
 
   // A flag never hides that some other machine wasn't audited.
@@ -152,7 +154,8 @@ fn exit_code(outcomes: [Outcome]) -> u8 {
 
   if outcomes.any(outcome => outcome is :not_audited(_)) { return bad_input }
   is_flagged = outcomes.any(outcome => {
-    outcome is :audited(checked) and checked.findings.any(finding => finding.is_flagged())
+    outcome is :audited(Review { checked, .. })
+      and checked.findings.any(finding => finding.is_flagged())
   })
 
   if is_flagged { return some_flagged }

@@ -64,11 +64,6 @@ pub data Audit {
   restore_line: Int?,       // where the audited text ends, if there's a return to service
 }
 
-// Returns the number of the last step that's the check of a source that passes.
-pub fn Audit.last_passing_check(self) -> Number? {
-  @findings.filter_map(finding => if finding.is_flagged() { none } else { finding.check }).max()
-}
-
 // Returns the numbers of the steps that some finding relies on.
 pub fn Audit.cited_numbers(self) -> Set<Number> {
   var cited = Set<Number>()

@@ -1,9 +1,9 @@
-// Finds what words can't settle, so that an auditor has to read the procedure. A doubt never
-// changes a flag.
+// A doubt is what words can't settle, so that an auditor has to read the procedure. It never
+// changes a flag. review.stet gathers a machine's doubts.
 pub module
 
 import steps/numbers { Number }
-import ./audit { Audit, MarkedAside, MarkedStep }
+import ./audit { Audit, MarkedStep }
 import ./passages { Passage }
 import ./stretch { Stretches }
 
@@ -32,7 +32,7 @@ spec fn has_every_label(steps: [MarkedStep]) -> Bool {
 }
 
 // Once the steps have begun, no aside says to work until every passing source has been checked.
-spec fn has_no_early_work_in_asides(checked: Audit) -> Bool {
+internal spec fn has_no_early_work_in_asides(checked: Audit) -> Bool {
   every aside in checked.asides {
     every finding in checked.findings {
       if aside.does(:work) and not finding.is_flagged() and finding.check is some(check) {
@@ -42,38 +42,13 @@ spec fn has_no_early_work_in_asides(checked: Audit) -> Bool {
   }
 }
 
-// Returns the doubts in the order of the report.
-pub fn find(checked: Audit) -> List<Doubt> {
-  claim result.is_empty() == is_beyond_doubt(checked)
-
-  var doubts = List<Doubt>()
-  if not checked.steps.any(step => step.does(:work)) { doubts.push(:no_work_step) }
-  doubts.append(work_in_asides(checked))
-  doubts.append(skips(checked.steps))
-  doubts.append(undoings(checked))
-  doubts
-}
-
-fn work_in_asides(checked: Audit) -> List<Doubt> {
-  claim result.is_empty() == has_no_early_work_in_asides(checked)
-
-  last_check = checked.last_passing_check()
-  checked.asides
-    .filter(aside => aside.does(:work) and interrupts(aside, last_check))
-    .map(aside => Doubt.work_in_aside(aside.line))
-}
-
-// Whether the aside comes after the first step's label, and before the last line of this step.
-pub fn interrupts(aside: MarkedAside, step: Number?) -> Bool {
-  aside.step_above is not none
-    and aside.step_below is some(below)
-    and step is some(number)
-    and below <= number
+internal fn missing_work(steps: [MarkedStep]) -> List<Doubt> {
+  if steps.any(step => step.does(:work)) { [] } else { [:no_work_step] }
 }
 
 // A mistyped label joins the step above, and so leaves a gap. Steps that begin at a higher number,
 // as in 10, 20, 30, may be meant to have gaps, but their sub-steps aren't.
-fn skips(steps: [MarkedStep]) -> List<Doubt> {
+internal fn skips(steps: [MarkedStep]) -> List<Doubt> {
   claim result.is_empty() == has_every_label(steps)
 
   var doubts = List<Doubt>()
@@ -88,7 +63,7 @@ fn skips(steps: [MarkedStep]) -> List<Doubt> {
   doubts
 }
 
-fn undoings(checked: Audit) -> List<Doubt> {
+internal fn undoings(checked: Audit) -> List<Doubt> {
   claim result.is_empty() == stretch.undoes_nothing(checked)
 
   stretches = Stretches.of(checked)

@@ -1,6 +1,6 @@
 import ./sample
 
-fn doubts_in(text: Str) -> List<Doubt> { find(sample.audit_of(text)) }
+fn doubts_in(text: Str) -> List<Doubt> { sample.review_of(text).doubts }
 
 test "a plain procedure has no doubts" {
   expect doubts_in("Press\n1. Lock out air and ram\n2. Verify air and ram\n3. Remove it") == []

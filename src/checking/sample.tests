@@ -1,9 +1,10 @@
-// The one machine whose procedures the tests of taking, doubts, warnings and the report audit.
+// The one machine whose procedures are audited by the tests of this folder and of the report.
 pub module
 
 import plant { Machine, Source, Verbs }
 import steps
 import ./audit { Audit }
+import ./review { Review }
 import ./search
 
 const verbs = Verbs {
@@ -25,4 +26,8 @@ pub const press: Machine = Machine {
 
 pub fn audit_of(text: Str) -> Audit fails search.TooManyPhrases | steps.Error {
   audit.run(steps.parse(text), verbs, press.sources)
+}
+
+pub fn review_of(text: Str) -> Review fails search.TooManyPhrases | steps.Error {
+  Review.of(audit_of(text))
 }

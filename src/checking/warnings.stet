@@ -1,29 +1,29 @@
-// Finds what an auditor should read before trusting a result. A warning never changes a flag.
+// A warning is what an auditor should read before trusting a result. It never changes a flag or the
+// exit code. review.stet gathers a machine's warnings.
 pub module
 
 import steps/numbers { Number }
 import ./audit { Audit, Finding, MarkedStep }
-import ./doubts
 
 pub type Warning =
   | work_in_aside(line: Int)
   | mixed_step(number: Number)
   | early_check(source: Size, number: Number)
 
-pub fn find(checked: Audit) -> List<Warning> {
-  var warnings = List<Warning>()
-  last_check = checked.last_passing_check()
-  for aside in checked.asides {
-    if aside.does(:work) and not doubts.interrupts(aside, last_check) {
-      warnings.push(:work_in_aside(aside.line))
-    }
-  }
-
+internal fn mixed_steps(checked: Audit) -> List<Warning> {
   cited = checked.cited_numbers()
-  for step in checked.steps {
-    if cited.has(step.number) and is_mixed(step) { warnings.push(:mixed_step(step.number)) }
-  }
+  checked.steps.filter_map(step => {
+    if is_mixed(step) and cited.has(step.number) { Warning.mixed_step(step.number) } else { none }
+  })
+}
 
+// A step such as "Lock out the air and verify the ram" is credited with more than it says.
+fn is_mixed(step: MarkedStep) -> Bool {
+  step.sense.verifies_after_isolating and step.sense.sources.members().size > 1
+}
+
+internal fn early_checks(checked: Audit) -> List<Warning> {
+  var warnings = List<Warning>()
   for source, finding in checked.findings {
     if early_check(checked.steps, source, finding) is some(number) {
       warnings.push(:early_check(source, number))
@@ -31,11 +31,6 @@ pub fn find(checked: Audit) -> List<Warning> {
   }
 
   warnings
-}
-
-// A step such as "Lock out the air and verify the ram" is credited with more than it says.
-fn is_mixed(step: MarkedStep) -> Bool {
-  step.sense.verifies_after_isolating and step.sense.sources.members().size > 1
 }
 
 // Returns a check that was passed over, if that may be why the source has none in time.

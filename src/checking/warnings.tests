@@ -1,6 +1,6 @@
 import ./sample
 
-fn warnings_in(text: Str) -> List<Warning> { find(sample.audit_of(text)) }
+fn warnings_in(text: Str) -> List<Warning> { sample.review_of(text).warnings }
 
 test "a plain procedure has no warnings" {
   expect warnings_in("Press\n1. Lock out air and ram\n2. Verify air and ram\n3. Remove it") == []

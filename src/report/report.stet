@@ -6,15 +6,16 @@ import printf
 import unicode
 import checking/audit { Audit, Finding }
 import checking/doubts { Doubt }
+import checking/review { Review }
 import checking/warnings { Warning }
 import steps/numbers { Number }
 
-pub type Outcome = audited(Audit) | not_audited(reason: Text)
+pub type Outcome = audited(Review) | not_audited(reason: Text)
 
 pub fn Outcome.is_in_doubt(self) -> Bool {
-  claim result == (self is :audited(checked) and not doubts.is_beyond_doubt(checked))
+  claim result == (self is :audited(reviewed) and not doubts.is_beyond_doubt(reviewed.checked))
 
-  self is :audited(checked) and not doubts.find(checked).is_empty()
+  self is :audited(reviewed) and not reviewed.doubts.is_empty()
 }
 
 pub fn section(machine: Machine, outcome: Outcome) -> Text {
@@ -22,14 +23,14 @@ pub fn section(machine: Machine, outcome: Outcome) -> Text {
   caveat = if outcome.is_in_doubt() { ", IN DOUBT" } else { "" }
   paragraphs: List<List<Text>> = match outcome {
     :not_audited(reason) => [["{title}: NOT AUDITED: {reason}"]]
-    :audited(checked) => [
-      ["{title}: {flagged_share(checked.findings)}{caveat}"],
-      indented(findings_table(machine, checked)),
-      titled("Doubts", doubts.find(checked).map(doubt => explain_doubt(doubt, machine))),
-      titled("Warnings", warnings.find(checked).map(warning => explain_warning(warning, machine))),
-      titled("Mentions", mention_lines(machine, checked)),
-      titled("Steps cited", cited_steps(checked)),
-      titled("Return to service", unaudited_lines(checked)),
+    :audited(reviewed) => [
+      ["{title}: {flagged_share(reviewed.checked.findings)}{caveat}"],
+      indented(findings_table(machine, reviewed.checked)),
+      titled("Doubts", reviewed.doubts.map(doubt => explain_doubt(doubt, machine))),
+      titled("Warnings", reviewed.warnings.map(warning => explain_warning(warning, machine))),
+      titled("Mentions", mention_lines(machine, reviewed.checked)),
+      titled("Steps cited", cited_steps(reviewed)),
+      titled("Return to service", unaudited_lines(reviewed.checked)),
     ]
   }
 
@@ -46,10 +47,10 @@ pub fn section(machine: Machine, outcome: Outcome) -> Text {
 pub fn totals(outcomes: [Outcome]) -> Text {
   var findings = List<Finding>(), audited = 0, warned = 0
   for outcome in outcomes {
-    if outcome is :audited(checked) {
-      findings.extend(checked.findings)
+    if outcome is :audited(reviewed) {
+      findings.extend(reviewed.checked.findings)
       audited += 1
-      warned += warnings.find(checked).size
+      warned += reviewed.warnings.size
     }
   }
 
@@ -172,9 +173,10 @@ fn mention_lines(machine: Machine, checked: Audit) -> List<Text> {
 }
 
 // Matching words can't tell what a step means, so the auditor gets to read those that matter.
-fn cited_steps(checked: Audit) -> List<Text> {
+fn cited_steps(reviewed: Review) -> List<Text> {
+  checked = reviewed.checked
   var cited = checked.cited_numbers()
-  for doubt in doubts.find(checked) {
+  for doubt in reviewed.doubts {
     if doubt is :undone(_, number) { cited.add(number) }
   }
 

@@ -1,6 +1,6 @@
 import checking/sample { press }
 
-fn outcome_of(text: Str) -> Outcome { :audited(sample.audit_of(text)) }
+fn outcome_of(text: Str) -> Outcome { :audited(sample.review_of(text)) }
 
 test "a section lists each source, its mentions and the steps that were relied on" {
   text = "1. Find the air.\n2. Lock out Shop\nAir.\n3. Verify air.\n4. Remove die.\n5. Verify ram."

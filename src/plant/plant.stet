@@ -2,8 +2,7 @@
 pub module
 
 import json { Json }
-import unicode
-import wording
+import wording { key }
 
 pub type Wording = Text where not wording.normalize(it).is_empty(), "can't be blank"
 
@@ -11,7 +10,7 @@ pub type Wording = Text where not wording.normalize(it).is_empty(), "can't be bl
 pub type Phrases = List<Wording> where not it.is_empty(), "needs at least one entry"
 pub type Sources = List<Source> where not it.is_empty()
 pub type Machines = List<Machine> where not it.is_empty()
-type Entries = List<Source> where not it.is_empty(), "needs at least one entry"
+type Entries = List<Entry> where not it.is_empty(), "needs at least one entry"
 type ListedSources = List<ListedSource> where not it.is_empty(), "needs at least one source"
 type ListedMachines = List<ListedMachine> where not it.is_empty(), "needs at least one machine"
 
@@ -25,40 +24,36 @@ data Listing {
 
 Listing is Json { null_is_none = false }
 
-fn Listing.entries(self) -> [Source] {
-  if @shared is some(listed) { listed } else { [] }
-}
+fn Listing.entries(self) -> [Entry] { @shared else [] }
+
+// An entry of `shared`, which gives its phrases to every source that has its name.
+data Entry is Json { name: Wording, phrases: Phrases }
 
 data ListedMachine is Json { name: Wording, procedure: Wording, sources: ListedSources }
 
 data ListedSource { name: Wording, phrases: Phrases? = none }
 ListedSource is Json { null_is_none = false }
 
-fn ListedSource.own_phrases(self) -> [Wording] {
-  if @phrases is some(listed) { listed } else { [] }
-}
+fn ListedSource.own_phrases(self) -> [Wording] { @phrases else [] }
 
 // The plant as it's audited, in which each source has all of its phrases.
 pub data Plant { verbs: Verbs, machines: Machines, restore: Phrases? }
 
 // Returns the headings that begin a return to service.
-pub fn Plant.headings(self) -> [Wording] {
-  if @restore is some(listed) { listed } else { [] }
-}
+pub fn Plant.headings(self) -> [Wording] { @restore else [] }
 
 pub data Machine { name: Wording, procedure: Wording, sources: Sources }
-pub data Source is Json { name: Wording, phrases: Phrases }
+pub data Source { name: Wording, phrases: Phrases }
 
 pub data Verbs { isolate: Phrases, verify: Phrases, work: Phrases, undo: Phrases? = none }
 pub Verbs is Json { null_is_none = false }
 
-pub fn Verbs.undoing(self) -> [Wording] {
-  if @undo is some(listed) { listed } else { [] }
-}
+pub fn Verbs.undoing(self) -> [Wording] { @undo else [] }
 
 pub data Invalid { message: Text }
 
-spec fn has_no_shared_phrase(sources: [Source]) -> Bool {
+// No two of the sources have the same phrase.
+spec fn has_no_clash(sources: [Source]) -> Bool {
   every j in 0..sources.size {
     every i in 0..j {
       every first in sources[i].phrases {
@@ -71,7 +66,7 @@ spec fn has_no_shared_phrase(sources: [Source]) -> Bool {
 pub fn parse(text: Str) -> Plant fails Invalid {
   // No words could be a mention of either of two sources.
   claim if succeeds {
-    every machine in result.machines { has_no_shared_phrase(machine.sources) }
+    every machine in result.machines { has_no_clash(machine.sources) }
   }
 
   // The plant is just what the file lists, with its shared entries filled in.
@@ -115,7 +110,7 @@ spec fn Plant.is_resolved_from(self, listing: Listing) -> Bool {
 }
 
 // A machine has the sources that it lists and no others, in its own order and spelling.
-spec fn Machine.is_resolved_from(self, listed: ListedMachine, entries: [Source]) -> Bool {
+spec fn Machine.is_resolved_from(self, listed: ListedMachine, entries: [Entry]) -> Bool {
   @name == listed.name
     and @procedure == listed.procedure
     and @sources.size == listed.sources.size
@@ -125,23 +120,23 @@ spec fn Machine.is_resolved_from(self, listed: ListedMachine, entries: [Source])
 }
 
 // It has its own phrases and its entry's, and so none that only another machine lists.
-spec fn Source.has_phrases_for(self, listed: ListedSource, entries: [Source]) -> Bool {
+spec fn Source.has_phrases_for(self, listed: ListedSource, entries: [Entry]) -> Bool {
   (has_entry(listed.name, entries) or @phrases == listed.own_phrases()) and every entry in entries {
     if key(entry.name) == key(listed.name) { @phrases == listed.own_phrases() + entry.phrases }
   }
 }
 
-spec fn has_entry(name: Str, entries: [Source]) -> Bool {
+spec fn has_entry(name: Str, entries: [Entry]) -> Bool {
   any entry in entries { key(entry.name) == key(name) }
 }
 
-spec fn has_distinct_names(entries: [Source]) -> Bool {
+spec fn has_distinct_names(entries: [Entry]) -> Bool {
   every j in 0..entries.size {
     every i in 0..j { key(entries[i].name) != key(entries[j].name) }
   }
 }
 
-spec fn ListedMachine.can_be_resolved(self, entries: [Source]) -> Bool {
+spec fn ListedMachine.can_be_resolved(self, entries: [Entry]) -> Bool {
   every source in @sources {
     source.phrases is not none or has_entry(source.name, entries)
   }
@@ -174,14 +169,14 @@ fn resolve(take listing: Listing) -> Plant fails Invalid {
   Plant { verbs: listing.verbs, machines, restore: listing.restore }
 }
 
-spec fn is_index_of(shared: Map<Text, Phrases>, entries: [Source]) -> Bool {
+spec fn is_index_of(shared: Map<Text, Phrases>, entries: [Entry]) -> Bool {
   (every entry in entries { shared.get(key(entry.name)) == entry.phrases })
     and every name, _ in shared {
       any entry in entries { key(entry.name) == name }
     }
 }
 
-fn phrases_by_name(entries: [Source]) -> Map<Text, Phrases> fails Invalid {
+fn phrases_by_name(entries: [Entry]) -> Map<Text, Phrases> fails Invalid {
   claim succeeds == has_distinct_names(entries)
   claim if succeeds { is_index_of(result, entries) }
 
@@ -203,7 +198,7 @@ fn phrases_by_name(entries: [Source]) -> Map<Text, Phrases> fails Invalid {
 fn resolve_machine(
   machine: ListedMachine,
   shared: Map<Text, Phrases>,
-  entries: ProofOnly<List<Source>>,
+  entries: ProofOnly<List<Entry>>,
 ) -> Machine fails Invalid {
   proved require is_index_of(shared, entries)
   claim succeeds == machine.can_be_resolved(entries)
@@ -232,16 +227,9 @@ fn resolve_machine(
   Machine { name: machine.name, procedure: machine.procedure, sources }
 }
 
-// Two phrases with the same key would match the same words of a step. Names are compared by it too.
-fn key(phrase: Str) -> Text {
-  claim result == unicode.folded(wording.normalize(phrase))
-
-  unicode.fold_simple(wording.normalize(phrase))
-}
-
 // Refuses a phrase with two meanings, since a mention of it could only be guessed at.
 fn check_sources(machine: Machine, verbs: Verbs) fails Invalid {
-  claim if succeeds { has_no_shared_phrase(machine.sources) }
+  claim if succeeds { has_no_clash(machine.sources) }
 
   var names = Set<Text>(), meanings = Map<Text, Text>()
   for verb in verbs.isolate + verbs.verify + verbs.work + verbs.undoing() {
@@ -251,7 +239,7 @@ fn check_sources(machine: Machine, verbs: Verbs) fails Invalid {
   for at, source in machine.sources {
     invariant every i in 0..at { names.has(key(machine.sources[i].name)) }
     invariant are_recorded(machine.sources[..at], meanings)
-    invariant has_no_shared_phrase(machine.sources[..at])
+    invariant has_no_clash(machine.sources[..at])
 
     if not names.add(key(source.name)) {
       fail Invalid { message: "{machine.name}: two sources are named \"{source.name}\"" }

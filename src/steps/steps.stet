@@ -94,11 +94,11 @@ data Heading { at: Size, numbering: Numbering? }
 // Finds the first line below the first step's label that equals a heading.
 fn find_heading(lines: [TidyLine], headings: [Text]) -> Heading? {
   if headings.is_empty() { return none }
-  wanted = Set.of(headings.map(heading => unicode.fold_simple(wording.normalize(heading))))
+  wanted = Set.of(headings.map(heading => wording.key(heading)))
   var numbering = Numbering()
   for at, line in lines {
     label = numbering.label_of(line.text)
-    words = unicode.fold_simple(wording.normalize(label?.text else line.text))
+    words = wording.key(label?.text else line.text)
     is_heading =
       numbering.has_begun() and (wanted.has(words) or wanted.has(words.trim_suffix(":").trim_end()))
 

@@ -10,6 +10,14 @@ pub fn normalize(text: Str) -> Text { join_words(unicode.words(as_typed(text))) 
 // The same, but it keeps the space after a hyphen, which tells "Step 3- 5 men" from "Step 3-5".
 pub fn normalize_unjoined(text: Str) -> Text { unicode.words(as_typed(text)).join(" ") }
 
+// What phrases, names and headings are compared by. Two phrases with the same key would match the
+// same words of a step.
+pub fn key(text: Str) -> Text {
+  claim result == unicode.folded(normalize(text))
+
+  unicode.fold_simple(normalize(text))
+}
+
 fn as_typed(text: Str) -> Text {
   var visible = ""
   for c in text.chars {

@@ -1,9 +1,9 @@
 // Splits a written procedure into numbered steps.
 pub module
 
-import unicode
 import wording
 import ./labels { Numbering }
+import ./lines { TidyLine }
 import ./numbers { Number }
 
 // `text` is what follows the number, normalized, so that a phrase can wrap over lines.
@@ -63,7 +63,7 @@ pub fn Error.message(self) -> Text {
 pub fn parse(text: Str, headings: [Text] = []) -> Procedure fails Error {
   // The steps and asides are read from the lines above the heading, and from no others.
   claim if succeeds {
-    any numbered_lines(_) returned all {
+    any lines.split(_) returned all {
       any read_steps(above, _) returned part {
         above == all[..(find_heading(all, headings)?.at else all.size)]
           and part.steps == result.steps
@@ -72,7 +72,7 @@ pub fn parse(text: Str, headings: [Text] = []) -> Procedure fails Error {
     }
   }
 
-  lines = numbered_lines(text)
+  lines = lines.split(text)
   heading = find_heading(lines, headings)
   var procedure = read_steps(lines[..(heading?.at else lines.size)], Numbering())
   if procedure.steps.is_empty() { fail Error.no_steps }
@@ -205,47 +205,4 @@ fn split_blocks(lines: [TidyLine], take numbering: Numbering) -> List<Block> {
   }
 
   blocks
-}
-
-const tab_width = 8
-
-// Returns the column at which the line's text appears to start. An invisible character, such as the
-// byte-order mark before the first label, takes no room and doesn't end the margin.
-fn indent_of(line: Str) -> Int {
-  var column = 0
-  for c in line.chars {
-    if c == '\t' {
-      column += tab_width - column % tab_width
-    } else if c.is_space() {
-      column += 1
-    } else if not unicode.is_default_ignorable(c) {
-      break
-    }
-  }
-
-  column
-}
-
-// `text` is left unjoined at its hyphens until its label has been read.
-data TidyLine { number: Int, indent: Int, text: Text, ends_in_soft_hyphen: Bool }
-
-// Numbers the lines as an editor does. A break such as a form feed ends a line, but isn't counted.
-fn numbered_lines(text: Str) -> List<TidyLine> {
-  var lines = List<TidyLine>()
-  for index, counted in text.replace("\r\n", "\n").replace("\r", "\n").lines() {
-    for line in unicode.split_where(counted, c => is_uncounted_break(c)) {
-      lines.push(TidyLine {
-        number: index + 1,
-        indent: indent_of(line),
-        text: wording.normalize_unjoined(line),
-        ends_in_soft_hyphen: wording.ends_mid_word(unicode.trim(line), "\u{ad}"),
-      })
-    }
-  }
-
-  lines
-}
-
-fn is_uncounted_break(c: Char) -> Bool {
-  c is '\u{b}' | '\u{c}' | '\u{85}' | '\u{2028}' | '\u{2029}'
 }

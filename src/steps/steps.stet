@@ -2,9 +2,9 @@
 pub module
 
 import wording
-import ./labels { Numbering }
-import ./lines { TidyLine }
+import ./lines
 import ./numbers { Number }
+import ./outline { Outline, OutlineLine }
 
 // `text` is what follows the number, normalized, so that a phrase can wrap over lines.
 // `over` has the positions of the steps that are over this one, with the nearest last.
@@ -63,70 +63,35 @@ pub fn Error.message(self) -> Text {
 pub fn parse(text: Str, headings: [Text] = []) -> Procedure fails Error {
   // The steps and asides are read from the lines above the heading, and from no others.
   claim if succeeds {
-    any lines.split(_) returned all {
-      any read_steps(above, _) returned part {
-        above == all[..(find_heading(all, headings)?.at else all.size)]
+    any Outline.of(_, listed) returned whole {
+      any read_steps(above) returned part {
+        listed == headings
+          and above == whole.lines[..(whole.heading_at else whole.lines.size)]
           and part.steps == result.steps
           and part.asides == result.asides
       }
     }
   }
 
-  lines = lines.split(text)
-  heading = find_heading(lines, headings)
-  var procedure = read_steps(lines[..(heading?.at else lines.size)], Numbering())
+  tidied = lines.split(text)
+  whole = Outline.of(tidied, headings)
+  var procedure = read_steps(whole.lines[..(whole.heading_at else whole.lines.size)])
   if procedure.steps.is_empty() { fail Error.no_steps }
 
-  if heading is some(Heading { at, numbering }) {
-    procedure.restore_line = lines[at].number
+  if whole.heading_at is some(at) {
+    procedure.restore_line = tidied[at].number
 
     // These steps aren't audited, but a second restart may be another job, and has to be refused.
-    below = lines[at + 1..]
-    _ = read_steps(below, numbering_below(numbering, below))
+    _ = read_steps(whole.lines[at + 1..])
   }
 
   procedure
 }
 
-// A heading's position among the lines, and the numbering after its label, if it has one.
-data Heading { at: Size, numbering: Numbering? }
-
-// Finds the first line below the first step's label that equals a heading.
-fn find_heading(lines: [TidyLine], headings: [Text]) -> Heading? {
-  if headings.is_empty() { return none }
-  wanted = Set.of(headings.map(heading => wording.key(heading)))
-  var numbering = Numbering()
-  for at, line in lines {
-    label = numbering.label_of(line.text)
-    words = wording.key(label?.text else line.text)
-    is_heading =
-      numbering.has_begun() and (wanted.has(words) or wanted.has(words.trim_suffix(":").trim_end()))
-
-    // Above the heading, a number that's too large is refused when the steps are read.
-    is_numbered = label is some(found) and numbering.begin_step(found, line.indent) is not none
-    if is_heading {
-      return Heading { at, numbering: if is_numbered { numbering } else { none } }
-    }
-  }
-
-  none
-}
-
-// The lines below a heading are numbered afresh, unless their first label opens a list under it.
-fn numbering_below(heading: Numbering?, lines: [TidyLine]) -> Numbering {
-  numbering = heading else return Numbering()
-  for line in lines {
-    label = numbering.label_of(line.text) else continue
-    return if numbering.opens_list(label, line.indent) { numbering } else { Numbering() }
-  }
-
-  Numbering()
-}
-
-fn read_steps(lines: [TidyLine], take numbering: Numbering) -> Procedure fails Error {
+fn read_steps(part: [OutlineLine]) -> Procedure fails Error {
   var steps = List<Step>(), asides = List<Aside>()
   var placed = 0  // how many asides have a step below them
-  for block in split_blocks(lines, numbering) {
+  for block in split_blocks(part) {
     words = wording.normalize(block.text)
     if block.number is some(number) {
       if steps.last() is some(previous) and number <= previous.number {
@@ -177,7 +142,7 @@ proof fn lies_under(over: Number, between: Number, under: Number) {
 }
 
 // The lines of one step, or of one aside if there's no number.
-data Block { number: Number?, line: Int, indent: Int, text: Text }
+data Block { number: read Number?, line: Int, indent: Int, text: Text }
 
 // After a blank line, only text that's indented past a step's label is still part of it. Otherwise
 // the heading "Compressed air" would join the step above, which would then seem to isolate the air.
@@ -186,22 +151,24 @@ fn Block.continues_with(self, indent: Int, follows_blank: Bool) -> Bool {
   not follows_blank or awaits_text or (@number is not none and indent > @indent)
 }
 
-fn split_blocks(lines: [TidyLine], take numbering: Numbering) -> List<Block> {
+fn split_blocks(part: [OutlineLine]) -> List<Block> {
   var blocks = List<Block>(), follows_blank = false, follows_soft_hyphen = false
-  for TidyLine { number: line, indent, text: content, ends_in_soft_hyphen } in lines {
-    if numbering.label_of(content) is some(label) {
-      number = numbering.begin_step(label, indent) else fail Error.number_too_large(line)
-      blocks.push(Block { number, line, indent, text: label.text })
-    } else if not content.is_empty() {
-      if edit blocks.last() is some(block) and block.continues_with(indent, follows_blank) {
-        block.text.add(if follows_soft_hyphen { content } else { " {content}" })
+  for OutlineLine { tidy, start, words } in part {
+    (line, indent) = (tidy.number, tidy.indent)
+    match start {
+      :too_large => fail Error.number_too_large(line)
+      :step(number) => blocks.push(Block { number, line, indent, text: words })
+      :no_label if words.is_empty() => {}
+      :no_label => if edit blocks.last() is some(block)
+          and block.continues_with(indent, follows_blank) {
+        block.text.add(if follows_soft_hyphen { words } else { " {words}" })
       } else {
-        blocks.push(Block { number: none, line, indent, text: content })
+        blocks.push(Block { number: none, line, indent, text: words })
       }
     }
 
-    follows_blank = content.is_empty()
-    follows_soft_hyphen = ends_in_soft_hyphen
+    follows_blank = tidy.text.is_empty()
+    follows_soft_hyphen = tidy.ends_in_soft_hyphen
   }
 
   blocks

@@ -184,6 +184,12 @@ test "a list that's indented under a heading's label goes on from the heading's 
   expect disorder_in("1. a\n 1) Démarrage\n{list} 2) f\n1. g", restore) == "line 7: 1 after 1.2"
 }
 
+test "whether a list follows a heading decides if a line before that list is a label" {
+  above = "1. a\n9. Démarrage\n1.1 check\n"
+  expect disorder_in("{above}  1) b", restore) == "in order"
+  expect disorder_in("{above}1) b", restore) == "line 4: 1 after 1.1"
+}
+
 test "a heading with no number has no list under it" {
   label = each("", "99999999999999999999. ")
   above = "7. a\n{label}Démarrage\n  1) c\n  3) e\n"

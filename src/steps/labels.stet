@@ -7,19 +7,48 @@ import ./numbers { Number }
 pub data Label { digits: Str, text: Str }
 
 // Returns what looks like a label at the start of a tidied line, such as "3.", "3)", "3.)", "(3)",
-// "3:", "Step 3" or "2.1". A wrapped line that begins "90 psi" or "10:30" has none.
+// "3:", "Step 3" or "2.1". Each rule here keeps a line that wraps before a number from being one.
 fn split(line: Str) -> Label? {
-  word = "step "
-  has_word = line.first_bytes(word.size).equals_no_case_ascii(word)
-  (digits, rest) =
-    try split_digits(if has_word { line[word.size..] } else { line.trim_prefix("(") })
-  (mark, size) = rest.bytes.decode_char(0) else (' ', 0)  // The line's end counts as a space.
-  label = Label { digits, text: (rest.strip_prefix(".)") else rest[size..]).trim_start() }
-  if line.starts_with("(") and mark != ')' { return none }
-  if mark is ':' | '-' and rest.get(1) is some('0'..='9') { return none }
+  if line.strip_prefix("(") is some(inside) { return split_bracketed(inside) }
 
-  needs_no_mark = has_word or label.is_dotted()
-  if mark is '.' | ')' | ':' or (needs_no_mark and mark is ' ' | '-' | '—') { label } else { none }
+  after_word = strip_step_word(line)
+  (digits, rest) = try split_digits(after_word else line)
+  if goes_on(rest) { return none }
+
+  // A bare whole number needs a mark, since so many lines wrap before one, as in "90 psi".
+  is_bare = after_word is none and not digits.has('.')
+  text = try (strip_mark(rest) else if is_bare { none } else { strip_gap(rest) })
+  Label { digits, text: text.trim_start() }
+}
+
+// The bracket has to close straight after the number. "(2.5 bar)" is a remark, and so is "(3.)".
+fn split_bracketed(inside: Str) -> Label? {
+  (digits, rest) = try split_digits(inside)
+  text = try rest.strip_prefix(")")
+  Label { digits, text: text.trim_start() }
+}
+
+fn strip_step_word(line: Str) -> Str? {
+  word = "step "
+  if line.first_bytes(word.size).equals_no_case_ascii(word) { line[word.size..] } else { none }
+}
+
+// Whether the number is only the start of a time or a range, as in "10:30" or "Step 3-5".
+fn goes_on(rest: Str) -> Bool { rest.bytes is [':' | '-', '0'..='9', ..] }
+
+// ".)" is one mark. A bracket left in the text would hide the heading in "3.) Return to service".
+fn strip_mark(rest: Str) -> Str? {
+  rest.strip_prefix(".)")
+    else rest.strip_prefix(".")
+    else rest.strip_prefix(")")
+    else rest.strip_prefix(":")
+}
+
+// A gap is a space, a dash or the line's end, which "Step 2nd" and "1.1%" lack. Tidying has already
+// made an en dash a hyphen.
+fn strip_gap(rest: Str) -> Str? {
+  if rest.is_empty() { return rest }
+  rest.strip_prefix(" ") else rest.strip_prefix("-") else rest.strip_prefix("—")
 }
 
 // A period is only part of the number if it's between two digits.

@@ -2,20 +2,29 @@
 import unicode
 import wording
 
-// `text` is left unjoined at its hyphens until its label has been read.
-pub data TidyLine { number: Int, indent: Int, text: Text, ends_in_soft_hyphen: Bool }
+// A line that isn't blank. `text` is left unjoined at its hyphens until its label has been read.
+pub data TidyLine {
+  number: Int,
+  indent: Int,
+  text: Text,
+  follows_blank: Bool,
+  follows_soft_hyphen: Bool,  // The line above ended in the middle of a word.
+}
 
 // Numbers the lines as an editor does. A break such as a form feed ends a line, but isn't counted.
-pub fn split(text: Str) -> List<TidyLine> {
-  var lines = List<TidyLine>()
-  for index, counted in text.replace("\r\n", "\n").replace("\r", "\n").lines() {
+pub fn split(procedure: Str) -> List<TidyLine> {
+  var lines = List<TidyLine>(), follows_blank = false, follows_soft_hyphen = false
+  for index, counted in procedure.replace("\r\n", "\n").replace("\r", "\n").lines() {
     for line in unicode.split_where(counted, c => is_uncounted_break(c)) {
-      lines.push(TidyLine {
-        number: index + 1,
-        indent: indent_of(line),
-        text: wording.normalize_unjoined(line),
-        ends_in_soft_hyphen: wording.ends_mid_word(unicode.trim(line), "\u{ad}"),
-      })
+      text = wording.normalize_unjoined(line)
+      is_blank = text.is_empty()
+      if not is_blank {
+        indent = indent_of(line)
+        lines.push(TidyLine { number: index + 1, indent, text, follows_blank, follows_soft_hyphen })
+      }
+
+      follows_blank = is_blank
+      follows_soft_hyphen = wording.ends_mid_word(unicode.trim(line), "\u{ad}")
     }
   }
 

@@ -2,7 +2,7 @@
 pub module
 
 import wording
-import ./lines
+import ./lines { TidyLine }
 import ./numbers { Number }
 import ./outline { Outline, OutlineLine }
 
@@ -146,29 +146,25 @@ data Block { number: read Number?, line: Int, indent: Int, text: Text }
 
 // After a blank line, only text that's indented past a step's label is still part of it. Otherwise
 // the heading "Compressed air" would join the step above, which would then seem to isolate the air.
-fn Block.continues_with(self, indent: Int, follows_blank: Bool) -> Bool {
+fn Block.continues_with(self, line: TidyLine) -> Bool {
   awaits_text = @text.is_empty()  // The label was on a line of its own.
-  not follows_blank or awaits_text or (@number is not none and indent > @indent)
+  not line.follows_blank or awaits_text or (@number is not none and line.indent > @indent)
 }
 
 fn split_blocks(part: [OutlineLine]) -> List<Block> {
-  var blocks = List<Block>(), follows_blank = false, follows_soft_hyphen = false
+  var blocks = List<Block>()
   for OutlineLine { tidy, start, words } in part {
     (line, indent) = (tidy.number, tidy.indent)
     match start {
       :too_large => fail Error.number_too_large(line)
       :step(number) => blocks.push(Block { number, line, indent, text: words })
-      :no_label if words.is_empty() => {}
-      :no_label => if edit blocks.last() is some(block)
-          and block.continues_with(indent, follows_blank) {
-        block.text.add(if follows_soft_hyphen { words } else { " {words}" })
+      :no_label => if edit blocks.last() is some(block) and block.continues_with(tidy) {
+        if not tidy.follows_soft_hyphen { block.text.add(" ") }
+        block.text.add(words)
       } else {
         blocks.push(Block { number: none, line, indent, text: words })
       }
     }
-
-    follows_blank = tidy.text.is_empty()
-    follows_soft_hyphen = tidy.ends_in_soft_hyphen
   }
 
   blocks

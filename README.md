@@ -1,14 +1,65 @@
 # Energy Procedure Text Auditor
 
-`lockout-audit` reads written lockout procedures, and flags each energy source whose isolation step
-or zero-energy check is missing, or doesn't come before the first work step. It matches words, and
-doesn't understand sentences, so it quotes the steps that it relied on for an auditor to read.
+A lockout procedure says how to make a machine safe before anyone works on it. Each of the machine's
+energy sources, such as its electrical supply or its compressed air, has to be isolated and then
+checked to be at zero energy, and both have to happen before the work begins.
 
-## Running it
+`lockout-audit` is a command for the safety coordinators and auditors who look after these
+procedures. It reads each one, and flags every source whose isolation or zero-energy check is missing,
+or doesn't come before the first work step. It matches words, and doesn't understand sentences, so it
+quotes the steps that it relied on for you to read.
+
+## An example
+You give it a plant file and a folder of procedures. The plant file lists the machines, the phrases
+that people use for each source, and the verbs that mark each kind of step. This one is
+[example/plant.json](example/plant.json):
+
+```json
+{
+  "verbs": {
+    "isolate": ["lock out", "isolate", "bleed", "block"],
+    "verify": ["verify", "confirm"],
+    "work": ["remove", "replace", "reach into"],
+    "undo": ["do not", "leave", "unlock"]
+  },
+  "machines": [
+    {
+      "name": "Press 4",
+      "procedure": "press-4.txt",
+      "sources": [
+        {"name": "main electrical", "phrases": ["main disconnect", "motor terminals"]},
+        {"name": "compressed air", "phrases": ["air", "shop air"]},
+        {"name": "accumulator", "phrases": ["accumulator"]},
+        {"name": "raised ram", "phrases": ["ram", "slide"]}
+      ]
+    }
+  ]
+}
+```
+
+A procedure is plain text with numbered steps. This one is
+[example/procedures/press-4.txt](example/procedures/press-4.txt):
+
+```
+Press 4: die change
+
+1. Tell the operator, and stop the program.
+2. Lock out the Main Disconnect.
+3. Isolate the shop
+   air, and bleed the accumulator.
+4. Block the ram.
+5. Verify zero volts at the motor terminals, and 0 bar on the air gauge.
+6. Remove the front guard.
+7. Confirm that the accumulator reads 0 bar.
+8. Replace the die.
+```
+
+From the top of this project, build the program and run it on those files:
+
     stet build
     tmp/main example/plant.json example/procedures
 
-The first argument is the plant file, and the second is the folder of procedures. That prints:
+It prints this report, and exits with 1:
 
 ```
 Press 4 (press-4.txt): 2 of 4 sources flagged
@@ -36,6 +87,23 @@ Press 4 (press-4.txt): 2 of 4 sources flagged
 Total: 1 of 1 machine audited, 2 of 4 sources flagged
 ```
 
+The accumulator is flagged because it isn't checked until step 7, after the guard has come off in
+step 6. The ram is flagged because no step checks it.
+
+## What to do about the report
+- **A flag** means that no isolation or no check was found for a source before the work. Read the
+  cited steps. If the step is really missing or late, correct the procedure. If it's there in other
+  words, add those words to the plant file. Then run the audit again.
+- **A doubt** means that the words can't settle whether the procedure is safe, as when a step says to
+  unlock the air before the work is done. The machine is marked `IN DOUBT`. Don't accept it, even if
+  every source is `ok`, until someone has read the procedure at the places listed under `Doubts`.
+  Correcting or rewording the text there, or listing a missing work verb, clears the doubt.
+- **A warning** points to text that the program may have read differently from you, such as one step
+  that's taken to both isolate and check several sources. Read that text, and split or reword it if
+  it was misread. A warning never changes a flag or the exit code.
+- **`NOT AUDITED`** means that a procedure couldn't be read or split into steps, so nothing is known
+  about that machine. Mend what the line names, and run the audit again.
+
 | Exit code | Meaning |
 |-|-|
 | 0 | Every machine was audited, no source is flagged, and no machine is in doubt. There may still be warnings to read. |
@@ -44,8 +112,21 @@ Total: 1 of 1 machine audited, 2 of 4 sources flagged
 | 3 | The report couldn't be written. |
 | 4 | Every machine was audited and no source is flagged, but some machine is in doubt. |
 
+## How far to trust it
+The rules that judge a procedure are proved, which means that the compiler has checked them for every
+input. Given the steps and the words that were found in them, a source passes exactly when it's
+isolated and then checked before any work. An audit exits with 0 only if every machine was audited,
+every source passes, and no machine is in doubt.
+
+Reading the plant file's JSON, splitting a procedure into steps, tidying the text, finding every verb
+and phrase, and printing the report are only tested. A slip in one of those could still pass an unsafe
+procedure, and so can the wordings and layouts under [Limits](#limits).
+[What's proved and what's tested](#whats-proved-and-whats-tested) has the whole list.
+
+The next sections give the rules in full, and you can leave them until you need them.
+
 ## The plant file
-It's JSON, as in [example/plant.json](example/plant.json).
+The plant file is JSON, as in [the example](#an-example).
 
 - `verbs` has the lists `isolate`, `verify` and `work`, for all machines. It may also have `undo`,
   for words that negate or reverse an isolation, such as "do not", "leave" and "unlock".
@@ -84,18 +165,23 @@ compared ignoring case, and tidied as phrases are. The report keeps the machine'
 
 ## Procedures
 A procedure is UTF-8 text. A step begins at a line that starts with a label such as `3.`, `3)`,
-`3.)`, `(3)`, `3:`, `Step 3` or `3.1`, and the numbers have to go up. It takes in the lines that
-follow. After a blank line, only text that's indented further than the latest label continues its
-step. Titles and other text outside the steps never isolate or check a source, but the report points
-out any that has a work verb or may undo an isolation.
+`3.)`, `(3)`, `3:`, `Step 3` or `3.1`, and takes in the lines that follow. After a blank line, only
+text that's indented further than the latest label continues its step. The numbers have to go up, and
+a machine whose numbers repeat or go backward isn't audited.
+
+A paragraph that's in no step, such as a title, is an **aside**. An aside never isolates, checks or
+flags a source, but the report points out any that has a work verb or may undo an isolation.
 
 - A source's **isolation** is the first step that has an isolating verb and mentions it.
 - Its **zero-energy check** is the first step that has a verifying verb and mentions it, leaving out
-  any step before its isolation. The isolation step itself is left out too if all its verifying verbs
-  begin before its first isolating verb, as in "Verify the air, then close the air valve".
-- The **first work step** is the first that has a work verb.
+  any step before its isolation, which proves nothing about zero energy. The isolation step itself is
+  left out too if all its verifying verbs begin before its first isolating verb, as in "Verify the
+  air, then close the air valve".
+- The **first work step** is the first that has a work verb. If there's none, nothing can be late, and
+  only a missing step flags a source.
 
-[NOTES.md](NOTES.md) has the finer rules.
+[NOTES.md](NOTES.md) has the finest rules, such as how text is tidied and which of two overlapping
+phrases counts.
 
 ### Sub-steps
 A dotted number, such as `2.1` or `Step 2.1.3`, begins its own step, and `2.0` is step 2. An undotted
@@ -136,15 +222,15 @@ read it. Its heading ends `IN DOUBT`, a `Doubts` block follows its table, and th
 A doubt never changes a flag, and isn't counted as a warning. A machine is in doubt when:
 
 - No step has a work verb. The plant file may lack the verbs that this procedure uses.
-- Text that's in no step has a work verb, and comes after the first step's label and before the last
-  line of a passing source's check. Anywhere else, it's only a warning.
+- An aside has a work verb, and comes after the first step's label and before the last line of
+  a passing source's check. Anywhere else, it's only a warning.
 - A step after the first doesn't come next, and either it's a sub-step or the first step's first
   level is 0 or 1. A mistyped label, as in "2 Read the air gauge", joins the step above and takes its
   verbs.
 - A step in a passing source's stretch has an `undo` verb and mentions that source. The step with
-  that verb is cited too. A paragraph that's in no step raises the same doubt by its own words, if the
-  nearest step above it is in the stretch. That doubt gives the paragraph's first line, cites no step,
-  and adds nothing to `Mentions`.
+  that verb is cited too. An aside raises the same doubt by its own words, if the nearest step above
+  it is in the stretch. That doubt gives the aside's first line, cites no step, and adds nothing to
+  `Mentions`.
 
 A source's **stretch** runs from its isolation through the last work step, and takes in every step
 under any work step. With no work step, it runs to the end. So a closing "Remove your tag, and unlock
@@ -184,7 +270,7 @@ An unsafe procedure can still exit with 0 in these ways. Most of them get no war
   that skips a number or puts them out of order, and so is noticed.
 - **Unlocking after a source's stretch** isn't seen, though work whose verb isn't listed may follow.
   Nor is any negating or unlocking whose words aren't under `undo`, or whose step neither names nor
-  takes the source. A paragraph that's in no step takes nothing, so "Unlock it" there isn't seen.
+  takes the source. An aside takes nothing, so "Unlock it" there isn't seen.
 - **A misspelled source that has phrases of its own** is accepted, and doesn't get those of the
   `shared` entry that was meant.
 - **A work verb that isn't listed** is missed, if some other step has one that is.
@@ -240,14 +326,14 @@ The program stops if it doesn't. From that check, it's proved that:
 - A source passes exactly when some step checks it, that step or an earlier one isolates it, and no
   step up to and including that check is a work step. If one step does both, it has to verify after
   it isolates. Doubts play no part in this.
-- A machine is in doubt exactly when one of the four cases under [Doubts](#doubts) holds. Where
-  unnumbered text lies among the steps is only tested, and so is the list of doubts in the report.
+- A machine is in doubt exactly when one of the four cases under [Doubts](#doubts) holds. Where an
+  aside lies among the steps is only tested, and so is the list of doubts in the report.
 - The table is built with a row for each source, under its own name, which says "ok" exactly when
   the source isn't flagged. The step numbers that it shows are only tested.
 - An audit exits with 0 only if every machine was audited from its own file, every source passes, no
   machine is in doubt, and printing didn't fail.
 - Exit code 0 also means that no audited text has an `undo` verb for a source within that source's
-  stretch, whether it's in a step or not. Finding the step above a paragraph is only tested.
+  stretch, whether it's a step or an aside. Finding the step above an aside is only tested.
 - The rule that picks the exit code gives 2 if a machine wasn't audited, or else 1 if a source is
   flagged, or else 4 if a machine is in doubt, or else 0. That the program exits with the code that
   was picked is only tested.

@@ -1,7 +1,15 @@
 #!/bin/sh
-# Runs the built program on the example, and compares its report with the one in README.md.
+# Runs the built program on the example, and compares its files and its report with those in README.md.
 set -eu
 project=$(dirname "$0")/..
+
+# block_from FIRST_LINE prints the rest of the README's first code block that has this line.
+block_from() {
+  awk -v first="$1" '$0 == first { found = 1 } found && /^```/ { exit } found' "$project/README.md"
+}
+
+block_from '{' | diff - "$project/example/plant.json"
+block_from 'Press 4: die change' | diff - "$project/example/procedures/press-4.txt"
 
 code=0
 "$PROGRAM" "$project/example/plant.json" "$project/example/procedures" > report || code=$?

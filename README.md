@@ -240,19 +240,47 @@ above that step avoids the doubt.
 ## Limits
 An unsafe procedure can still exit with 0 in these ways. Most of them get no warning.
 
-- **Work before the first step** is taken for a title, and only gets a warning.
+### Words that are missed or mismatched
+- **A work verb that isn't listed** is missed, if some other step has one that is.
+- **A longer verb hides a shorter one.** If "remove power" is an isolating verb, "Remove power cable
+  cover" isn't work.
+- **Matching is letter for letter.** "SCHWEISSEN" doesn't match "schweißen", nor the Turkish
+  "DEĞİŞTİR" "değiştir", nor "re-" and "move" on two lines "remove". List those forms too.
+- **A phrase can match part of a longer name.** "valve A" has no digit, so it's found in "valve A-2",
+  and "V-1" is found in "V-1/B" and "V-1 B", unless the longer name is another source's phrase.
+- **A range of tags names neither end.** The dash joins them, so "Unlock Q-1–Q-3" mentions neither
+  "Q-1" nor "Q-3".
+- **A misspelled source that has phrases of its own** is accepted, and doesn't get those of the
+  `shared` entry that was meant.
+
+### Meaning that words alone don't show
 - **A step's verbs apply to every source that it names.** "Lock out the air and verify the ram"
   isolates and checks both.
+- **Lettered items and bullets** stay part of their step, and share its verbs. So "a) Verify no
+  voltage" below "Close the air valve" in one step checks the air.
+- **A sub-step takes by its place, and not by its meaning.** "Verify that the door is shut" under
+  "Lock out the air" checks the air.
+- **Unlocking after a source's stretch** isn't seen, though work whose verb isn't listed may follow.
+  Nor is any negating or unlocking whose words aren't under `undo`, or whose step neither names nor
+  takes the source. An aside takes nothing, so "Unlock it" there isn't seen.
+
+### Where a step begins and ends
+- **Work before the first step** is taken for a title, and only gets a warning.
 - **A heading with no blank line above it** joins the step above, and shares its verbs.
 - **A mistyped label** does the same if it leaves no gap, as on the last step, or if the gap
   comes before a whole number and the steps don't count from 0 or 1.
-- **Lettered items and bullets** stay part of their step, and share its verbs. So "a) Verify no
-  voltage" below "Close the air valve" in one step checks the air.
+- **A first step of 2 raises no doubt,** though step 1 may have been mistyped and taken for a title.
+  Nor do whole numbers that are skipped after it.
+- **A wrapped line** that begins "step 4 of the manual" or "25. Then" starts a new step. More often
+  that skips a number or puts them out of order, and so is noticed.
 - **A dotted number can be misread.** A wrapped "2.5 bar" starts a step if 2.5 comes next, and a
-  wrapped "2.5 MPa" or "2.5" always does. A real label that doesn't come next joins the step above if
-  it begins with 0 or its text is lowercase, as in "2.5 close the valve" after 2.3.
-- **A sub-step takes by its place, and not by its meaning.** "Verify that the door is shut" under
-  "Lock out the air" checks the air.
+  wrapped "2.5 MPa" or "2.5" always does. So does a wrapped range with a space after its dash, such
+  as "2.5- 3.0 bar", since that reads as the label "2.5-". A real label that doesn't come next joins
+  the step above if it begins with 0 or its text is lowercase, as in "2.5 close the valve" after 2.3.
+- **A page break acts as a blank line.** So a form feed between "reach" and "into" hides that verb, and
+  the rest of the step is in no step unless it's indented.
+
+### Where the audited text ends
 - **Nothing at or below a `restore` heading is audited,** even if it's more work or another job whose
   numbers don't restart. A wrapped line that's only "restart" is a heading, if that's listed.
 - **A second job passes unread below a return to service with no numbered steps,** even if it starts
@@ -262,26 +290,6 @@ An unsafe procedure can still exit with 0 in these ways. Most of them get no war
 - **A heading that's listed with its label, or written with Markdown's marks, is missed.** Listing
   "3. Restart" doesn't find that line, whose label is dropped. "## Restart" and `**Restart**` don't
   equal "restart".
-- **A page break acts as a blank line.** So a form feed between "reach" and "into" hides that verb, and
-  the rest of the step is in no step unless it's indented.
-- **A first step of 2 raises no doubt,** though step 1 may have been mistyped and taken for a title.
-  Nor do whole numbers that are skipped after it.
-- **A wrapped line** that begins "step 4 of the manual" or "25. Then" starts a new step. More often
-  that skips a number or puts them out of order, and so is noticed.
-- **Unlocking after a source's stretch** isn't seen, though work whose verb isn't listed may follow.
-  Nor is any negating or unlocking whose words aren't under `undo`, or whose step neither names nor
-  takes the source. An aside takes nothing, so "Unlock it" there isn't seen.
-- **A misspelled source that has phrases of its own** is accepted, and doesn't get those of the
-  `shared` entry that was meant.
-- **A work verb that isn't listed** is missed, if some other step has one that is.
-- **Matching is letter for letter.** "SCHWEISSEN" doesn't match "schweißen", nor the Turkish
-  "DEĞİŞTİR" "değiştir", nor "re-" and "move" on two lines "remove". List those forms too.
-- **A phrase can match part of a longer name.** "valve A" has no digit, so it's found in "valve A-2",
-  and "V-1" is found in "V-1/B" and "V-1 B", unless the longer name is another source's phrase.
-- **A range of tags names neither end.** The dash joins them, so "Unlock Q-1–Q-3" mentions neither
-  "Q-1" nor "Q-3".
-- **A longer verb hides a shorter one.** If "remove power" is an isolating verb, "Remove power cable
-  cover" isn't work.
 
 ## What's proved and what's tested
 Four jobs are only tested: reading the plant file's JSON, splitting a procedure into steps, tidying
@@ -351,10 +359,20 @@ The program stops if it doesn't. From that check, it's proved that:
 | Tidying of spaces, accents, quotes, ligatures, hyphens and invisible characters | Examples, drawn text, and steps that wrap at drawn places. |
 | Reading the plant file, and its other refusals | Examples. |
 | That a procedure's name can't lead out of the folder | The built program, on real links. |
-| Exit code 3, and size | The built program, on a full device, and on 2,001 machines and a procedure of 100,000 steps, with and without 297,000 doubts, and on an outline of that size with a list 1,000 deep, with and without 20,000 shared entries, and on a work step with 99,000 sub-steps, and on 99,000 work steps with unlocking in and between them. Each takes about a second. |
+| Exit code 3 | The built program, on a full device. |
+| Size | The built program, on six plants of 2,001 machines, each with a procedure of about 100,000 audited steps. Each takes about a second, and [test/large.sh](test/large.sh) describes them. |
 
 ## The code
-src/main.stet reads the files and prints. The other folders are layers, which can't reach any file:
-`wording` tidies text, `plant` reads the plant file and fills in its shared phrases, `steps` splits a
-procedure, `checking` finds the mentions and decides what sub-steps take, the flags and the doubts,
-and `report` words the result.
+src/main.stet reads the files and prints. Five folders of src/ are layers, which can't reach any file.
+
+| Layer | What it does |
+|-|-|
+| `wording` | It tidies text, so that what reads the same is the same. |
+| `plant` | It reads the plant file, and fills in its shared phrases. |
+| `steps` | It splits a procedure. `lines` tidies the lines, `outline` numbers them by their `labels` and finds the return to service, and `steps` groups them into steps and asides. |
+| `checking` | It judges a procedure. `search` finds the verbs and phrases, `taking` decides what sub-steps take, and `audit` decides the flags. `review` gathers the `doubts` and `warnings`, and `stretch` says where a source has to stay isolated. |
+| `report` | It words the result. |
+
+A module's tests are beside it. src/main.tests and src/end_to_end/ run the whole command on a simulated
+machine, with a file for each group of rules, and the scripts in test/ run the built program. To check
+a change, run `stet prove --thorough` and then `stet test --thorough --scripts`.

@@ -97,12 +97,12 @@ step 6. The ram is flagged because no step checks it.
 - **A doubt** means that the words can't settle whether the procedure is safe, as when a step says to
   unlock the air before the work is done. The machine is marked `IN DOUBT`. Don't accept it, even if
   every source is `ok`, until someone has read the procedure at the places listed under `Doubts`.
-  Correcting or rewording the text there, or listing a missing work verb, clears the doubt.
+  Correcting or rewording the text there, or listing a missing work verb, usually clears it.
 - **A warning** points to text that the program may have read differently from you, such as one step
   that's taken to both isolate and check several sources. Read that text, and split or reword it if
   it was misread. A warning never changes a flag or the exit code.
 - **`NOT AUDITED`** means that a procedure couldn't be read or split into steps, so nothing is known
-  about that machine. Mend what the line names, and run the audit again.
+  about that machine. Mend the fault that the report gives, and run the audit again.
 
 | Exit code | Meaning |
 |-|-|
@@ -180,7 +180,7 @@ flags a source, but the report points out any that has a work verb or may undo a
 - The **first work step** is the first that has a work verb. If there's none, nothing can be late, and
   only a missing step flags a source.
 
-[NOTES.md](NOTES.md) has the finest rules, such as how text is tidied and which of two overlapping
+[NOTES.md](NOTES.md) has the remaining rules, such as how text is tidied and which of two overlapping
 phrases counts.
 
 ### Sub-steps

@@ -28,8 +28,8 @@ pub fn Review.of(take checked: Audit) -> Review {
   }
 }
 
-// Work in an aside has no number, so it can't flag a source. It's a doubt where it would have made
-// a passing source's check too late, and otherwise it's a warning.
+// Work in an aside has no number, so it can't flag a source. It's a doubt if it comes after the
+// steps begin and before some passing source has been checked, and otherwise it's a warning.
 fn work_in_asides(checked: Audit) -> (List<Doubt>, List<Warning>) {
   claim result.0.is_empty() == doubts.has_no_early_work_in_asides(checked)
 

@@ -36,4 +36,10 @@ pub fn SourceSet.has(self, source: Int) -> Bool {
 }
 
 // Returns each source once, in the machine's order.
-pub fn SourceSet.members(self) -> [Size] { @sorted.value }
+pub fn SourceSet.members(self) -> [Size] {
+  claim every source: Int {
+    @includes(source) == any member in result { member == source }
+  }
+
+  @sorted.value
+}

@@ -62,8 +62,7 @@ fn is_heading(words: Str, keys: Set<Text>) -> Bool {
 }
 
 // Whether the first label in these lines would open a list under the latest step. This has to look
-// ahead, since a line such as "1.1 check" is a label if the numbers start afresh, and else may be
-// text.
+// ahead, since a line such as "1.1 check" may only be a label if the numbers start afresh.
 fn list_follows(numbering: Numbering, below: [TidyLine]) -> Bool {
   for line in below {
     if numbering.label_of(line.text) is some(label) {

@@ -73,6 +73,8 @@ pub fn parse(text: Str, headings: [Text] = []) -> Procedure fails Error {
     }
   }
 
+  claim before Outline.of(all, _) { lines.split returned all }
+
   tidied = lines.split(text)
   whole = Outline.of(tidied, headings)
   var procedure = read_steps(whole.lines[..(whole.heading_at else whole.lines.size)])
